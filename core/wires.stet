@@ -1,0 +1,40 @@
+// The names for ports and wires, and the reasons for refusing them.
+
+pub type Side = input | output
+
+pub data PortId { box: Text, name: Text }
+
+// A wire runs from an output to an input. It has no other identity, so two ports share at most one.
+pub data Wire { from: PortId, to: PortId }
+
+pub type Refusal =
+  | no_such_port(PortId)
+  | not_an_output(PortId)
+  | not_an_input(PortId)
+  // The output's type, and then the input's.
+  | incompatible(Text, Text)
+  | over_limit(PortId)
+  | already_wired(Wire)
+
+pub fn Wire.touches(self, id: PortId) -> Bool { @from == id or @to == id }
+
+pub PortId is Shown {
+  fn text(self) -> Text { "{@box}.{@name}" }
+}
+
+pub Wire is Shown {
+  fn text(self) -> Text { "{@from} -> {@to}" }
+}
+
+pub Refusal is Shown {
+  fn text(self) -> Text {
+    match self {
+      :no_such_port(id) => "there's no port {id}"
+      :not_an_output(id) => "{id} isn't an output"
+      :not_an_input(id) => "{id} isn't an input"
+      :incompatible(from, to) => "{from} can't be connected to {to}"
+      :over_limit(id) => "{id} can't take that many wires"
+      :already_wired(wire) => "{wire.from} is already wired to {wire.to}"
+    }
+  }
+}
