@@ -21,5 +21,5 @@ pub fn sample_rules() -> Rules {
     ports[id("{box}.level")] = PortRule { side: :output, kind: "number", limit: 2 }
   }
 
-  Rules { ports, compatible: Set.of([("number", "audio")]) }
+  Rules { ports, compatible: Set.of([("number", "audio")]), exempt: Set.of(["delay"]) }
 }

@@ -1,4 +1,5 @@
 // Decides whether a list of wires is allowed. It knows nothing of positions or pointers.
+import ./loops { find_loop, has_loop }
 import ./wires { PortId, Refusal, Side, Wire }
 
 // A limit of none means that the port takes any number of wires.
@@ -8,6 +9,8 @@ pub data Rules {
   ports: Map<PortId, PortRule>,
   // Each pair is an output's type and an input's.
   compatible: Set<(Text, Text)>,
+  // The boxes that a loop may pass through.
+  exempt: Set<Text>,
 }
 
 // Returns the first rule that the wires break, if there is one.
@@ -25,6 +28,7 @@ pub fn Rules.refusal(self, wires: [Wire]) -> Refusal? {
     if not @can_hold(id, loads.get(id) else 0) { return :over_limit(id) }
   }
 
+  if find_loop(wires, @exempt) is some(box) { return :makes_loop(box) }
   none
 }
 
@@ -80,6 +84,7 @@ pub spec fn Rules.allow(self, wires: [Wire]) -> Bool {
   (every wire in wires { @is_well_typed(wire) })
     and are_distinct(wires)
     and @are_within_limits(wires)
+    and not has_loop(wires, @exempt)
 }
 
 pub spec fn Rules.is_well_typed(self, wire: Wire) -> Bool {

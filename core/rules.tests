@@ -30,4 +30,22 @@ test "two ports share at most one wire" {
   expect refusal([twice, wire("a.out", "c.mix"), twice]) == :already_wired(twice)
 }
 
+test "a loop is refused, however short" {
+  expect refusal([wire("a.out", "a.in")]) == :makes_loop("a")
+  expect refusal([wire("a.out", "b.in"), wire("b.level", "a.gain")]) is :makes_loop(_)
+  expect refusal([wire("a.out", "b.in"), wire("b.out", "c.in"), wire("c.out", "b.mix")])
+    is :makes_loop("b" | "c")
+}
+
+test "two routes to the same box aren't a loop" {
+  expect refusal([wire("a.out", "b.in"), wire("b.out", "c.mix"), wire("a.out", "c.mix")]) is none
+}
+
+test "a delay excuses only the loops that pass through it" {
+  echo = [wire("a.out", "b.in"), wire("b.out", "delay.in"), wire("delay.out", "a.mix")]
+  expect refusal(echo) is none
+  expect refusal([wire("delay.out", "delay.in")]) is none
+  expect refusal([echo[0], echo[1], echo[2], wire("b.out", "a.mix")]) is :makes_loop("a" | "b")
+}
+
 expect "{Refusal.over_limit(id("c.in"))}" == "c.in can't take that many wires"

@@ -15,6 +15,8 @@ pub type Refusal =
   | incompatible(Text, Text)
   | over_limit(PortId)
   | already_wired(Wire)
+  // One of the boxes that would be on the loop.
+  | makes_loop(Text)
 
 pub fn Wire.touches(self, id: PortId) -> Bool { @from == id or @to == id }
 
@@ -35,6 +37,7 @@ pub Refusal is Shown {
       :incompatible(from, to) => "{from} can't be connected to {to}"
       :over_limit(id) => "{id} can't take that many wires"
       :already_wired(wire) => "{wire.from} is already wired to {wire.to}"
+      :makes_loop(box) => "that would make a loop through {box}"
     }
   }
 }
