@@ -1,4 +1,4 @@
-// The names for ports and wires, and the reasons for refusing them.
+// The names for ports, wires and changes to them, and the reasons for refusing them.
 
 pub type Side = input | output
 
@@ -7,8 +7,12 @@ pub data PortId { box: Text, name: Text }
 // A wire runs from an output to an input. It has no other identity, so two ports share at most one.
 pub data Wire { from: PortId, to: PortId }
 
+// Changes that are made together. The removals come first.
+pub data Batch { removed: List<Wire> = [], added: List<Wire> = [] }
+
 pub type Refusal =
   | no_such_port(PortId)
+  | no_such_wire(Wire)
   | not_an_output(PortId)
   | not_an_input(PortId)
   // The output's type, and then the input's.
@@ -19,6 +23,9 @@ pub type Refusal =
   | makes_loop(Text)
 
 pub fn Wire.touches(self, id: PortId) -> Bool { @from == id or @to == id }
+
+// Returns the batch that undoes this one.
+pub fn Batch.inverse(self) -> Batch { Batch { removed: @added, added: @removed } }
 
 pub PortId is Shown {
   fn text(self) -> Text { "{@box}.{@name}" }
@@ -32,6 +39,7 @@ pub Refusal is Shown {
   fn text(self) -> Text {
     match self {
       :no_such_port(id) => "there's no port {id}"
+      :no_such_wire(wire) => "there's no wire {wire}"
       :not_an_output(id) => "{id} isn't an output"
       :not_an_input(id) => "{id} isn't an input"
       :incompatible(from, to) => "{from} can't be connected to {to}"
