@@ -22,6 +22,19 @@ pub type Refusal =
   // One of the boxes that would be on the loop.
   | makes_loop(Text)
 
+pub fn Side.opposite(self) -> Side {
+  if self == :input { :output } else { :input }
+}
+
+// Returns the wire that has `id` at the given side, and `other` at its other end.
+pub fn Wire.between(side: Side, id: PortId, other: PortId) -> Wire {
+  if side == :input { Wire { from: other, to: id } } else { Wire { from: id, to: other } }
+}
+
+pub fn Wire.end(self, side: Side) -> read PortId {
+  if side == :input { @to } else { @from }
+}
+
 pub fn Wire.touches(self, id: PortId) -> Bool { @from == id or @to == id }
 
 // Returns the batch that undoes this one.
