@@ -1,0 +1,141 @@
+// Points, rectangles and the curves that wires follow. Edges and ends count as part of a shape.
+import vectors
+
+pub type Point = vectors.Vec2<F64>
+
+// Distances get multiplied together, and below this their products can't overflow.
+const max_coordinate = 1e150
+
+// A curve is measured as 2^8 straight pieces, which stray from it by less than 1/50,000 of its
+// size.
+const halvings = 8
+
+pub fn point(x: F64, y: F64) -> Point { Point { x, y } }
+
+// This is false for NaN too.
+pub fn is_measurable(at: Point) -> Bool {
+  at.x.abs() <= max_coordinate and at.y.abs() <= max_coordinate
+}
+
+pub fn distance(a: Point, b: Point) -> F64 { (a - b).length() }
+
+pub data Rect { low: Point, high: Point }
+
+pub fn Rect.contains(self, at: Point) -> Bool { @overlaps(Rect { low: at, high: at }) }
+
+pub fn Rect.center(self) -> Point { @low.mix(@high, 0.5) }
+
+fn Rect.overlaps(self, other: Rect) -> Bool {
+  @low.x <= other.high.x
+    and other.low.x <= @high.x
+    and @low.y <= other.high.y
+    and other.low.y <= @high.y
+}
+
+fn Rect.distance_to(self, at: Point) -> F64 { distance(at, at.max(@low).min(@high)) }
+
+pub data Segment { start: Point, end: Point }
+
+fn Segment.bounds(self) -> Rect { Rect { low: @start.min(@end), high: @start.max(@end) } }
+
+// Whether the segment's line passes through or between the points.
+fn Segment.separates(self, points: [Point]) -> Bool {
+  along = @end - @start
+  points.any(at => along.cross(at - @start) <= 0.0)
+    and points.any(at => along.cross(at - @start) >= 0.0)
+}
+
+fn Segment.crosses(self, other: Segment) -> Bool {
+  @bounds().overlaps(other.bounds())
+    and @separates([other.start, other.end])
+    and other.separates([@start, @end])
+}
+
+fn Segment.touches(self, rect: Rect) -> Bool {
+  @bounds().overlaps(rect) and @separates([
+    rect.low,
+    rect.high,
+    point(rect.low.x, rect.high.y),
+    point(rect.high.x, rect.low.y),
+  ])
+}
+
+fn Segment.distance_to(self, at: Point) -> F64 {
+  along = @end - @start
+  if along.length_squared() == 0.0 { return distance(at, @start) }
+  fraction = ((at - @start).dot(along) / along.length_squared()).clamp(0.0, 1.0)
+  distance(at, @start.mix(@end, fraction))
+}
+
+// Which way wires leave outputs and enter inputs. The y axis points down.
+pub type WireShape = rightward | downward | straight
+
+// A cubic Bézier curve, from a wire's output to its input.
+pub data Curve { start: Point, start_control: Point, end_control: Point, end: Point }
+
+pub fn Curve.between(start: Point, end: Point, shape: WireShape) -> Curve {
+  span = (end - start).abs()
+  handle = match shape {
+    :rightward => point(max(span.x / 2.0, span.y / 4.0), 0.0)
+    :downward => point(0.0, max(span.y / 2.0, span.x / 4.0))
+    :straight => (end - start).scale(1.0 / 3.0)
+  }
+
+  Curve { start, start_control: start + handle, end_control: end - handle, end }
+}
+
+pub fn Curve.crosses(self, stroke: Segment) -> Bool {
+  @pieces(area => stroke.touches(area)).any(piece => piece.crosses(stroke))
+}
+
+pub fn Curve.touches(self, rect: Rect) -> Bool {
+  @pieces(area => area.overlaps(rect)).any(piece => piece.touches(rect))
+}
+
+// Returns the distance from a point to the curve, or none if that's more than `radius`.
+pub fn Curve.distance_within(self, at: Point, radius: F64) -> F64? {
+  distances = @pieces(area => area.distance_to(at) <= radius).map(piece => piece.distance_to(at))
+  nearest = try distances.min_by(each => each)
+  if nearest <= radius { nearest } else { none }
+}
+
+// Returns the curve's straight pieces, skipping each stretch whose bounds aren't near enough.
+fn Curve.pieces(self, is_near: fn(Rect) -> Bool) -> List<Segment> {
+  if not is_near(@bounds()) { return [] }
+
+  var stretches: List<Curve> = [self]
+  for _ in 0..halvings {
+    var halves = List<Curve>()
+    for stretch in stretches {
+      for half in stretch.halves() {
+        if is_near(half.bounds()) { halves.push(half) }
+      }
+    }
+
+    stretches = halves
+  }
+
+  stretches.map(stretch => Segment { start: stretch.start, end: stretch.end })
+}
+
+// A Bézier curve never leaves the bounds of its four points.
+fn Curve.bounds(self) -> Rect {
+  Rect {
+    low: @start.min(@start_control).min(@end_control).min(@end),
+    high: @start.max(@start_control).max(@end_control).max(@end),
+  }
+}
+
+// Splits the curve by de Casteljau's method.
+fn Curve.halves(self) -> [Curve; 2] {
+  first = @start.mix(@start_control, 0.5)
+  between = @start_control.mix(@end_control, 0.5)
+  last = @end_control.mix(@end, 0.5)
+  before = first.mix(between, 0.5)
+  after = between.mix(last, 0.5)
+  middle = before.mix(after, 0.5)
+  [
+    Curve { start: @start, start_control: first, end_control: before, end: middle },
+    Curve { start: middle, start_control: after, end_control: last, end: @end },
+  ]
+}
