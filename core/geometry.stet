@@ -19,11 +19,11 @@ pub fn is_measurable(at: Point) -> Bool {
 
 pub fn distance(a: Point, b: Point) -> F64 { (a - b).length() }
 
-pub data Rect { low: Point, high: Point }
+internal data Rect { low: Point, high: Point }
 
-pub fn Rect.contains(self, at: Point) -> Bool { @overlaps(Rect { low: at, high: at }) }
+internal fn Rect.contains(self, at: Point) -> Bool { @overlaps(Rect { low: at, high: at }) }
 
-pub fn Rect.center(self) -> Point { @low.mix(@high, 0.5) }
+internal fn Rect.center(self) -> Point { @low.mix(@high, 0.5) }
 
 fn Rect.overlaps(self, other: Rect) -> Bool {
   @low.x <= other.high.x
@@ -34,7 +34,7 @@ fn Rect.overlaps(self, other: Rect) -> Bool {
 
 fn Rect.distance_to(self, at: Point) -> F64 { distance(at, at.max(@low).min(@high)) }
 
-pub data Segment { start: Point, end: Point }
+internal data Segment { start: Point, end: Point }
 
 fn Segment.bounds(self) -> Rect { Rect { low: @start.min(@end), high: @start.max(@end) } }
 
@@ -84,16 +84,16 @@ pub fn Curve.between(start: Point, end: Point, shape: WireShape) -> Curve {
   Curve { start, start_control: start + handle, end_control: end - handle, end }
 }
 
-pub fn Curve.crosses(self, stroke: Segment) -> Bool {
+internal fn Curve.crosses(self, stroke: Segment) -> Bool {
   @pieces(area => stroke.touches(area)).any(piece => piece.crosses(stroke))
 }
 
-pub fn Curve.touches(self, rect: Rect) -> Bool {
+internal fn Curve.touches(self, rect: Rect) -> Bool {
   @pieces(area => area.overlaps(rect)).any(piece => piece.touches(rect))
 }
 
 // Returns the distance from a point to the curve, or none if that's more than `radius`.
-pub fn Curve.distance_within(self, at: Point, radius: F64) -> F64? {
+internal fn Curve.distance_within(self, at: Point, radius: F64) -> F64? {
   distances = @pieces(area => area.distance_to(at) <= radius).map(piece => piece.distance_to(at))
   nearest = try distances.min_by(each => each)
   if nearest <= radius { nearest } else { none }

@@ -27,11 +27,11 @@ pub fn Side.opposite(self) -> Side {
 }
 
 // Returns the wire that has `id` at the given side, and `other` at its other end.
-pub fn Wire.between(side: Side, id: PortId, other: PortId) -> Wire {
+internal fn Wire.between(side: Side, id: PortId, other: PortId) -> Wire {
   if side == :input { Wire { from: other, to: id } } else { Wire { from: id, to: other } }
 }
 
-pub fn Wire.end(self, side: Side) -> read PortId {
+internal fn Wire.end(self, side: Side) -> read PortId {
   if side == :input { @to } else { @from }
 }
 

@@ -1,0 +1,102 @@
+// Where the boxes, ports and wires are, and which of them is at a point.
+import ./boxes { BoxError, BoxSpec }
+import ./geometry { Curve, Point, WireShape, distance }
+import ./wires { PortId, Wire }
+
+// How near the pointer has to be, in the boxes' units. The defaults suit pixels.
+pub data Tolerances {
+  // To be on a port.
+  port_radius: F64 = 8.0,
+  // To be on a wire.
+  wire_radius: F64 = 5.0,
+} where port_radius >= 0.0 and wire_radius >= 0.0
+
+pub type Hit = socket(PortId) | box(Text) | wire(Wire)
+
+// The boxes are in drawing order, so a later one covers an earlier one.
+pub type Layout { pub readonly boxes: Map<Text, BoxSpec>, pub readonly shape: WireShape }
+
+pub fn Layout.new(boxes: [BoxSpec], shape: WireShape) -> Layout fails BoxError {
+  var by_id = Map<Text, BoxSpec>()
+  for box in boxes {
+    if by_id.has(box.id) { fail :repeated_box(box.id) }
+    if not box.is_well_formed() { fail :bad_geometry(box.id) }
+    by_id[box.id] = box
+  }
+
+  Layout { boxes: by_id, shape }
+}
+
+pub fn Layout.position(self, id: PortId) -> Point? {
+  box = try @boxes.get(id.box)
+  socket = try box.ports.first_where(socket => socket.name == id.name)
+  box.corner + socket.offset
+}
+
+// Like `position`, for a port that's known to exist.
+pub fn Layout.center(self, id: PortId) -> Point {
+  @position(id) else panic("the circuit and the layout have the same ports")
+}
+
+pub fn Layout.curve(self, wire: Wire) -> Curve {
+  Curve.between(@center(wire.from), @center(wire.to), @shape)
+}
+
+// Ports are over their boxes, and boxes are over wires.
+pub fn Layout.hit(self, wires: [Wire], at: Point, tolerances: Tolerances) -> Hit? {
+  top = @top_box(at)
+  if @nearest_port(at, tolerances.port_radius, _ => true, from_layer: top else 0) is some(id) {
+    return :socket(id)
+  }
+
+  if top is some(layer) { return :box(@boxes.key_at(layer)) }
+  :wire(try @nearest_wire(wires, at, tolerances.wire_radius))
+}
+
+fn Layout.top_box(self, at: Point) -> Int? {
+  for layer in reverse 0..@boxes.size {
+    if @boxes.value_at(layer).rect().contains(at) { return layer }
+  }
+
+  none
+}
+
+// Of two ports that are as near as each other, this returns the one that's drawn later.
+pub fn Layout.nearest_port(
+  self,
+  at: Point,
+  radius: F64,
+  is_wanted: fn(PortId) -> Bool,
+  from_layer: Size = 0,
+) -> PortId? {
+  var nearest: PortId? = none, least = radius
+  for layer in from_layer..@boxes.size {
+    box = @boxes.value_at(layer)
+    for socket in box.ports {
+      gap = distance(at, box.corner + socket.offset)
+      if gap > least { continue }
+      id = PortId { box: box.id, name: socket.name }
+      if is_wanted(id) {
+        nearest = id
+        least = gap
+      }
+    }
+  }
+
+  nearest
+}
+
+// Of two wires that are as near as each other, this returns the newer.
+pub fn Layout.nearest_wire(self, wires: [Wire], at: Point, radius: F64) -> Wire? {
+  claim if result is some(wire) { wires.has(wire) }
+
+  var nearest: Wire? = none, least = radius
+  for wire in wires {
+    if @curve(wire).distance_within(at, least) is some(gap) {
+      nearest = wire
+      least = gap
+    }
+  }
+
+  nearest
+}

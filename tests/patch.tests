@@ -1,0 +1,44 @@
+// A small sound patch for the tests, which use the package as a caller would.
+import wiring { BoxSpec, Editor, Point, PortId, PortSpec, Wire, point }
+
+// Reads a name such as "a.out".
+pub fn id(name: Str) -> PortId {
+  (box, rest) = name.cut('.')
+  PortId { box, name: rest else panic("a port's name has a dot") }
+}
+
+pub fn wire(from: Str, to: Str) -> Wire { Wire { from: id(from), to: id(to) } }
+
+pub fn effect(name: Str, x: F64, y: F64) -> BoxSpec {
+  BoxSpec {
+    id: name,
+    corner: point(x, y),
+    size: point(100.0, 100.0),
+    ports: [
+      PortSpec.input("in", "audio", point(0.0, 20.0)),
+      PortSpec.input("mix", "audio", point(0.0, 50.0), limit: none),
+      PortSpec.input("gain", "number", point(0.0, 80.0)),
+      PortSpec.output("out", "audio", point(100.0, 20.0)),
+      PortSpec.output("level", "number", point(100.0, 80.0), limit: 2),
+    ],
+  }
+}
+
+//   a   b   c
+//   d   e   delay
+pub fn boxes() -> List<BoxSpec> {
+  [
+    effect("a", 0.0, 0.0),
+    effect("b", 400.0, 0.0),
+    effect("c", 800.0, 0.0),
+    effect("d", 0.0, 300.0),
+    effect("e", 400.0, 300.0),
+    BoxSpec { ..effect("delay", 800.0, 300.0), allows_loops: true },
+  ]
+}
+
+pub fn editor_with(wires: [Wire]) -> Editor { Editor.new(boxes(), [("number", "audio")], wires) }
+
+pub fn at(editor: Editor, name: Str) -> Point {
+  editor.position(id(name)) else panic("no such port")
+}
