@@ -3,9 +3,11 @@
 pub module
 
 import ./core/boxes as box_specs
-import ./core/circuit { Circuit }
+import ./core/circuit { Circuit, changed }
 import ./core/geometry
+import ./core/gesture { Gesture }
 import ./core/layout as layouts { Layout }
+import ./core/outcome as outcomes
 import ./core/wires as wire_types
 
 // What the caller describes.
@@ -19,19 +21,38 @@ pub type WireShape = geometry.WireShape
 pub type Tolerances = layouts.Tolerances
 
 // What it's told.
+pub type Outcome = outcomes.Outcome
+pub type Preview = outcomes.Preview
+pub type Batch = wire_types.Batch
 pub type Curve = geometry.Curve
 pub type Hit = layouts.Hit
 pub type Refusal = wire_types.Refusal
 pub type BoxError = box_specs.BoxError
+
+// Points are in the same coordinates as the boxes, so undo any pan and zoom first.
+pub type Event =
+  | press(Point)
+  | move(Point)
+  | release(Point)
+  // Escape was pressed, or the pointer was lost.
+  | cancel
+
+pub data BadPoint {}
+
+BadPoint is Shown {
+  fn text(self) -> Text { "the pointer has a coordinate that isn't within 1e150 of 0" }
+}
 
 pub fn point(x: F64, y: F64) -> Point { geometry.point(x, y) }
 
 pub type Editor {
   circuit: Circuit,
   layout: Layout,
+  gesture: Gesture? = none,
   // These may be changed at any time, as when the view is zoomed.
   pub tolerances: Tolerances = Tolerances {},
 }
+  claim if @gesture is some(gesture) { gesture.is_right_for(@circuit) }
 
 // Each pair in `compatible` lets an output of the first type feed an input of the second. A type
 // always fits itself. It fails if the wires already break a rule.
@@ -67,4 +88,84 @@ pub fn Editor.curve(self, wire: Wire) -> Curve? {
 pub fn Editor.hit(self, at: Point) -> Hit? {
   if not geometry.is_measurable(at) { return none }
   @layout.hit(@circuit.wires, at, @tolerances)
+}
+
+// Takes the next pointer event. Only a release changes the wires. A press while a gesture is going
+// on means that a release was lost, so it abandons that gesture.
+pub fn Editor.handle(edit self, event: Event) -> Outcome fails BadPoint {
+  claim fails == (event.point() is some(at) and not geometry.is_measurable(at))
+  claim if fails { identical(self, old self) }
+  claim if succeeds { @wires() == changed((old self).wires(), result.batch()) }
+  claim if event is not :release(_) { @wires() == (old self).wires() }
+  claim identical(@circuit.rules, old @circuit.rules)
+
+  // A release where the pointer last was does what the preview showed.
+  claim if succeeds
+      and event is :release(at)
+      and old @gesture is some(gesture)
+      and gesture.pointer == at {
+    identical(result, (old self).preview().outcome)
+  }
+
+  if event.point() is some(at) and not geometry.is_measurable(at) { fail BadPoint {} }
+  match event {
+    :press(at) => {
+      outcome = @abandon()
+      @gesture = Gesture.begin(@circuit, @layout, at, @tolerances)
+      outcome
+    }
+    :move(at) => {
+      @move_to(at)
+      :nothing
+    }
+    :release(at) => {
+      @move_to(at)
+      @finish()
+    }
+    :cancel => @abandon()
+  }
+}
+
+// What to draw for the gesture that's going on.
+pub fn Editor.preview(self) -> Preview {
+  claim @circuit.accepts(result.outcome.batch())
+  claim if result.target is some(id) { @is_lit(id) == result.outcome.is_accepted_drop() }
+
+  gesture = @gesture else return Preview {}
+  gesture.preview(@circuit, @layout, @tolerances)
+}
+
+// Whether the wires in the user's hand would be accepted at a port.
+pub fn Editor.is_lit(self, id: PortId) -> Bool {
+  claim result == (@gesture?.pull() is some(pull) and @circuit.accepts(pull.bundle.batch_to(id)))
+
+  @gesture?.pull() is some(pull) and pull.lit.has(id)
+}
+
+// Why they wouldn't be. It's none if they would, or if there are no wires in hand.
+pub fn Editor.refusal_at(self, id: PortId) -> Refusal? { (try @gesture?.pull()).refusal(id) }
+
+// Whether a press has begun a gesture. If it hasn't, the caller is free to pan or select instead.
+pub fn Editor.is_busy(self) -> Bool { @gesture is not none }
+
+fn Editor.move_to(edit self, at: Point) {
+  if edit @gesture is some(gesture) and gesture.pointer != at { gesture.move_to(at, @tolerances) }
+}
+
+fn Editor.finish(edit self) -> Outcome {
+  outcome = @preview().outcome
+  @gesture = none
+  @circuit.commit(outcome.batch())
+  outcome
+}
+
+fn Editor.abandon(edit self) -> Outcome {
+  if @gesture.take() is none { :nothing } else { :abandoned }
+}
+
+fn Event.point(self) -> Point? {
+  match self {
+    :press(at) | :move(at) | :release(at) => at
+    :cancel => none
+  }
 }

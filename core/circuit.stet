@@ -34,6 +34,15 @@ pub fn Circuit.apply(edit self, batch: Batch) fails Refusal {
   claim identical(@rules, old @rules)
 
   if @refusal(batch) is some(reason) { fail reason }
+  @commit(batch)
+}
+
+// Like `apply`, for a batch that has been judged already.
+pub fn Circuit.commit(edit self, batch: Batch) {
+  proved require @accepts(batch)
+
+  claim @wires == changed(old @wires, batch) and identical(@rules, old @rules)
+
   @wires = without(@wires, batch.removed) + batch.added
 }
 

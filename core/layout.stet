@@ -7,9 +7,13 @@ import ./wires { PortId, Wire }
 pub data Tolerances {
   // To be on a port.
   port_radius: F64 = 8.0,
+  // To draw a loose wire to a lit port.
+  snap_radius: F64 = 24.0,
   // To be on a wire.
   wire_radius: F64 = 5.0,
-} where port_radius >= 0.0 and wire_radius >= 0.0
+  // To stay a click, after a press.
+  drag_distance: F64 = 3.0,
+} where port_radius >= 0.0 and snap_radius >= 0.0 and wire_radius >= 0.0 and drag_distance >= 0.0
 
 pub type Hit = socket(PortId) | box(Text) | wire(Wire)
 

@@ -1,5 +1,5 @@
 // A small sound patch for the tests, which use the package as a caller would.
-import wiring { BoxSpec, Editor, Point, PortId, PortSpec, Wire, point }
+import wiring { BoxSpec, Editor, Outcome, Point, PortId, PortSpec, Wire, point }
 
 // Reads a name such as "a.out".
 pub fn id(name: Str) -> PortId {
@@ -39,6 +39,18 @@ pub fn boxes() -> List<BoxSpec> {
 
 pub fn editor_with(wires: [Wire]) -> Editor { Editor.new(boxes(), [("number", "audio")], wires) }
 
-pub fn at(editor: Editor, name: Str) -> Point {
-  editor.position(id(name)) else panic("no such port")
+// Where a port is before any box has moved.
+pub fn at(name: Str) -> Point {
+  editor_with([]).position(id(name)) else panic("no such port")
+}
+
+// Presses at one point and moves to another, without letting go.
+pub fn hold(edit editor: Editor, from: Point, to: Point) {
+  _ = editor.handle(:press(from))
+  _ = editor.handle(:move(to))
+}
+
+pub fn drag(edit editor: Editor, from: Point, to: Point) -> Outcome {
+  hold(edit editor, from, to)
+  editor.handle(:release(to))
 }

@@ -1,0 +1,33 @@
+// What the caller is told about a gesture, while it goes on and when it ends.
+import ./geometry { Curve }
+import ./wires { Batch, PortId, Refusal }
+
+pub type Outcome =
+  // No gesture ended.
+  | nothing
+  // A gesture ended and left everything as it was before the press.
+  | abandoned
+  // The wires in hand were dropped on a port that can't take them, so nothing changed.
+  | refused(Refusal)
+  // The wires in hand were dropped on a port that was lit.
+  | connected(Batch)
+
+// The changes to the wires, which the editor has already made. It's empty if there were none.
+pub fn Outcome.batch(self) -> Batch {
+  match self {
+    :connected(batch) => batch
+    :nothing | :abandoned | :refused(_) => Batch {}
+  }
+}
+
+// What to draw over the boxes and wires.
+pub data Preview {
+  // What letting go now would do.
+  outcome: Outcome = :nothing,
+  // Wires that aren't connected yet.
+  loose: List<Curve> = [],
+  // The port that the loose wires would be dropped on, whether or not it's lit.
+  target: PortId? = none,
+}
+
+pub spec fn Outcome.is_accepted_drop(self) -> Bool { self is :connected(_) }
