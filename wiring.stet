@@ -5,7 +5,7 @@ pub module
 import ./core/boxes as box_specs
 import ./core/circuit { Circuit, changed }
 import ./core/geometry
-import ./core/gesture { Gesture }
+import ./core/gesture as gestures { Gesture }
 import ./core/layout as layouts { Layout }
 import ./core/outcome as outcomes
 import ./core/wires as wire_types
@@ -18,6 +18,7 @@ pub type PortId = wire_types.PortId
 pub type Wire = wire_types.Wire
 pub type Point = geometry.Point
 pub type WireShape = geometry.WireShape
+pub type Tool = gestures.Tool
 pub type Tolerances = layouts.Tolerances
 
 // What it's told.
@@ -31,7 +32,7 @@ pub type BoxError = box_specs.BoxError
 
 // Points are in the same coordinates as the boxes, so undo any pan and zoom first.
 pub type Event =
-  | press(Point)
+  | press(Point, Tool)
   | move(Point)
   | release(Point)
   // Escape was pressed, or the pointer was lost.
@@ -109,9 +110,9 @@ pub fn Editor.handle(edit self, event: Event) -> Outcome fails BadPoint {
 
   if event.point() is some(at) and not geometry.is_measurable(at) { fail BadPoint {} }
   match event {
-    :press(at) => {
+    :press(at, tool) => {
       outcome = @abandon()
-      @gesture = Gesture.begin(@circuit, @layout, at, @tolerances)
+      @gesture = Gesture.begin(@circuit, @layout, at, tool, @tolerances)
       outcome
     }
     :move(at) => {
@@ -165,7 +166,7 @@ fn Editor.abandon(edit self) -> Outcome {
 
 fn Event.point(self) -> Point? {
   match self {
-    :press(at) | :move(at) | :release(at) => at
+    :press(at, _) | :move(at) | :release(at) => at
     :cancel => none
   }
 }

@@ -6,6 +6,13 @@ import ./outcome { Preview }
 import ./pull { Pull }
 import ./pulling
 
+// What a press is for. The caller chooses, as by a modifier key or a toolbar.
+pub type Tool =
+  // Pulls a wire from a port, or picks one up.
+  | grab
+  // The same, but at a port it picks up all of the wires.
+  | bundle
+
 pub type Action = pulling(Pull)
 
 pub type Gesture {
@@ -21,13 +28,16 @@ pub fn Gesture.begin(
   circuit: Circuit,
   layout: Layout,
   at: Point,
+  tool: Tool,
   tolerances: Tolerances,
 ) -> Gesture? {
   claim if result is some(gesture) { gesture.is_right_for(circuit) }
 
   action: Action = match try layout.hit(circuit.wires, at, tolerances) {
+    :socket(id) if tool == :bundle => :pulling(Pull.new(circuit, pulling.grab_bundle(circuit, id)))
     :socket(id) => :pulling(Pull.new(circuit, pulling.grab_port(circuit, id)))
-    :wire(_) | :box(_) => return none
+    :wire(wire) => :pulling(Pull.new(circuit, pulling.grab_wire(layout, wire, at)))
+    :box(_) => return none
   }
 
   Gesture { action, pressed_at: at, pointer: at }

@@ -1,6 +1,6 @@
 // What the caller is told about a gesture, while it goes on and when it ends.
 import ./geometry { Curve }
-import ./wires { Batch, PortId, Refusal }
+import ./wires { Batch, PortId, Refusal, Wire }
 
 pub type Outcome =
   // No gesture ended.
@@ -11,12 +11,14 @@ pub type Outcome =
   | refused(Refusal)
   // The wires in hand were dropped on a port that was lit.
   | connected(Batch)
+  // The wires in hand were dropped on the port that they came from, which is lit too.
+  | put_back
 
 // The changes to the wires, which the editor has already made. It's empty if there were none.
 pub fn Outcome.batch(self) -> Batch {
   match self {
     :connected(batch) => batch
-    :nothing | :abandoned | :refused(_) => Batch {}
+    :nothing | :abandoned | :refused(_) | :put_back => Batch {}
   }
 }
 
@@ -26,8 +28,10 @@ pub data Preview {
   outcome: Outcome = :nothing,
   // Wires that aren't connected yet.
   loose: List<Curve> = [],
+  // Wires to hide or dim. They're still connected, and will stay so if the gesture is abandoned.
+  lifted: List<Wire> = [],
   // The port that the loose wires would be dropped on, whether or not it's lit.
   target: PortId? = none,
 }
 
-pub spec fn Outcome.is_accepted_drop(self) -> Bool { self is :connected(_) }
+pub spec fn Outcome.is_accepted_drop(self) -> Bool { self is :connected(_) | :put_back }

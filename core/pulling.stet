@@ -1,40 +1,70 @@
 // Aims the wires in the user's hand at a port.
 import ./circuit { Circuit }
-import ./geometry { Curve, Point }
+import ./geometry { Curve, Point, distance }
 import ./layout { Layout, Tolerances }
 import ./outcome { Outcome, Preview }
 import ./pull { Bundle, Pull }
-import ./wires { PortId }
+import ./rules { are_distinct }
+import ./wires { PortId, Side, Wire }
 
-// Returns the wires that a press on a port puts in the user's hand.
+// A press on a port starts a new wire. If the port has no room for one, it picks up the newest.
 pub fn grab_port(circuit: Circuit, id: PortId) -> Bundle {
   claim result.is_from(circuit)
 
-  rule = circuit.rules.ports.get(id) else panic("the circuit and the layout have the same ports")
-  Bundle.new_wire(id, rule.side.opposite())
+  side = side_of(circuit, id)
+  plugged = circuit.wires.filter(wire => wire.end(side) == id)
+  if plugged.last() is some(newest) and not circuit.rules.can_hold(id, plugged.size + 1) {
+    return Bundle.lift([newest], side)
+  }
+
+  Bundle.new_wire(id, side.opposite())
+}
+
+// Picks up all of a port's wires, or starts a new one if it has none.
+pub fn grab_bundle(circuit: Circuit, id: PortId) -> Bundle {
+  claim result.is_from(circuit)
+  claim every wire in circuit.wires { result.lifted.has(wire) == wire.touches(id) }
+
+  side = side_of(circuit, id)
+  plugged = circuit.wires.filter(wire => wire.end(side) == id)
+  if plugged.is_empty() { return Bundle.new_wire(id, side.opposite()) }
+  prove are_distinct(plugged)
+  Bundle.lift(plugged, side)
+}
+
+// Picks up a wire by the end that's nearer to the pointer.
+pub fn grab_wire(layout: Layout, wire: Wire, at: Point) -> Bundle {
+  curve = layout.curve(wire)
+  Bundle.lift(
+    [wire],
+    if distance(at, curve.start) < distance(at, curve.end) { :output } else { :input },
+  )
+}
+
+fn side_of(circuit: Circuit, id: PortId) -> Side {
+  circuit.rules.ports.get(id)?.side else panic("the circuit and the layout have the same ports")
 }
 
 pub fn preview(pull: Pull, layout: Layout, pointer: Point, tolerances: Tolerances) -> Preview {
-  claim match result.target {
-    some(id) => identical(result.outcome, drop_on(pull, id))
-    none => result.outcome is :abandoned
+  target = find_target(pull, layout, pointer, tolerances)
+  end = if target is some(id) and pull.lit.has(id) { layout.center(id) } else { pointer }
+  Preview {
+    outcome: if target is some(id) { drop_on(pull, id) } else { :abandoned },
+    loose: loose_curves(pull.bundle, layout, end),
+    lifted: pull.bundle.lifted,
+    target,
   }
-
-  id = target(pull, layout, pointer, tolerances)
-    else return Preview { outcome: :abandoned, loose: loose_curves(pull.bundle, layout, pointer) }
-
-  end = if pull.lit.has(id) { layout.center(id) } else { pointer }
-  Preview { outcome: drop_on(pull, id), loose: loose_curves(pull.bundle, layout, end), target: id }
 }
 
-pub fn drop_on(pull: Pull, id: PortId) -> Outcome {
+fn drop_on(pull: Pull, id: PortId) -> Outcome {
   if pull.refusal(id) is some(reason) { return :refused(reason) }
-  :connected(pull.bundle.batch_to(id))
+  batch = pull.bundle.batch_to(id)
+  if batch.added == batch.removed { :put_back } else { :connected(batch) }
 }
 
 // A port that the pointer is on is the target even if it's dark, or a drop there would be accepted
 // by a lit neighbor. Boxes hide no ports here, since each lit port has to take a drop.
-fn target(pull: Pull, layout: Layout, pointer: Point, tolerances: Tolerances) -> PortId? {
+fn find_target(pull: Pull, layout: Layout, pointer: Point, tolerances: Tolerances) -> PortId? {
   lit = layout.nearest_port(
     pointer,
     max(tolerances.snap_radius, tolerances.port_radius),

@@ -1,5 +1,5 @@
 // A small sound patch for the tests, which use the package as a caller would.
-import wiring { BoxSpec, Editor, Outcome, Point, PortId, PortSpec, Wire, point }
+import wiring { BoxSpec, Editor, Outcome, Point, PortId, PortSpec, Tool, Wire, point }
 
 // Reads a name such as "a.out".
 pub fn id(name: Str) -> PortId {
@@ -45,12 +45,12 @@ pub fn at(name: Str) -> Point {
 }
 
 // Presses at one point and moves to another, without letting go.
-pub fn hold(edit editor: Editor, from: Point, to: Point) {
-  _ = editor.handle(:press(from))
+pub fn hold(edit editor: Editor, from: Point, to: Point, tool: Tool = :grab) {
+  _ = editor.handle(:press(from, tool))
   _ = editor.handle(:move(to))
 }
 
-pub fn drag(edit editor: Editor, from: Point, to: Point) -> Outcome {
-  hold(edit editor, from, to)
+pub fn drag(edit editor: Editor, from: Point, to: Point, tool: Tool = :grab) -> Outcome {
+  hold(edit editor, from, to, tool)
   editor.handle(:release(to))
 }

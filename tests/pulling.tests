@@ -57,7 +57,7 @@ test "a pull is abandoned by a drop on nothing, a cancel or a second press" {
   var editor = editor_with([])
   hold(edit editor, at("a.out"), at("b.in"))
   nowhere = point(250.0, 200.0)
-  expect editor.handle(each(:release(nowhere), :cancel, :press(nowhere))) == :abandoned
+  expect editor.handle(each(:release(nowhere), :cancel, :press(nowhere, :grab))) == :abandoned
   expect editor.handle(:release(at("b.in"))) == :nothing
   expect editor.wires().is_empty()
 }
@@ -73,6 +73,6 @@ test "a point that can't be measured leaves the gesture going" {
   var editor = editor_with([])
   hold(edit editor, at("a.out"), at("b.in"))
   bad = point(0.0 / 0.0, 0.0)
-  expect editor.handle(each(:press(bad), :move(bad), :release(bad))) fails BadPoint {}
+  expect editor.handle(each(:press(bad, :grab), :move(bad), :release(bad))) fails BadPoint {}
   expect editor.preview().outcome is :connected(_)
 }

@@ -1,0 +1,70 @@
+import wiring { Batch, Refusal, point }
+import ./patch { at, drag, editor_with, hold, id, wire }
+
+test "a press on a full port picks up its newest wire" {
+  (older, newer) = (wire("a.level", "b.gain"), wire("a.level", "c.gain"))
+  var editor = editor_with([older, newer])
+  expect drag(edit editor, at("a.level"), at("d.level"))
+    == :connected(Batch { removed: [newer], added: [wire("d.level", "c.gain")] })
+  expect editor.wires() == [older, wire("d.level", "c.gain")]
+}
+
+test "a press on a port with room starts another wire" {
+  var editor = editor_with([wire("a.out", "b.in")])
+  expect drag(edit editor, at("a.out"), at("c.in")).batch()
+    == Batch { added: [wire("a.out", "c.in")] }
+}
+
+test "a press on a wire picks up its nearer end" {
+  var editor = editor_with([wire("a.out", "b.in")])
+  (x, to, moved) =
+    each((150.0, "d.out", wire("d.out", "b.in")), (350.0, "e.in", wire("a.out", "e.in")))
+  _ = drag(edit editor, point(x, 20.0), at(to))
+  expect editor.wires() == [moved]
+}
+
+test "a rewire that comes to nothing leaves the wires as they were, in order" {
+  wires = [wire("a.out", "b.in"), wire("b.out", "c.in")]
+  var editor = editor_with(wires)
+  hold(edit editor, at("b.in"), at("e.in"))
+  expect editor.preview().lifted == [wires[0]] and editor.is_lit(id("b.in"))
+
+  match each(0..4) {
+    0 => expect editor.handle(:cancel) == :abandoned
+    1 => expect editor.handle(:release(point(250.0, 200.0))) == :abandoned
+    2 => expect editor.handle(:release(at("c.in"))) == :refused(:over_limit(id("c.in")))
+    else => expect editor.handle(:release(at("b.in"))) == :put_back
+  }
+
+  expect editor.wires() == wires
+}
+
+test "a bundle moves from one output to another in one batch" {
+  wires = [wire("a.out", "b.in"), wire("a.out", "c.mix")]
+  var editor = editor_with(wires)
+  hold(edit editor, at("a.out"), at("d.out"), :bundle)
+  expect editor.preview().loose.map(curve => curve.start) == [at("d.out"), at("d.out")]
+
+  added = [wire("d.out", "b.in"), wire("d.out", "c.mix")]
+  expect editor.handle(:release(at("d.out"))) == :connected(Batch { removed: wires, added })
+  expect editor.wires() == added
+}
+
+test "a bundle stays where it is if any one of its wires can't move" {
+  wires = [wire("a.level", "c.mix"), wire("b.out", "c.mix"), wire("b.out", "e.mix")]
+  var editor = editor_with(wires)
+  (to, reason) = each(
+    ("d.gain", Refusal.incompatible("audio", "number")),
+    ("d.in", Refusal.over_limit(id("d.in"))),
+    ("e.mix", Refusal.already_wired(wires[2])),
+    ("b.mix", Refusal.makes_loop("b")),
+  )
+
+  expect drag(edit editor, at("c.mix"), at(to), :bundle) == :refused(reason)
+  expect editor.wires() == wires
+}
+
+test "the bundle tool starts a new wire at a port that has none" {
+  var editor = editor_with([])
+  expect drag(edit editor, at("a.out"), at("b.in"), :bundle) is :connected(_)
+}
