@@ -24,6 +24,7 @@ pub type Tolerances = layouts.Tolerances
 // What it's told.
 pub type Outcome = outcomes.Outcome
 pub type Preview = outcomes.Preview
+pub type Move = outcomes.Move
 pub type Batch = wire_types.Batch
 pub type Curve = geometry.Curve
 pub type Hit = layouts.Hit
@@ -150,7 +151,9 @@ pub fn Editor.refusal_at(self, id: PortId) -> Refusal? { (try @gesture?.pull()).
 pub fn Editor.is_busy(self) -> Bool { @gesture is not none }
 
 fn Editor.move_to(edit self, at: Point) {
-  if edit @gesture is some(gesture) and gesture.pointer != at { gesture.move_to(at, @tolerances) }
+  if edit @gesture is some(gesture) and gesture.pointer != at {
+    gesture.move_to(edit @layout, at, @tolerances)
+  }
 }
 
 fn Editor.finish(edit self) -> Outcome {
@@ -161,7 +164,9 @@ fn Editor.finish(edit self) -> Outcome {
 }
 
 fn Editor.abandon(edit self) -> Outcome {
-  if @gesture.take() is none { :nothing } else { :abandoned }
+  gesture = @gesture.take() else return :nothing
+  gesture.abandon(edit @layout)
+  :abandoned
 }
 
 fn Event.point(self) -> Point? {

@@ -1,19 +1,19 @@
 // A gesture runs from a press to a release. It reads the wires, and never changes them.
 import ./circuit { Circuit }
-import ./geometry { Point, distance }
+import ./geometry { Point, distance, is_measurable }
 import ./layout { Layout, Tolerances }
-import ./outcome { Preview }
+import ./outcome { Move, Preview }
 import ./pull { Pull }
 import ./pulling
 
 // What a press is for. The caller chooses, as by a modifier key or a toolbar.
 pub type Tool =
-  // Pulls a wire from a port, or picks one up.
+  // Pulls a wire from a port, picks one up, or drags a box.
   | grab
   // The same, but at a port it picks up all of the wires.
   | bundle
 
-pub type Action = pulling(Pull)
+pub type Action = pulling(Pull) | carrying(Move)
 
 pub type Gesture {
   pub readonly action: Action,
@@ -37,15 +37,36 @@ pub fn Gesture.begin(
     :socket(id) if tool == :bundle => :pulling(Pull.new(circuit, pulling.grab_bundle(circuit, id)))
     :socket(id) => :pulling(Pull.new(circuit, pulling.grab_port(circuit, id)))
     :wire(wire) => :pulling(Pull.new(circuit, pulling.grab_wire(layout, wire, at)))
-    :box(_) => return none
+    :box(box) => {
+      corner = layout.boxes[box].corner
+      :carrying(Move { box, from: corner, to: corner })
+    }
   }
 
   Gesture { action, pressed_at: at, pointer: at }
 }
 
-pub fn Gesture.move_to(edit self, at: Point, tolerances: Tolerances) {
+// A box moves in the layout as it's dragged, so that its ports and wires follow.
+pub fn Gesture.move_to(edit self, edit layout: Layout, at: Point, tolerances: Tolerances) {
   @pointer = at
   if distance(at, @pressed_at) > tolerances.drag_distance { @is_dragging = true }
+  if not @is_dragging { return }
+
+  match edit @action {
+    :pulling(_) => {}
+    :carrying(move) => {
+      corner = move.from + (at - @pressed_at)
+
+      // A box stops at the edge of what can be measured, so that it can always be loaded again.
+      if is_measurable(corner) { move.to = corner }
+      layout.place(move.box, move.to)
+    }
+  }
+}
+
+// Undoes what the gesture has done to the layout.
+pub fn Gesture.abandon(self, edit layout: Layout) {
+  if @action is :carrying(move) { layout.place(move.box, move.from) }
 }
 
 pub fn Gesture.preview(self, circuit: Circuit, layout: Layout, tolerances: Tolerances) -> Preview {
@@ -54,6 +75,7 @@ pub fn Gesture.preview(self, circuit: Circuit, layout: Layout, tolerances: Toler
   if not @is_dragging { return Preview { outcome: :abandoned } }
   match @action {
     :pulling(pull) => pulling.preview(pull, layout, @pointer, tolerances)
+    :carrying(move) => Preview { outcome: :moved(move) }
   }
 }
 
@@ -66,5 +88,6 @@ pub fn Gesture.pull(self) -> read Pull? {
 pub spec fn Gesture.is_right_for(self, circuit: Circuit) -> Bool {
   match @action {
     :pulling(pull) => pull.is_right_for(circuit)
+    :carrying(_) => true
   }
 }

@@ -31,6 +31,8 @@ pub fn Layout.new(boxes: [BoxSpec], shape: WireShape) -> Layout fails BoxError {
   Layout { boxes: by_id, shape }
 }
 
+pub fn Layout.place(edit self, box: Str, corner: Point) { @boxes[box].corner = corner }
+
 pub fn Layout.position(self, id: PortId) -> Point? {
   box = try @boxes.get(id.box)
   socket = try box.ports.first_where(socket => socket.name == id.name)

@@ -1,6 +1,9 @@
 // What the caller is told about a gesture, while it goes on and when it ends.
-import ./geometry { Curve }
+import ./geometry { Curve, Point }
 import ./wires { Batch, PortId, Refusal, Wire }
+
+// Where a box's corner was, and where it is now.
+pub data Move { box: Text, from: Point, to: Point }
 
 pub type Outcome =
   // No gesture ended.
@@ -13,12 +16,14 @@ pub type Outcome =
   | connected(Batch)
   // The wires in hand were dropped on the port that they came from, which is lit too.
   | put_back
+  // A box was dragged.
+  | moved(Move)
 
 // The changes to the wires, which the editor has already made. It's empty if there were none.
 pub fn Outcome.batch(self) -> Batch {
   match self {
     :connected(batch) => batch
-    :nothing | :abandoned | :refused(_) | :put_back => Batch {}
+    :nothing | :abandoned | :refused(_) | :put_back | :moved(_) => Batch {}
   }
 }
 
