@@ -8,6 +8,7 @@ import ./core/geometry
 import ./core/gesture as gestures { Gesture }
 import ./core/layout as layouts { Layout }
 import ./core/outcome as outcomes
+import ./core/splice { is_splice }
 import ./core/wires as wire_types
 
 // What the caller describes.
@@ -100,6 +101,8 @@ pub fn Editor.handle(edit self, event: Event) -> Outcome fails BadPoint {
   claim if succeeds { @wires() == changed((old self).wires(), result.batch()) }
   claim if event is not :release(_) { @wires() == (old self).wires() }
   claim identical(@circuit.rules, old @circuit.rules)
+
+  claim if succeeds and result is :spliced(move, batch) { is_splice(batch, move.box) }
 
   // A release where the pointer last was does what the preview showed.
   claim if succeeds

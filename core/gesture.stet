@@ -5,18 +5,22 @@ import ./layout { Layout, Tolerances }
 import ./outcome { Move, Preview }
 import ./pull { Pull }
 import ./pulling
+import ./splice
 
 // What a press is for. The caller chooses, as by a modifier key or a toolbar.
 pub type Tool =
-  // Pulls a wire from a port, picks one up, or drags a box.
+  // Pulls a wire from a port, picks one up, or drags a box and splices it in.
   | grab
   // The same, but at a port it picks up all of the wires.
   | bundle
+  // The same as `grab`, but a box is never spliced in.
+  | slide
 
 pub type Action = pulling(Pull) | carrying(Move)
 
 pub type Gesture {
   pub readonly action: Action,
+  tool: Tool,
   pressed_at: Point,
   pub readonly pointer: Point,
   // Until this is true the gesture is a click, so a shaky hand changes nothing.
@@ -43,7 +47,7 @@ pub fn Gesture.begin(
     }
   }
 
-  Gesture { action, pressed_at: at, pointer: at }
+  Gesture { action, tool, pressed_at: at, pointer: at }
 }
 
 // A box moves in the layout as it's dragged, so that its ports and wires follow.
@@ -75,7 +79,8 @@ pub fn Gesture.preview(self, circuit: Circuit, layout: Layout, tolerances: Toler
   if not @is_dragging { return Preview { outcome: :abandoned } }
   match @action {
     :pulling(pull) => pulling.preview(pull, layout, @pointer, tolerances)
-    :carrying(move) => Preview { outcome: :moved(move) }
+    :carrying(move) if @tool == :slide => Preview { outcome: :moved(move) }
+    :carrying(move) => splice.preview(circuit, layout, move)
   }
 }
 

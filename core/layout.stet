@@ -19,6 +19,7 @@ pub type Hit = socket(PortId) | box(Text) | wire(Wire)
 
 // The boxes are in drawing order, so a later one covers an earlier one.
 pub type Layout { pub readonly boxes: Map<Text, BoxSpec>, pub readonly shape: WireShape }
+  claim every id, box in @boxes { box.id == id }
 
 pub fn Layout.new(boxes: [BoxSpec], shape: WireShape) -> Layout fails BoxError {
   var by_id = Map<Text, BoxSpec>()

@@ -16,14 +16,19 @@ pub type Outcome =
   | connected(Batch)
   // The wires in hand were dropped on the port that they came from, which is lit too.
   | put_back
-  // A box was dragged.
+  // A box was dragged, and wasn't offered to any wire.
   | moved(Move)
+  // A box was dropped on a wire, which now runs through it.
+  | spliced(Move, Batch)
+  // A box was dropped on a wire that can't run through it. The box moved, and the wire is as it
+  // was.
+  | not_spliced(Move, Refusal)
 
 // The changes to the wires, which the editor has already made. It's empty if there were none.
 pub fn Outcome.batch(self) -> Batch {
   match self {
-    :connected(batch) => batch
-    :nothing | :abandoned | :refused(_) | :put_back | :moved(_) => Batch {}
+    :connected(batch) | :spliced(_, batch) => batch
+    :nothing | :abandoned | :refused(_) | :put_back | :moved(_) | :not_spliced(_, _) => Batch {}
   }
 }
 

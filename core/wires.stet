@@ -21,6 +21,9 @@ pub type Refusal =
   | already_wired(Wire)
   // One of the boxes that would be on the loop.
   | makes_loop(Text)
+  // The box that was to be spliced in has no port on that side that could take the wire.
+  | no_input(Text)
+  | no_output(Text)
 
 pub fn Side.opposite(self) -> Side {
   if self == :input { :output } else { :input }
@@ -59,6 +62,8 @@ pub Refusal is Shown {
       :over_limit(id) => "{id} can't take that many wires"
       :already_wired(wire) => "{wire.from} is already wired to {wire.to}"
       :makes_loop(box) => "that would make a loop through {box}"
+      :no_input(box) => "{box} has no free input that fits"
+      :no_output(box) => "{box} has no free output that fits"
     }
   }
 }

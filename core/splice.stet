@@ -1,0 +1,81 @@
+// Finds the wire under a dragged box, and the ports that would carry it through the box.
+import ./boxes { BoxSpec }
+import ./circuit { Circuit }
+import ./layout { Layout }
+import ./outcome { Move, Preview }
+import ./rules { Rules }
+import ./wires { Batch, PortId, Refusal, Side, Wire }
+
+pub fn preview(circuit: Circuit, layout: Layout, move: Move) -> Preview {
+  claim result.target is none and circuit.accepts(result.outcome.batch())
+  claim match result.outcome {
+    :spliced(moved, batch) => is_splice(batch, moved.box)
+    :moved(_) | :not_spliced(_, _) => true
+    else => false
+  }
+
+  box = layout.boxes[move.box]
+  wire = wire_under(circuit.wires, layout, box) else return Preview { outcome: :moved(move) }
+  batch = plan(circuit, box, wire) catch reason {
+    return Preview { outcome: :not_spliced(move, reason) }
+  }
+
+  Preview {
+    outcome: :spliced(move, batch),
+    loose: batch.added.map(added => layout.curve(added)),
+    lifted: [wire],
+  }
+}
+
+// Of the wires that touch a box and aren't its own, returns the one that's nearest to its center.
+fn wire_under(wires: [Wire], layout: Layout, box: BoxSpec) -> Wire? {
+  rect = box.rect()
+  touching = wires.filter(wire => {
+    wire.from.box != box.id and wire.to.box != box.id and layout.curve(wire).touches(rect)
+  })
+
+  layout.nearest_wire(touching, rect.center(), F64.infinity())
+}
+
+// The two ports can be chosen separately, since a loop doesn't depend on which ones it uses.
+fn plan(circuit: Circuit, box: BoxSpec, wire: Wire) -> Batch fails Refusal {
+  claim if succeeds { circuit.accepts(result) and is_splice(result, box.id) }
+
+  own = circuit.wires.filter(each => each.from.box == box.id or each.to.box == box.id)
+  input = choose_port(circuit.rules, own, box, :input, wire.from) else fail :no_input(box.id)
+  output = choose_port(circuit.rules, own, box, :output, wire.to) else fail :no_output(box.id)
+  batch = Batch {
+    removed: [wire],
+    added: [Wire { from: wire.from, to: input }, Wire { from: output, to: wire.to }],
+  }
+
+  if circuit.refusal(batch) is some(reason) { fail reason }
+  batch
+}
+
+// Returns the box's first port that can take a wire to `other`, preferring one of the same type.
+fn choose_port(rules: Rules, own: [Wire], box: BoxSpec, side: Side, other: PortId) -> PortId? {
+  claim if result is some(id) { id.box == box.id }
+
+  var first: PortId? = none
+  for socket in box.ports {
+    id = PortId { box: box.id, name: socket.name }
+    wire = Wire.between(side, id, other)
+    if rules.type_refusal(wire) is not none or own.has(wire) { continue }
+    if not rules.can_hold(id, own.count(each => each.touches(id)) + 1) { continue }
+    if socket.kind == rules.ports[other].kind { return id }
+    if first is none { first = id }
+  }
+
+  first
+}
+
+// One wire goes, and two take its place: from its output to the box, and from there to its input.
+pub spec fn is_splice(batch: Batch, box: Text) -> Bool {
+  batch.removed is [wire]
+    and batch.added is [before, after]
+    and before.from == wire.from
+    and before.to.box == box
+    and after.from.box == box
+    and after.to == wire.to
+}

@@ -1,0 +1,80 @@
+import wiring { Batch, BoxSpec, Editor, Move, Outcome, Refusal, Tool, point }
+import ./patch { boxes, drag, editor_with, effect, hold, id, wire }
+
+// Drops e midway between a and b.
+fn drop_e(edit editor: Editor, tool: Tool = :grab) -> Outcome {
+  drag(edit editor, point(450.0, 350.0), point(250.0, 50.0), tool)
+}
+
+fn e_move() -> Move {
+  Move { box: "e", from: point(400.0, 300.0), to: point(200.0, 0.0) }
+}
+
+test "a box that's dropped on a wire replaces it with two" {
+  var editor = editor_with([wire("a.out", "b.in")])
+  batch = Batch { removed: editor.wires(), added: [wire("a.out", "e.in"), wire("e.out", "b.in")] }
+  hold(edit editor, point(450.0, 350.0), point(250.0, 50.0))
+  expect editor.preview().lifted == batch.removed and editor.wires() == batch.removed
+  expect editor.preview().loose.map(curve => curve.end) == [point(200.0, 20.0), point(400.0, 20.0)]
+
+  expect editor.handle(:release(point(250.0, 50.0))) == :spliced(e_move(), batch)
+  expect editor.wires() == batch.added
+}
+
+test "ports of the wire's own types are preferred to earlier ones that would fit" {
+  var editor = editor_with([wire("a.level", "b.gain")])
+  expect drop_e(edit editor).batch().added == [wire("a.level", "e.gain"), wire("e.level", "b.gain")]
+}
+
+test "a port that's full, or has that wire already, is passed over" {
+  var editor = editor_with([wire("a.out", "b.mix"), wire("d.out", "e.in"), wire("e.out", "b.mix")])
+  expect drop_e(edit editor).batch().added == [wire("a.out", "e.mix"), wire("e.level", "b.mix")]
+}
+
+test "a box that can take only one half of the wire takes neither" {
+  full = effect("e", 400.0, 300.0)
+  (ports, reason) = each(
+    (
+      full.ports.filter(socket => socket.name != "out" and socket.name != "level"),
+      Refusal.no_output("e"),
+    ),
+    (
+      full.ports.filter(socket => socket.name != "in" and socket.name != "mix"),
+      Refusal.no_input("e"),
+    ),
+  )
+
+  wires = [wire("a.out", "b.in")]
+  var editor = Editor.new([boxes()[0], boxes()[1], BoxSpec { ..full, ports }], [], wires)
+  expect drop_e(edit editor) == :not_spliced(e_move(), reason)
+  expect editor.wires() == wires and editor.position(id("e.gain")) == point(200.0, 80.0)
+}
+
+test "a splice that would close a loop changes no wires" {
+  wires = [wire("a.out", "b.in"), each(wire("b.out", "e.mix"), wire("e.out", "a.in"))]
+  var editor = editor_with(wires)
+  expect drop_e(edit editor) is :not_spliced(_, :makes_loop(_))
+  expect editor.wires() == wires
+}
+
+test "of two wires under a box, the one nearer its center is spliced" {
+  var editor = editor_with([wire("a.out", "b.in"), wire("a.level", "b.gain")])
+  (y, spliced) = each((45.0, editor.wires()[0]), (55.0, editor.wires()[1]))
+  expect drag(edit editor, point(450.0, 350.0), point(250.0, y)).batch().removed == [spliced]
+}
+
+test "a box has to touch the wire when it's dropped" {
+  var editor = editor_with([wire("a.out", "b.in")])
+  hold(edit editor, point(450.0, 350.0), point(250.0, 70.0))
+  expect editor.preview().outcome is :spliced(_, _)
+  expect editor.handle(:release(point(250.0, 71.0))) is :moved(_)
+}
+
+test "a box isn't spliced into its own wire, or by a slide or a click" {
+  var editor = editor_with([wire("a.out", "e.in")])
+  expect drop_e(edit editor) == :moved(e_move())
+
+  editor = editor_with([wire("a.out", "b.in")])
+  expect drop_e(edit editor, :slide) == :moved(e_move())
+  expect drag(edit editor, point(250.0, 50.0), point(251.0, 50.0)) == :abandoned
+}
