@@ -155,7 +155,7 @@ pub fn Editor.is_busy(self) -> Bool { @gesture is not none }
 
 fn Editor.move_to(edit self, at: Point) {
   if edit @gesture is some(gesture) and gesture.pointer != at {
-    gesture.move_to(edit @layout, at, @tolerances)
+    gesture.move_to(edit @layout, @circuit.wires, at, @tolerances)
   }
 }
 

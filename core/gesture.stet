@@ -1,11 +1,13 @@
 // A gesture runs from a press to a release. It reads the wires, and never changes them.
 import ./circuit { Circuit }
 import ./geometry { Point, distance, is_measurable }
+import ./knife { Stroke }
 import ./layout { Layout, Tolerances }
 import ./outcome { Move, Preview }
 import ./pull { Pull }
 import ./pulling
 import ./splice
+import ./wires { Wire }
 
 // What a press is for. The caller chooses, as by a modifier key or a toolbar.
 pub type Tool =
@@ -15,8 +17,10 @@ pub type Tool =
   | bundle
   // The same as `grab`, but a box is never spliced in.
   | slide
+  // Cuts wires, wherever the press is.
+  | knife
 
-pub type Action = pulling(Pull) | carrying(Move)
+pub type Action = pulling(Pull) | carrying(Move) | cutting(Stroke)
 
 pub type Gesture {
   pub readonly action: Action,
@@ -37,6 +41,10 @@ pub fn Gesture.begin(
 ) -> Gesture? {
   claim if result is some(gesture) { gesture.is_right_for(circuit) }
 
+  if tool == :knife {
+    return Gesture { action: :cutting(Stroke.new(at)), tool, pressed_at: at, pointer: at }
+  }
+
   action: Action = match try layout.hit(circuit.wires, at, tolerances) {
     :socket(id) if tool == :bundle => :pulling(Pull.new(circuit, pulling.grab_bundle(circuit, id)))
     :socket(id) => :pulling(Pull.new(circuit, pulling.grab_port(circuit, id)))
@@ -51,14 +59,20 @@ pub fn Gesture.begin(
 }
 
 // A box moves in the layout as it's dragged, so that its ports and wires follow.
-pub fn Gesture.move_to(edit self, edit layout: Layout, at: Point, tolerances: Tolerances) {
+pub fn Gesture.move_to(
+  edit self,
+  edit layout: Layout,
+  wires: [Wire],
+  at: Point,
+  tolerances: Tolerances,
+) {
   @pointer = at
   if distance(at, @pressed_at) > tolerances.drag_distance { @is_dragging = true }
-  if not @is_dragging { return }
 
   match edit @action {
     :pulling(_) => {}
-    :carrying(move) => {
+    :cutting(stroke) => stroke.extend(wires, layout, at)
+    :carrying(move) => if @is_dragging {
       corner = move.from + (at - @pressed_at)
 
       // A box stops at the edge of what can be measured, so that it can always be loaded again.
@@ -81,6 +95,7 @@ pub fn Gesture.preview(self, circuit: Circuit, layout: Layout, tolerances: Toler
     :pulling(pull) => pulling.preview(pull, layout, @pointer, tolerances)
     :carrying(move) if @tool == :slide => Preview { outcome: :moved(move) }
     :carrying(move) => splice.preview(circuit, layout, move)
+    :cutting(stroke) => stroke.preview(circuit)
   }
 }
 
@@ -93,6 +108,6 @@ pub fn Gesture.pull(self) -> read Pull? {
 pub spec fn Gesture.is_right_for(self, circuit: Circuit) -> Bool {
   match @action {
     :pulling(pull) => pull.is_right_for(circuit)
-    :carrying(_) => true
+    :carrying(_) | :cutting(_) => true
   }
 }

@@ -23,11 +23,13 @@ pub type Outcome =
   // A box was dropped on a wire that can't run through it. The box moved, and the wire is as it
   // was.
   | not_spliced(Move, Refusal)
+  // A stroke crossed at least one wire.
+  | cut(Batch)
 
 // The changes to the wires, which the editor has already made. It's empty if there were none.
 pub fn Outcome.batch(self) -> Batch {
   match self {
-    :connected(batch) | :spliced(_, batch) => batch
+    :connected(batch) | :spliced(_, batch) | :cut(batch) => batch
     :nothing | :abandoned | :refused(_) | :put_back | :moved(_) | :not_spliced(_, _) => Batch {}
   }
 }
@@ -42,6 +44,8 @@ pub data Preview {
   lifted: List<Wire> = [],
   // The port that the loose wires would be dropped on, whether or not it's lit.
   target: PortId? = none,
+  // The path of the knife so far.
+  stroke: List<Point> = [],
 }
 
 pub spec fn Outcome.is_accepted_drop(self) -> Bool { self is :connected(_) | :put_back }
