@@ -3,11 +3,12 @@
 pub module
 
 import ./core/boxes as box_specs
-import ./core/circuit { Circuit, changed }
+import ./core/circuit { Circuit, changed, without }
 import ./core/geometry
 import ./core/gesture as gestures { Gesture }
 import ./core/layout as layouts { Layout }
 import ./core/outcome as outcomes
+import ./core/rules { Rules }
 import ./core/splice { is_splice }
 import ./core/wires as wire_types
 
@@ -152,6 +153,74 @@ pub fn Editor.refusal_at(self, id: PortId) -> Refusal? { (try @gesture?.pull()).
 
 // Whether a press has begun a gesture. If it hasn't, the caller is free to pan or select instead.
 pub fn Editor.is_busy(self) -> Bool { @gesture is not none }
+
+// Makes changes that didn't come from the pointer, such as an undo, under the same rules. Like
+// `put_box` and `remove_box`, it abandons any gesture if it succeeds, and changes nothing if it
+// fails.
+pub fn Editor.apply(edit self, batch: Batch) fails Refusal {
+  claim succeeds == (old @circuit).accepts(batch)
+  claim if succeeds {
+    @wires() == changed((old self).wires(), batch)
+  } else {
+    identical(self, old self)
+  }
+
+  if @circuit.refusal(batch) is some(reason) { fail reason }
+  _ = @abandon()
+  @circuit.commit(batch)
+}
+
+// Adds a box, or replaces the one that has its id. It fails if a wire would then break a rule. Each
+// call checks the whole patch, so load a large one with `Editor.new`.
+pub fn Editor.put_box(edit self, box: BoxSpec) fails BoxError | Refusal {
+  claim @wires() == (old self).wires()
+  claim if fails { identical(self, old self) }
+
+  if not box_specs.is_well_formed(box) { fail BoxError.bad_geometry(box.id) }
+  circuit = Circuit.new(@rules_for(@boxes_except(box.id) + [box]), @circuit.wires)
+  _ = @abandon()
+  @circuit = circuit
+  @layout.put(box)
+}
+
+// Removes a box and its wires, and returns the batch that removed those.
+pub fn Editor.remove_box(edit self, id: Str) -> Batch fails BoxError {
+  claim fails == not (old self).boxes().has(id)
+  claim if succeeds {
+    @wires() == changed((old self).wires(), result)
+  } else {
+    identical(self, old self)
+  }
+
+  if not @boxes().has(id) { fail :no_such_box(id) }
+  removed = @circuit.wires.filter(wire => wire.touches_box(id))
+  circuit = Circuit.new(@rules_for(@boxes_except(id)), without(@circuit.wires, removed)) catch _ {
+    panic("removing a box with its wires breaks no rule")
+  }
+
+  _ = @abandon()
+  @circuit = circuit
+  @layout.remove(id)
+  Batch { removed }
+}
+
+// Moves a box's corner, and splices nothing. A gesture carries on, unless it's a drag of that box.
+pub fn Editor.move_box(edit self, id: Str, corner: Point) fails BoxError {
+  claim @wires() == (old self).wires()
+
+  if not @boxes().has(id) { fail :no_such_box(id) }
+  if not geometry.is_measurable(corner) { fail :bad_geometry(id) }
+  if @gesture is some(gesture) and gesture.is_carrying(id) { _ = @abandon() }
+  @layout.place(id, corner)
+}
+
+fn Editor.boxes_except(self, id: Str) -> List<BoxSpec> {
+  @boxes().values().filter(box => box.id != id)
+}
+
+fn Editor.rules_for(self, boxes: [BoxSpec]) -> Rules fails BoxError {
+  box_specs.rules_of(boxes, @circuit.rules.compatible.keys())
+}
 
 fn Editor.move_to(edit self, at: Point) {
   if edit @gesture is some(gesture) and gesture.pointer != at {

@@ -52,12 +52,12 @@ pub fn PortSpec.output(name: Str, kind: Str, offset: Point, limit: Size? = none)
 
 internal fn BoxSpec.rect(self) -> Rect { Rect { low: @corner, high: @corner + @size } }
 
-internal fn BoxSpec.is_well_formed(self) -> Bool {
-  is_measurable(@corner)
-    and is_measurable(@size)
-    and @size.x >= 0.0
-    and @size.y >= 0.0
-    and @ports.all(socket => is_measurable(socket.offset))
+pub fn is_well_formed(box: BoxSpec) -> Bool {
+  is_measurable(box.corner)
+    and is_measurable(box.size)
+    and box.size.x >= 0.0
+    and box.size.y >= 0.0
+    and box.ports.all(socket => is_measurable(socket.offset))
 }
 
 pub fn rules_of(boxes: [BoxSpec], compatible: [(Text, Text)]) -> Rules fails BoxError {

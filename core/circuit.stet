@@ -27,17 +27,7 @@ pub fn Circuit.refusal(self, batch: Batch) -> Refusal? {
   @rules.refusal(without(@wires, batch.removed) + batch.added)
 }
 
-// Makes all of a batch's changes, or none of them.
-pub fn Circuit.apply(edit self, batch: Batch) fails Refusal {
-  claim succeeds == (old self).accepts(batch)
-  claim @wires == if succeeds { changed(old @wires, batch) } else { old @wires }
-  claim identical(@rules, old @rules)
-
-  if @refusal(batch) is some(reason) { fail reason }
-  @commit(batch)
-}
-
-// Like `apply`, for a batch that has been judged already.
+// Makes the changes of a batch that has been judged already.
 pub fn Circuit.commit(edit self, batch: Batch) {
   proved require @accepts(batch)
 

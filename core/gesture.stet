@@ -99,6 +99,10 @@ pub fn Gesture.preview(self, circuit: Circuit, layout: Layout, tolerances: Toler
   }
 }
 
+pub fn Gesture.is_carrying(self, box: Str) -> Bool {
+  @action is :carrying(move) and move.box == box
+}
+
 // The wires in the user's hand, if there are any.
 pub fn Gesture.pull(self) -> read Pull? {
   if @is_dragging and @action is :pulling(pull) { pull } else { none }

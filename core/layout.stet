@@ -1,5 +1,5 @@
 // Where the boxes, ports and wires are, and which of them is at a point.
-import ./boxes { BoxError, BoxSpec }
+import ./boxes { BoxError, BoxSpec, is_well_formed }
 import ./geometry { Curve, Point, WireShape, distance }
 import ./wires { PortId, Wire }
 
@@ -25,12 +25,17 @@ pub fn Layout.new(boxes: [BoxSpec], shape: WireShape) -> Layout fails BoxError {
   var by_id = Map<Text, BoxSpec>()
   for box in boxes {
     if by_id.has(box.id) { fail :repeated_box(box.id) }
-    if not box.is_well_formed() { fail :bad_geometry(box.id) }
+    if not is_well_formed(box) { fail :bad_geometry(box.id) }
     by_id[box.id] = box
   }
 
   Layout { boxes: by_id, shape }
 }
+
+// A new box goes on top, and one that replaces another takes its layer.
+pub fn Layout.put(edit self, box: BoxSpec) { @boxes[box.id] = box }
+
+pub fn Layout.remove(edit self, box: Str) { @boxes.retain((id, _) => id != box) }
 
 pub fn Layout.place(edit self, box: Str, corner: Point) { @boxes[box].corner = corner }
 

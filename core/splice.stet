@@ -30,9 +30,7 @@ pub fn preview(circuit: Circuit, layout: Layout, move: Move) -> Preview {
 // Of the wires that touch a box and aren't its own, returns the one that's nearest to its center.
 fn wire_under(wires: [Wire], layout: Layout, box: BoxSpec) -> Wire? {
   rect = box.rect()
-  touching = wires.filter(wire => {
-    wire.from.box != box.id and wire.to.box != box.id and layout.curve(wire).touches(rect)
-  })
+  touching = wires.filter(wire => not wire.touches_box(box.id) and layout.curve(wire).touches(rect))
 
   layout.nearest_wire(touching, rect.center(), F64.infinity())
 }
@@ -41,7 +39,7 @@ fn wire_under(wires: [Wire], layout: Layout, box: BoxSpec) -> Wire? {
 fn plan(circuit: Circuit, box: BoxSpec, wire: Wire) -> Batch fails Refusal {
   claim if succeeds { circuit.accepts(result) and is_splice(result, box.id) }
 
-  own = circuit.wires.filter(each => each.from.box == box.id or each.to.box == box.id)
+  own = circuit.wires.filter(each => each.touches_box(box.id))
   input = choose_port(circuit.rules, own, box, :input, wire.from) else fail :no_input(box.id)
   output = choose_port(circuit.rules, own, box, :output, wire.to) else fail :no_output(box.id)
   batch = Batch {

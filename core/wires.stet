@@ -40,6 +40,8 @@ internal fn Wire.end(self, side: Side) -> read PortId {
 
 pub fn Wire.touches(self, id: PortId) -> Bool { @from == id or @to == id }
 
+pub fn Wire.touches_box(self, box: Str) -> Bool { @from.box == box or @to.box == box }
+
 // Returns the batch that undoes this one.
 pub fn Batch.inverse(self) -> Batch { Batch { removed: @added, added: @removed } }
 
