@@ -1,0 +1,226 @@
+// Plays random sessions, and compares each gesture with a slow model of the spec that calls none of
+// the package's logic. Wires are straight here, and core/geometry.tests covers curves.
+import random
+import wiring { Batch, BoxSpec, Editor, Outcome, Point, PortId, PortSpec, Side, Wire, point }
+import ./patch { hold }
+
+const kinds: List<Text> = ["red", "green", "blue"]
+const limits: List<Size?> = [0, 1, 1, 2, 3, none, none, none]
+
+data Model { boxes: List<BoxSpec>, compatible: List<(Text, Text)>, wires: List<Wire> = [] }
+
+// Every port, with where it is.
+fn Model.ports(self) -> List<(PortId, PortSpec, Point)> {
+  @boxes.flat_map(box => box.ports.map(socket => {
+    (PortId { box: box.id, name: socket.name }, socket, box.corner + socket.offset)
+  }))
+}
+
+fn Model.find(self, id: PortId) -> (PortSpec, Point) {
+  box = @boxes.first_where(box => box.id == id.box) else panic("no such box")
+  socket = box.ports.first_where(socket => socket.name == id.name) else panic("no such port")
+  (socket, box.corner + socket.offset)
+}
+
+fn Model.after(self, batch: Batch) -> List<Wire> {
+  @wires.filter(wire => not batch.removed.has(wire)) + batch.added
+}
+
+fn Model.accepts(self, batch: Batch) -> Bool {
+  wires = @after(batch)
+  for wire in wires {
+    (from, to) = (@find(wire.from).0, @find(wire.to).0)
+    if from.side != :output or to.side != :input { return false }
+    if from.kind != to.kind and not @compatible.has((from.kind, to.kind)) { return false }
+    if wires.count(other => other == wire) > 1 { return false }
+    if from.limit is some(limit) and wires.count(other => other.from == wire.from) > limit {
+      return false
+    }
+
+    if to.limit is some(limit) and wires.count(other => other.to == wire.to) > limit {
+      return false
+    }
+  }
+
+  not @boxes.any(box => @comes_back(wires, [box.id]))
+}
+
+// Whether a path can be continued to its first box, with no box on it that allows loops.
+fn Model.comes_back(self, wires: [Wire], path: [Text]) -> Bool {
+  last = path[path.size - 1]
+  if @boxes.any(box => box.id == last and box.allows_loops) { return false }
+  wires.any(
+    wire => wire.from.box == last
+      and (wire.to.box == path[0]
+        or (not path.has(wire.to.box) and @comes_back(wires, (copy path) + [wire.to.box])))
+  )
+}
+
+// Whether a wire's straight line crosses the line from a to b.
+fn Model.crosses(self, wire: Wire, a: Point, b: Point) -> Bool {
+  (from, to) = (@find(wire.from).1, @find(wire.to).1)
+  divisor = (to.x - from.x) * (b.y - a.y) - (to.y - from.y) * (b.x - a.x)
+  along_wire = ((a.x - from.x) * (b.y - a.y) - (a.y - from.y) * (b.x - a.x)) / divisor
+  along_line = ((a.x - from.x) * (to.y - from.y) - (a.y - from.y) * (to.x - from.x)) / divisor
+  0.0 <= along_wire <= 1.0 and 0.0 <= along_line <= 1.0
+}
+
+type Session { rng: random.Rng, model: Model, editor: Editor, seen: Set<Text> = Set() }
+
+// The boxes start in a row, with their ports close enough to compete for a loose wire.
+fn Session.new(seed: u32) -> Session {
+  var rng = random.new(seed), model = Model { boxes: [], compatible: [] }
+  for from in kinds {
+    for to in kinds {
+      if rng.below(3) > 0 { model.compatible.push((from, to)) }
+    }
+  }
+
+  for column in 0..5 {
+    ports = List.filled_by(4, row => PortSpec {
+      name: "p{row}",
+      side: if row % 2 == 0 { :input } else { :output },
+      kind: kinds[rng.below(kinds.size)],
+      offset: point(F64(row % 2) * 80.0, 10.0 + F64(row / 2) * 12.0),
+      limit: limits[rng.below(limits.size)],
+    })
+
+    model.boxes.push(BoxSpec {
+      id: "box{column}",
+      corner: point(F64(column) * 200.0, rng.float() * 300.0),
+      size: point(80.0, 80.0),
+      ports,
+      allows_loops: rng.below(6) == 0,
+    })
+  }
+
+  editor = Editor.new(model.boxes, model.compatible, shape: :straight)
+  Session { rng, model, editor }
+}
+
+fn Session.play(edit self) {
+  for _ in 0..25 {
+    match @rng.below(8) {
+      0 => @cut()
+      1 | 2 => @drop_box()
+      else => @pull()
+    }
+
+    expect @editor.wires() == @model.wires and @model.accepts(Batch {})
+    expect @editor.boxes().values() == @model.boxes
+  }
+}
+
+// Picks up wires at a port, tries a drop on every port, and then ends the gesture one way or
+// another.
+fn Session.pull(edit self) {
+  ports = @model.ports()
+  (start, socket, at) = ports[@rng.below(ports.size)]
+  is_bundle = @rng.below(3) == 0
+  plugged = @model.wires.filter(wire => wire.from == start or wire.to == start)
+  lifted = if is_bundle {
+    plugged
+  } else if socket.limit == plugged.size {
+    copy plugged.last_items(1)
+  } else {
+    []
+  }
+
+  hold(edit @editor, at, point(-500.0, -500.0), if is_bundle { :bundle } else { :grab })
+  expect @editor.preview().lifted == lifted
+
+  var accepted = List<(Point, Batch)>()
+  for (id, _, position) in ports {
+    batch = Batch { removed: lifted, added: wires_to(id, start, socket.side, lifted) }
+    expect @editor.is_lit(id) == @model.accepts(batch)
+
+    var trial = copy @editor
+    outcome = trial.handle(:release(position))
+    if @model.accepts(batch) {
+      expect outcome == if id == start { Outcome.put_back } else { Outcome.connected(batch) }
+      if id != start { accepted.push((position, batch)) }
+    } else {
+      expect outcome is :refused(reason) and @editor.refusal_at(id) == reason
+      expect trial.wires() == @model.wires
+      if outcome is :refused(:makes_loop(_)) { @seen.add("loop") }
+    }
+  }
+
+  if @rng.below(6) > 0 and @rng.choice(accepted) is some((position, batch)) {
+    expect @editor.handle(:release(position)) == :connected(batch)
+    @model.wires = @model.after(batch)
+    @seen.add("lifted {min(lifted.size, 2)}")
+  } else {
+    expect @editor.handle(:cancel) == :abandoned
+  }
+}
+
+fn wires_to(id: PortId, start: PortId, side: Side, lifted: [Wire]) -> List<Wire> {
+  match (side, lifted.is_empty()) {
+    (:output, true) => [Wire { from: start, to: id }]
+    (:input, true) => [Wire { from: id, to: start }]
+    (:output, false) => lifted.map(wire => Wire { from: id, to: wire.to })
+    (:input, false) => lifted.map(wire => Wire { from: wire.from, to: id })
+  }
+}
+
+// Drops a box with its center on some other wire, and then returns it to its place.
+fn Session.drop_box(edit self) {
+  box = copy @model.boxes[@rng.below(@model.boxes.size)]
+  others = @model.wires.filter(wire => wire.from.box != box.id and wire.to.box != box.id)
+  wire = @rng.choice(others) else return
+  (from, to) = (@model.find(wire.from).1, @model.find(wire.to).1)
+  grip = box.corner + point(40.0, 40.0)
+  hold(edit @editor, grip, point(-500.0, -500.0))
+  outcome = @editor.handle(:release(from + (to - from).scale(0.1 + 0.8 * @rng.float())))
+  @editor.move_box(box.id, box.corner)
+
+  ids = box.ports.map(socket => PortId { box: box.id, name: socket.name })
+  splices = ids.flat_map(input => ids.map(output => Batch {
+    removed: [wire],
+    added: [Wire { from: wire.from, to: input }, Wire { from: output, to: wire.to }],
+  }))
+
+  possible = splices.filter(batch => @model.accepts(batch))
+  if possible.is_empty() {
+    expect outcome is :not_spliced(_, _)
+    @seen.add("not spliced")
+  } else {
+    expect outcome is :spliced(_, batch) and possible.has(batch)
+    @model.wires = @model.after(outcome.batch())
+    @seen.add("spliced")
+  }
+}
+
+fn Session.cut(edit self) {
+  points = List.filled_by(3, _ => point(@rng.float() * 900.0, @rng.float() * 400.0))
+  _ = @editor.handle(:press(points[0], :knife))
+  _ = @editor.handle(:move(points[1]))
+  outcome = @editor.handle(:release(points[2]))
+
+  removed = @model.wires.filter(wire => {
+    @model.crosses(wire, points[0], points[1]) or @model.crosses(wire, points[1], points[2])
+  })
+
+  expect outcome.batch() == Batch { removed }
+  @model.wires = @model.after(Batch { removed })
+  if not removed.is_empty() { @seen.add("cut") }
+}
+
+test "every gesture agrees with the model" (seed: u32) {
+  set_time_limit(120s)
+  var session = Session.new(seed)
+  session.play()
+}
+
+test "the sessions reach every kind of ending" {
+  var seen = Set<Text>()
+  for seed in 0..40 {
+    var session = Session.new(u32(seed))
+    session.play()
+    seen.add_all(session.seen)
+  }
+
+  expect seen.keys().sorted()
+    == ["cut", "lifted 0", "lifted 1", "lifted 2", "loop", "not spliced", "spliced"]
+}
