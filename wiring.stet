@@ -8,7 +8,6 @@ import ./core/geometry
 import ./core/gesture as gestures { Gesture }
 import ./core/layout as layouts { Layout }
 import ./core/outcome as outcomes
-import ./core/rules { Rules }
 import ./core/splice { is_splice }
 import ./core/wires as wire_types
 
@@ -57,6 +56,8 @@ pub type Editor {
   pub tolerances: Tolerances = Tolerances {},
 }
   claim if @gesture is some(gesture) { gesture.is_right_for(@circuit) }
+  // The rules that are enforced are those of the boxes that are shown.
+  claim box_specs.are_rules_of(@circuit.rules, @layout.boxes.values())
 
 // Each pair in `compatible` lets an output of the first type feed an input of the second. A type
 // always fits itself. It fails if the wires already break a rule.
@@ -67,7 +68,11 @@ pub fn Editor.new(
   shape: WireShape = :rightward,
 ) -> Editor fails BoxError | Refusal {
   claim if succeeds {
-    box_specs.are_rules_of(result.circuit.rules, boxes, compatible) and result.wires() == wires
+    identical(result.boxes().values(), boxes)
+      and result.wires() == wires
+      and every pair: (Text, Text) {
+        result.circuit.rules.compatible.has(pair) == compatible.has(pair)
+      }
   }
 
   layout = Layout.new(boxes, shape)
@@ -174,18 +179,19 @@ pub fn Editor.apply(edit self, batch: Batch) fails Refusal {
 // call checks the whole patch, so load a large one with `Editor.new`.
 pub fn Editor.put_box(edit self, box: BoxSpec) fails BoxError | Refusal {
   claim @wires() == (old self).wires()
-  claim if fails { identical(self, old self) }
+  claim if fails { identical(self, old self) } else { identical(@boxes().get(box.id), some(box)) }
+  claim @circuit.rules.compatible == old @circuit.rules.compatible
 
   if not box_specs.is_well_formed(box) { fail BoxError.bad_geometry(box.id) }
-  circuit = Circuit.new(@rules_for(@boxes_except(box.id) + [box]), @circuit.wires)
-  _ = @abandon()
-  @circuit = circuit
-  @layout.put(box)
+  var layout = @layout_at_rest()
+  layout.put(box)
+  self = @rebuilt(layout, copy @circuit.wires)
 }
 
 // Removes a box and its wires, and returns the batch that removed those.
 pub fn Editor.remove_box(edit self, id: Str) -> Batch fails BoxError {
   claim fails == not (old self).boxes().has(id)
+  claim @circuit.rules.compatible == old @circuit.rules.compatible
   claim if succeeds {
     @wires() == changed((old self).wires(), result)
   } else {
@@ -194,13 +200,12 @@ pub fn Editor.remove_box(edit self, id: Str) -> Batch fails BoxError {
 
   if not @boxes().has(id) { fail :no_such_box(id) }
   removed = @circuit.wires.filter(wire => wire.touches_box(id))
-  circuit = Circuit.new(@rules_for(@boxes_except(id)), without(@circuit.wires, removed)) catch _ {
+  var layout = @layout_at_rest()
+  layout.remove(id)
+  self = @rebuilt(layout, without(@circuit.wires, removed)) catch _ {
     panic("removing a box with its wires breaks no rule")
   }
 
-  _ = @abandon()
-  @circuit = circuit
-  @layout.remove(id)
   Batch { removed }
 }
 
@@ -214,12 +219,17 @@ pub fn Editor.move_box(edit self, id: Str, corner: Point) fails BoxError {
   @layout.place(id, corner)
 }
 
-fn Editor.boxes_except(self, id: Str) -> List<BoxSpec> {
-  @boxes().values().filter(box => box.id != id)
+// Returns the layout with any dragged box back where it was.
+fn Editor.layout_at_rest(self) -> Layout {
+  var layout = copy @layout
+  if @gesture is some(gesture) { gesture.abandon(edit layout) }
+  layout
 }
 
-fn Editor.rules_for(self, boxes: [BoxSpec]) -> Rules fails BoxError {
-  box_specs.rules_of(boxes, @circuit.rules.compatible.keys())
+fn Editor.rebuilt(self, take layout: Layout, take wires: List<Wire>) -> Editor
+    fails BoxError | Refusal {
+  rules = box_specs.rules_of(layout.boxes.values(), @circuit.rules.compatible.keys())
+  Editor { circuit: Circuit.new(rules, wires), layout, tolerances: @tolerances }
 }
 
 fn Editor.move_to(edit self, at: Point) {

@@ -61,7 +61,10 @@ pub fn is_well_formed(box: BoxSpec) -> Bool {
 }
 
 pub fn rules_of(boxes: [BoxSpec], compatible: [(Text, Text)]) -> Rules fails BoxError {
-  claim if succeeds { are_rules_of(result, boxes, compatible) }
+  claim if succeeds { are_rules_of(result, boxes) }
+  claim if succeeds {
+    every pair: (Text, Text) { result.compatible.has(pair) == compatible.has(pair) }
+  }
 
   var ports = Map<PortId, PortRule>()
   for at, box in boxes {
@@ -94,12 +97,11 @@ fn add_ports(edit ports: Map<PortId, PortRule>, box: BoxSpec) fails BoxError {
 }
 
 // Whether the rules say what the caller did.
-pub spec fn are_rules_of(rules: Rules, boxes: [BoxSpec], compatible: [(Text, Text)]) -> Bool {
+pub spec fn are_rules_of(rules: Rules, boxes: [BoxSpec]) -> Bool {
   (every box in boxes { has_ports(rules.ports, box.id, box.ports) })
     and (every id, _ in rules.ports {
       any box in boxes { declares(box, id) }
     })
-    and (every pair: (Text, Text) { rules.compatible.has(pair) == compatible.has(pair) })
     and every id: Text {
       rules.exempt.has(id) == any box in boxes { box.id == id and box.allows_loops }
     }

@@ -1,6 +1,7 @@
 // Where the boxes, ports and wires are, and which of them is at a point.
-import ./boxes { BoxError, BoxSpec, is_well_formed }
+import ./boxes { BoxError, BoxSpec, are_rules_of, is_well_formed }
 import ./geometry { Curve, Point, WireShape, distance }
+import ./rules { Rules }
 import ./wires { PortId, Wire }
 
 // How near the pointer has to be, in the boxes' units. The defaults suit pixels.
@@ -37,7 +38,13 @@ pub fn Layout.put(edit self, box: BoxSpec) { @boxes[box.id] = box }
 
 pub fn Layout.remove(edit self, box: Str) { @boxes.retain((id, _) => id != box) }
 
-pub fn Layout.place(edit self, box: Str, corner: Point) { @boxes[box].corner = corner }
+pub fn Layout.place(edit self, box: Str, corner: Point) {
+  claim every rules: Rules {
+    if are_rules_of(rules, (old @boxes).values()) { are_rules_of(rules, @boxes.values()) }
+  }
+
+  @boxes[box].corner = corner
+}
 
 pub fn Layout.position(self, id: PortId) -> Point? {
   box = try @boxes.get(id.box)

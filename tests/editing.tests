@@ -43,6 +43,19 @@ test "a new box goes on top and can be wired" {
   expect drag(edit editor, at("a.level"), at("b.in")).batch().added == [wire("a.level", "f.in")]
 }
 
+test "a change to one box puts back another that's being dragged, and keeps the tolerances" {
+  var editor = editor_with([])
+  editor.tolerances.snap_radius = 40.0
+  hold(edit editor, point(450.0, 50.0), point(450.0, 150.0))
+  if each(true, false) {
+    editor.put_box(effect("f", 0.0, 600.0))
+  } else {
+    _ = editor.remove_box("a")
+  }
+
+  expect editor.position(id("b.in")) == at("b.in") and editor.tolerances.snap_radius == 40.0
+}
+
 test "a box can't be changed in a way that breaks its wires" {
   var editor = editor_with([wire("a.out", "delay.in"), wire("delay.out", "a.in")])
   plain = effect("delay", 0.0, 0.0)
