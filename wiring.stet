@@ -8,6 +8,7 @@ import ./core/geometry
 import ./core/gesture as gestures { Gesture }
 import ./core/layout as layouts { Layout }
 import ./core/outcome as outcomes
+import ./core/pulling { loses_no_wire }
 import ./core/splice { is_splice }
 import ./core/wires as wire_types
 
@@ -105,10 +106,24 @@ pub fn Editor.handle(edit self, event: Event) -> Outcome fails BadPoint {
   claim fails == (event.point() is some(at) and not geometry.is_measurable(at))
   claim if fails { identical(self, old self) }
   claim if succeeds { @wires() == changed((old self).wires(), result.batch()) }
+  claim if succeeds {
+    every wire in result.batch().removed { (old self).wires().has(wire) }
+  }
+
   claim if event is not :release(_) { @wires() == (old self).wires() }
   claim identical(@circuit.rules, old @circuit.rules)
 
-  claim if succeeds and result is :spliced(move, batch) { is_splice(batch, move.box) }
+  // What each outcome means for the wires.
+  claim if succeeds {
+    match result {
+      :connected(batch) => @wires() == changed((old self).wires(), batch) and loses_no_wire(batch)
+      :spliced(move, batch) =>
+        @wires() == changed((old self).wires(), batch) and is_splice(batch, move.box)
+      :cut(batch) => @wires() == changed((old self).wires(), batch) and batch.added.is_empty()
+      :nothing | :abandoned | :refused(_) | :put_back | :moved(_) | :not_spliced(_, _) =>
+        @wires() == (old self).wires()
+    }
+  }
 
   // A release where the pointer last was does what the preview showed.
   claim if succeeds

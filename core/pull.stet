@@ -11,14 +11,20 @@ import ./rules { Rules, are_distinct, count_loads, load }
 import ./wires { Batch, PortId, Refusal, Side, Wire }
 
 // Loose wires that will all go to one port.
-pub data Bundle {
+pub type Bundle {
   // The side of the port that the loose ends need.
-  side: Side,
+  pub readonly side: Side,
   // Where the fixed end of each loose wire is.
-  anchors: List<PortId>,
+  pub readonly anchors: List<PortId>,
   // The wires that were picked up. They stay in the circuit until a drop is accepted.
-  lifted: List<Wire>,
+  pub readonly lifted: List<Wire>,
 }
+  claim if @lifted.is_empty() {
+    @anchors.size <= 1
+  } else {
+    @anchors.size == @lifted.size
+      and every at, wire in @lifted { @anchors[at] == wire.end(@side.opposite()) }
+  }
 
 pub fn Bundle.new_wire(anchor: PortId, side: Side) -> Bundle {
   Bundle { side, anchors: [anchor], lifted: [] }

@@ -5,7 +5,7 @@ import ./layout { Layout, Tolerances }
 import ./outcome { Outcome, Preview }
 import ./pull { Bundle, Pull }
 import ./rules { are_distinct }
-import ./wires { PortId, Side, Wire }
+import ./wires { Batch, PortId, Side, Wire }
 
 // A press on a port starts a new wire. If the port has no room for one, it picks up the newest.
 pub fn grab_port(circuit: Circuit, id: PortId) -> Bundle {
@@ -46,6 +46,10 @@ fn side_of(circuit: Circuit, id: PortId) -> Side {
 }
 
 pub fn preview(pull: Pull, layout: Layout, pointer: Point, tolerances: Tolerances) -> Preview {
+  claim if result.outcome is :connected(batch) {
+    loses_no_wire(batch) and result.target is some(id) and batch == pull.bundle.batch_to(id)
+  }
+
   target = find_target(pull, layout, pointer, tolerances)
   end = if target is some(id) and pull.lit.has(id) { layout.center(id) } else { pointer }
   Preview {
@@ -81,4 +85,12 @@ fn loose_curves(bundle: Bundle, layout: Layout, end: Point) -> List<Curve> {
     :input => Curve.between(layout.center(anchor), end, layout.shape)
     :output => Curve.between(end, layout.center(anchor), layout.shape)
   })
+}
+
+// Either one wire is new, or each wire that's removed comes back with one of its ends in place.
+pub spec fn loses_no_wire(batch: Batch) -> Bool {
+  if batch.removed.is_empty() { return batch.added.size == 1 }
+  batch.added.size == batch.removed.size and every at, wire in batch.removed {
+    batch.added[at].from == wire.from or batch.added[at].to == wire.to
+  }
 }
