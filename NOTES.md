@@ -17,3 +17,22 @@
 4. An abandoned or refused rewire leaves the original, and a bundle moves whole or not at all.
 5. A stroke cuts the wires that it crosses, and no others.
 6. The wires change only by the batch that the caller is given, and that's the one the preview showed.
+
+## Other rules that a user would notice
+- A pair in the table of types works in one direction, and pairs don't chain.
+- Two ports share at most one wire. A wire from a box to itself is a loop.
+- A press lands on a port before a box, and on a box before a wire. A box hides the ports under it
+  from a press, but not from a drop.
+- A drop right on a dark port is refused, even within reach of a lit one. Otherwise the wire goes to
+  the nearest lit port in reach. Of ports at the very same point, a lit one wins, and then the top one.
+- Nothing lights up or moves until the pointer has gone further than `drag_distance` from the press.
+- A press during a gesture abandons it, and so does a successful `apply`, `put_box` or `remove_box`.
+  `move_box` abandons only a drag of the same box. An abandoned drag puts its box back.
+- A box is offered only to the wire that's nearest its center, of those that touch it and aren't its
+  own. It may have wires already.
+- On each side, a splice uses the box's first port that has room and has the same type as the port
+  that it will join, or else its first that has room and is compatible.
+- A stroke cuts a wire that it only touches, and one that's hidden under a box. A wire that it has
+  crossed stays marked if the caller then moves that wire's box.
+- A wire that's moved or restored by an undo counts as the newest.
+- A coordinate that's NaN or beyond 1e150 is refused, and a dragged box stops at that edge.
