@@ -59,6 +59,7 @@ pub type Editor {
   claim if @gesture is some(gesture) { gesture.is_right_for(@circuit) }
   // The rules that are enforced are those of the boxes that are shown.
   claim box_specs.are_rules_of(@circuit.rules, @layout.boxes.values())
+  claim every pub method { @circuit.rules.compatible == old @circuit.rules.compatible }
 
 // Each pair in `compatible` lets an output of the first type feed an input of the second. A type
 // always fits itself. It fails if the wires already break a rule.
@@ -195,7 +196,6 @@ pub fn Editor.apply(edit self, batch: Batch) fails Refusal {
 pub fn Editor.put_box(edit self, box: BoxSpec) fails BoxError | Refusal {
   claim @wires() == (old self).wires()
   claim if fails { identical(self, old self) } else { identical(@boxes().get(box.id), some(box)) }
-  claim @circuit.rules.compatible == old @circuit.rules.compatible
 
   if not box_specs.is_well_formed(box) { fail BoxError.bad_geometry(box.id) }
   var layout = @layout_at_rest()
@@ -206,7 +206,6 @@ pub fn Editor.put_box(edit self, box: BoxSpec) fails BoxError | Refusal {
 // Removes a box and its wires, and returns the batch that removed those.
 pub fn Editor.remove_box(edit self, id: Str) -> Batch fails BoxError {
   claim fails == not (old self).boxes().has(id)
-  claim @circuit.rules.compatible == old @circuit.rules.compatible
   claim if succeeds {
     @wires() == changed((old self).wires(), result)
   } else {
