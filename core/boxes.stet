@@ -67,14 +67,7 @@ pub fn rules_of(boxes: [BoxSpec], compatible: [(Text, Text)]) -> Rules fails Box
   }
 
   var ports = Map<PortId, PortRule>()
-  for at, box in boxes {
-    invariant every done in boxes[..at] { has_ports(ports, done.id, done.ports) }
-    invariant every id, _ in ports {
-      any each in boxes { declares(each, id) }
-    }
-
-    add_ports(edit ports, box)
-  }
+  for box in boxes { add_ports(edit ports, box) }
 
   exempt = Set.of(boxes.filter(box => box.allows_loops).map(box => box.id))
   Rules { ports, compatible: Set.of(compatible), exempt }
@@ -85,11 +78,7 @@ fn add_ports(edit ports: Map<PortId, PortRule>, box: BoxSpec) fails BoxError {
   claim every id, rule in old ports { ports.get(id) == rule }
   claim every id, _ in ports { (old ports).has(id) or declares(box, id) }
 
-  for at, socket in box.ports {
-    invariant has_ports(ports, box.id, box.ports[..at])
-    invariant every id, rule in old ports { ports.get(id) == rule }
-    invariant every id, _ in ports { (old ports).has(id) or declares(box, id) }
-
+  for socket in box.ports {
     id = PortId { box: box.id, name: socket.name }
     if ports.has(id) { fail :repeated_port(id) }
     ports[id] = PortRule { side: socket.side, kind: socket.kind, limit: socket.limit }

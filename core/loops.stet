@@ -28,7 +28,6 @@ pub fn find_loop(wires: [Wire], exempt: Set<Text>) -> Text? {
         if not known.has((boxes[at - 1], boxes[at])) { panic("the cycle is wrong") }
       }
 
-      prove is_loop(wires, exempt, Walk { boxes })
       boxes[0]
     }
   }
@@ -106,8 +105,6 @@ proof fn walk_descends(
   require is_walk(wires, exempt, boxes), 1 <= at < boxes.size
 
   claim descends(ranks, boxes[0], boxes[at])
-
-  prove feeds(wires, exempt, boxes[at - 1], boxes[at])
 
   if at > 1 { walk_descends(wires, exempt, ranks, boxes, at - 1) }
 }

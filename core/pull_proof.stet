@@ -26,17 +26,9 @@ pub proof fn fewer_wires_are_allowed(rules: Rules, wires: [Wire], removed: [Wire
   claim rules.allow(kept(wires, removed))
 
   rest = kept(wires, removed)
-  kept_are_distinct(wires, removed)
-  prove every id: PortId { load(rest, id) <= load(wires, id) }
   prove every walk: Walk {
     if is_loop(rest, rules.exempt, walk) { is_loop(wires, rules.exempt, walk) }
   }
-}
-
-proof fn kept_are_distinct(wires: [Wire], removed: [Wire]) {
-  require are_distinct(wires)
-
-  claim are_distinct(kept(wires, removed))
 }
 
 proof fn fan_is_allowed(rules: Rules, rest: [Wire], bundle: Bundle, id: PortId) {

@@ -4,7 +4,6 @@ import ./geometry { Curve, Point, distance }
 import ./layout { Layout, Tolerances }
 import ./outcome { Outcome, Preview }
 import ./pull { Bundle, Pull }
-import ./rules { are_distinct }
 import ./wires { Batch, PortId, Side, Wire }
 
 // A press on a port starts a new wire. If the port has no room for one, it picks up the newest.
@@ -28,7 +27,6 @@ pub fn grab_bundle(circuit: Circuit, id: PortId) -> Bundle {
   side = side_of(circuit, id)
   plugged = circuit.wires.filter(wire => wire.end(side) == id)
   if plugged.is_empty() { return Bundle.new_wire(id, side.opposite()) }
-  prove are_distinct(plugged)
   Bundle.lift(plugged, side)
 }
 

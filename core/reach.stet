@@ -18,8 +18,13 @@ pub fn looping_boxes(wires: [Wire], exempt: Set<Text>, side: Side, anchors: [Por
   starts = anchors.filter(anchor => not exempt.has(anchor.box)).map(anchor => anchor.box)
   found = graph.reachable(starts, box => next_boxes(neighbors, box))
 
+  // The search finds the anchors,
   prove every anchor in anchors { exempt.has(anchor.box) or found.has(anchor.box) }
+
+  // and all that they lead to,
   prove is_closed(wires, exempt, side, found)
+
+  // and nothing else.
   prove is_search(wires, exempt, side, anchors, found.keys())
   prove every id: PortId {
     found.has(id.box) == has_loop(wires + fan(side, id, anchors), exempt)

@@ -91,9 +91,6 @@ proof fn reached_closes_loop(
     if is_route(wires, exempt, side, anchors, id.box, walk) {
       is_loop(all, exempt, Walk { boxes: walk.boxes + [walk.boxes[0]] })
     }
-  } by {
-    prove is_walk(all, exempt, walk.boxes)
-    prove feeds(all, exempt, walk.boxes[walk.boxes.size - 1], walk.boxes[0])
   }
 }
 
@@ -112,28 +109,14 @@ proof fn others_close_none(
   claim not has_loop(wires + fan(side, id, anchors), exempt)
 
   all = wires + fan(side, id, anchors)
-  prove every box: Text {
-    every next: Text {
-      if leads(all, exempt, side, box, next) {
-        leads(wires, exempt, side, box, next) or (box == id.box and found.has(next))
-      }
-    }
-  }
 
-  prove is_closed(all, exempt, side, found)
   prove every walk: Walk {
     if is_loop(all, exempt, walk) { is_loop(wires, exempt, walk) }
   } by {
     boxes = walk.boxes
     prove every at in 1..boxes.size { feeds(wires, exempt, boxes[at - 1], boxes[at]) } by {
-      prove feeds(all, exempt, boxes[at - 1], boxes[at])
       stays_inside(all, exempt, side, found, boxes, at, boxes.size - 1)
       stays_inside(all, exempt, side, found, boxes, 0, at - 1)
-      prove if side == :output {
-        leads(all, exempt, side, boxes[at - 1], boxes[at])
-      } else {
-        leads(all, exempt, side, boxes[at], boxes[at - 1])
-      }
     }
   }
 }
@@ -155,11 +138,5 @@ proof fn stays_inside(
 
   if low < high {
     stays_inside(wires, exempt, side, found, boxes, low, high - 1)
-    prove feeds(wires, exempt, boxes[high - 1], boxes[high])
-    prove if side == :output {
-      leads(wires, exempt, side, boxes[high - 1], boxes[high])
-    } else {
-      leads(wires, exempt, side, boxes[high], boxes[high - 1])
-    }
   }
 }

@@ -70,7 +70,6 @@ fn first_repeat(wires: [Wire]) -> Wire? {
   var seen = Set<Wire>()
   for at, wire in wires {
     invariant every other: Wire { seen.has(other) == wires[..at].has(other) }
-    invariant are_distinct(wires[..at])
 
     if not seen.add(wire) { return wire }
   }
