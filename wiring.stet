@@ -60,6 +60,7 @@ pub type Editor {
   // The rules that are enforced are those of the boxes that are shown.
   claim box_specs.are_rules_of(@circuit.rules, @layout.boxes.values())
   claim every pub method { @circuit.rules.compatible == old @circuit.rules.compatible }
+  claim every pub method { @layout.shape == old @layout.shape }
 
 // Each pair in `compatible` lets an output of the first type feed an input of the second. A type
 // always fits itself. It fails if the wires already break a rule.
@@ -72,6 +73,7 @@ pub fn Editor.new(
   claim if succeeds {
     identical(result.boxes().values(), boxes)
       and result.wires() == wires
+      and result.layout.shape == shape
       and every pair: (Text, Text) {
         result.circuit.rules.compatible.has(pair) == compatible.has(pair)
       }
@@ -92,6 +94,11 @@ pub fn Editor.position(self, id: PortId) -> Point? { @layout.position(id) }
 
 // The curve to draw for a wire, or none if one of its ports doesn't exist.
 pub fn Editor.curve(self, wire: Wire) -> Curve? {
+  claim (result is none) == (@position(wire.from) is none or @position(wire.to) is none)
+
+  // It's the curve that presses, strokes and dropped boxes are measured against.
+  claim if result is some(curve) { identical(curve, @layout.curve(wire)) }
+
   Curve.between(try @position(wire.from), try @position(wire.to), @layout.shape)
 }
 

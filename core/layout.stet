@@ -119,3 +119,13 @@ pub fn Layout.nearest_wire(self, wires: [Wire], at: Point, radius: F64) -> Wire?
 
   nearest
 }
+
+// The terms that the claims use.
+
+pub spec fn Layout.draws(self, wires: [Wire], curves: [Curve]) -> Bool {
+  curves.size == wires.size and every at, wire in wires {
+    @position(wire.from) is some(start)
+      and @position(wire.to) is some(end)
+      and identical(curves[at], Curve.between(start, end, @shape))
+  }
+}

@@ -48,6 +48,9 @@ pub fn preview(pull: Pull, layout: Layout, pointer: Point, tolerances: Tolerance
     loses_no_wire(batch) and result.target is some(id) and batch == pull.bundle.batch_to(id)
   }
 
+  // Wires that have snapped to a port are drawn as they will be once they're dropped there.
+  claim if result.outcome is :connected(batch) { layout.draws(batch.added, result.loose) }
+
   target = find_target(pull, layout, pointer, tolerances)
   end = if target is some(id) and pull.lit.has(id) { layout.center(id) } else { pointer }
   Preview {

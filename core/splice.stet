@@ -14,6 +14,8 @@ pub fn preview(circuit: Circuit, layout: Layout, move: Move) -> Preview {
     else => false
   }
 
+  claim layout.draws(result.outcome.batch().added, result.loose)
+
   box = layout.boxes[move.box]
   wire = wire_under(circuit.wires, layout, box) else return Preview { outcome: :moved(move) }
   batch = plan(circuit, box, wire) catch reason {
