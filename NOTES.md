@@ -25,6 +25,8 @@
   from a press, but not from a drop.
 - A drop right on a dark port is refused, even within reach of a lit one. Otherwise the wire goes to
   the nearest lit port in reach. Of ports at the very same point, a lit one wins, and then the top one.
+- Of ports that are equally near the pointer, the top one counts. That's the one on the later box, or
+  later in its box's list. Of wires that are equally near, the newer counts.
 - Nothing lights up or moves until the pointer has gone further than `drag_distance` from the press.
 - A press during a gesture abandons it, and so does a successful `apply`, `put_box` or `remove_box`.
   `move_box` abandons only a drag of the same box. An abandoned drag puts its box back.

@@ -70,15 +70,11 @@ fn drop_on(pull: Pull, id: PortId) -> Outcome {
 // A port that the pointer is on is the target even if it's dark, or a drop there would be accepted
 // by a lit neighbor. Boxes hide no ports here, since each lit port has to take a drop.
 fn find_target(pull: Pull, layout: Layout, pointer: Point, tolerances: Tolerances) -> PortId? {
-  lit = layout.nearest_port(
-    pointer,
-    max(tolerances.snap_radius, tolerances.port_radius),
-    id => pull.lit.has(id),
-  )
-  under = layout.nearest_port(pointer, tolerances.port_radius, _ => true) else return lit
+  under = layout.nearest_port(pointer, tolerances.port_radius, _ => true)
+    else return layout.nearest_port(pointer, tolerances.snap_radius, id => pull.lit.has(id))
 
   // Where ports are drawn on top of each other, as on a folded box, a lit one wins.
-  if lit is some(id) and layout.center(id) == layout.center(under) { id } else { under }
+  layout.nearest_port(layout.center(under), 0.0, id => pull.lit.has(id)) else under
 }
 
 fn loose_curves(bundle: Bundle, layout: Layout, end: Point) -> List<Curve> {

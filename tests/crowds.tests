@@ -1,0 +1,138 @@
+// Presses and drops all over small piles of boxes, and compares with the rules in NOTES.md. Every
+// number is whole, so ports often coincide or tie, and the model's distances are exact.
+import random
+import wiring {
+  Batch, BoxSpec, Editor, Hit, Outcome, Point, PortId, PortSpec, Wire, WireShape, point,
+}
+import ./patch { effect, hold, id, wire }
+
+data Socket { id: PortId, layer: Int, center: Point, fits: Bool }
+
+type Pile { boxes: List<BoxSpec>, editor: Editor }
+
+fn whole_point(edit rng: random.Rng, limit: Int) -> Point {
+  point(F64(rng.below(limit) * 2), F64(rng.below(limit) * 2))
+}
+
+// Wires are pulled from a box that's far from the pile, and fit only the audio ports.
+fn Pile.new(seed: u32) -> Pile {
+  var rng = random.new(seed), boxes: List<BoxSpec> = [effect("far", -500.0, -500.0)]
+  for layer in 0..4 {
+    ports = List.filled_by(3, n => {
+      kind = if rng.below(2) == 0 { "audio" } else { "text" }
+      PortSpec.input("p{n}", kind, whole_point(edit rng, 3))
+    })
+
+    corner = whole_point(edit rng, 3)
+    boxes.push(BoxSpec { id: "box{layer}", corner, size: whole_point(edit rng, 4), ports })
+  }
+
+  var editor = Editor.new(boxes, [])
+  editor.tolerances.port_radius = F64(rng.below(4))
+  editor.tolerances.snap_radius = F64(rng.below(6))
+  Pile { boxes, editor }
+}
+
+// The pile's ports, from the bottom to the top.
+fn Pile.sockets(self) -> List<Socket> {
+  var all = List<Socket>()
+  for layer in 1..@boxes.size {
+    box = @boxes[layer]
+    for socket in box.ports {
+      name = PortId { box: box.id, name: socket.name }
+      center = box.corner + socket.offset
+      all.push(Socket { id: name, layer, center, fits: socket.kind == "audio" })
+    }
+  }
+
+  all
+}
+
+// The nearest port in reach, and of several the top one.
+fn nearest(sockets: [Socket], at: Point, radius: F64) -> Socket? {
+  in_reach = sockets.filter(socket => (socket.center - at).length_squared() <= radius * radius)
+  in_reach.reversed().sorted_by(socket => (socket.center - at).length_squared()).first()
+}
+
+fn Pile.hit(self, at: Point) -> Hit? {
+  top = @boxes.find_last_where(box => {
+    0.0 <= at.x - box.corner.x <= box.size.x and 0.0 <= at.y - box.corner.y <= box.size.y
+  })
+
+  showing = @sockets().filter(socket => socket.layer >= (top else 0))
+  if nearest(showing, at, @editor.tolerances.port_radius) is some(socket) {
+    return :socket(socket.id)
+  }
+
+  :box(@boxes[try top].id)
+}
+
+fn Pile.target(self, at: Point) -> Socket? {
+  lit = @sockets().filter(socket => socket.fits)
+  if nearest(@sockets(), at, @editor.tolerances.port_radius) is some(under) {
+    return lit.filter(socket => socket.center == under.center).last() else under
+  }
+
+  nearest(lit, at, @editor.tolerances.snap_radius)
+}
+
+fn grid() -> List<Point> {
+  List.filled_by(15 * 15, n => point(F64(n % 15 - 3), F64(n / 15 - 3)))
+}
+
+test "a press lands on the nearest port that shows, or else on the top box" (seed: u32) {
+  pile = Pile.new(seed)
+  for at in grid() { expect pile.editor.hit(at) == pile.hit(at) }
+}
+
+test "a drop anywhere goes to the right port, and is accepted if that's lit" (seed: u32) {
+  set_time_limit(120s)
+  pile = Pile.new(seed)
+  var editor = copy pile.editor
+  hold(edit editor, point(-400.0, -480.0), point(-200.0, -200.0))
+  for socket in pile.sockets() { expect editor.is_lit(socket.id) == socket.fits }
+
+  for at in grid() {
+    target = pile.target(at)
+    _ = editor.handle(:move(at))
+    expect editor.preview().target == target?.id
+
+    var trial = copy editor
+    outcome = trial.handle(:release(at))
+    if target is some(socket) and socket.fits {
+      expect outcome == :connected(Batch { added: [Wire { from: id("far.out"), to: socket.id }] })
+      expect editor.preview().loose[0].end == socket.center
+    } else {
+      expect outcome
+        == if target is none { Outcome.abandoned } else { :refused(:incompatible("audio", "text")) }
+      expect editor.preview().loose[0].end == at
+    }
+  }
+}
+
+test "a lit port wins over the dark one on top of it when another lit port is just as near" {
+  ports: List<PortSpec> = [
+    PortSpec.input("covered", "audio", point(0.0, 0.0)),
+    PortSpec.input("neighbor", "audio", point(0.0, 12.0)),
+    PortSpec.input("dark", "text", point(0.0, 0.0)),
+  ]
+
+  var editor = Editor.new([effect("a", 0.0, 0.0), BoxSpec { ..effect("b", 400.0, 0.0), ports }], [])
+  hold(edit editor, point(100.0, 20.0), point(400.0, 6.0))
+  expect editor.handle(:release(point(400.0, 6.0)))
+    == :connected(Batch { added: [Wire { from: id("a.out"), to: id("b.covered") }] })
+}
+
+test "of two wires that lie on top of each other, a press picks up the newer" (seed: u32) {
+  var rng = random.new(seed)
+  height = rng.float() * 500.0
+  corner = point(400.0, if rng.below(2) == 0 { height } else { rng.float() * 500.0 })
+  boxes = [effect("a", 0.0, height), effect("b", 0.0, height), effect("c", corner.x, corner.y)]
+  wires = [wire("a.out", "c.mix"), wire("b.out", "c.mix")]
+  var editor = Editor.new(boxes, [], wires, WireShape.all[rng.below(3)])
+  editor.tolerances.wire_radius = 1000.0
+  for _ in 0..20 {
+    at = point(120.0 + rng.float() * 260.0, rng.float() * 600.0)
+    expect editor.hit(at) == :wire(wires[1])
+  }
+}
