@@ -2,7 +2,7 @@
 
 pub module
 
-import ./core/boxes as box_specs
+import ./core/boxes as box_specs { placed }
 import ./core/circuit { Circuit, changed, without }
 import ./core/geometry
 import ./core/gesture as gestures { Gesture }
@@ -56,7 +56,9 @@ pub type Editor {
   // These may be changed at any time, as when the view is zoomed.
   pub tolerances: Tolerances = Tolerances {},
 }
-  claim if @gesture is some(gesture) { gesture.is_right_for(@circuit) }
+  claim if @gesture is some(gesture) {
+    gesture.is_right_for(@circuit) and gesture.is_shown_in(@layout)
+  }
   // The rules that are enforced are those of the boxes that are shown.
   claim box_specs.are_rules_of(@circuit.rules, @layout.boxes.values())
   claim every pub method { @circuit.rules.compatible == old @circuit.rules.compatible }
@@ -133,6 +135,32 @@ pub fn Editor.handle(edit self, event: Event) -> Outcome fails BadPoint {
     }
   }
 
+  // A box changes only by the move that the caller is told of, so an abandoned drag puts it back.
+  claim @boxes().keys() == (old self).boxes().keys()
+  claim if succeeds {
+    every id: Text {
+      if result.move() is some(move) and move.box == id {
+        identical((old self).at_rest(id)?.corner, some(move.from))
+          and identical(@at_rest(id), placed((old self).at_rest(id), move.to))
+      } else {
+        identical(@at_rest(id), (old self).at_rest(id))
+      }
+    }
+  }
+
+  // A box is away from its place only between a move and the end of that box's own drag.
+  claim if succeeds and event is not :move(_) {
+    every id: Text { identical(@boxes().get(id), @at_rest(id)) }
+  }
+
+  claim if succeeds {
+    match event {
+      :press(at, _) => if @drag() is some(move) { @hit(at) == :box(move.box) }
+      :move(_) => @drag()?.box == (old self).drag()?.box and @is_busy() == (old self).is_busy()
+      :release(_) | :cancel => not @is_busy()
+    }
+  }
+
   // A release where the pointer last was does what the preview showed.
   claim if succeeds
       and event is :release(at)
@@ -189,6 +217,9 @@ pub fn Editor.apply(edit self, batch: Batch) fails Refusal {
   claim succeeds == (old @circuit).accepts(batch)
   claim if succeeds {
     @wires() == changed((old self).wires(), batch)
+      and not @is_busy()
+      and @boxes().keys() == (old self).boxes().keys()
+      and every id: Text { identical(@boxes().get(id), (old self).at_rest(id)) }
   } else {
     identical(self, old self)
   }
@@ -203,6 +234,14 @@ pub fn Editor.apply(edit self, batch: Batch) fails Refusal {
 pub fn Editor.put_box(edit self, box: BoxSpec) fails BoxError | Refusal {
   claim @wires() == (old self).wires()
   claim if fails { identical(self, old self) } else { identical(@boxes().get(box.id), some(box)) }
+  claim if succeeds { not @is_busy() and @keeps_all_but(box.id, old self) }
+
+  // A new box goes on top, and one that replaces another takes its layer.
+  spec layers = (old self).boxes().keys()
+
+  claim if succeeds {
+    @boxes().keys() == if (old self).boxes().has(box.id) { layers } else { layers + [box.id] }
+  }
 
   if not box_specs.is_well_formed(box) { fail BoxError.bad_geometry(box.id) }
   var layout = @layout_at_rest()
@@ -219,6 +258,19 @@ pub fn Editor.remove_box(edit self, id: Str) -> Batch fails BoxError {
     identical(self, old self)
   }
 
+  // That box goes, and just its wires.
+  claim if succeeds {
+    result.added.is_empty()
+      and result.removed
+        == (old self).wires().filter(wire => wire.from.box == id or wire.to.box == id)
+  }
+
+  claim if succeeds {
+    @boxes().keys() == (old self).boxes().keys().filter(other => other != id)
+  }
+
+  claim if succeeds { not @is_busy() and @keeps_all_but(id, old self) }
+
   if not @boxes().has(id) { fail :no_such_box(id) }
   removed = @circuit.wires.filter(wire => wire.touches_box(id))
   var layout = @layout_at_rest()
@@ -232,7 +284,22 @@ pub fn Editor.remove_box(edit self, id: Str) -> Batch fails BoxError {
 
 // Moves a box's corner, and splices nothing. A gesture carries on, unless it's a drag of that box.
 pub fn Editor.move_box(edit self, id: Str, corner: Point) fails BoxError {
-  claim @wires() == (old self).wires()
+  claim succeeds == ((old self).boxes().has(id) and geometry.is_measurable(corner))
+  claim if fails { identical(self, old self) }
+  claim @wires() == (old self).wires() and @boxes().keys() == (old self).boxes().keys()
+  claim if succeeds {
+    identical(@boxes().get(id), placed((old self).boxes().get(id), corner))
+  }
+
+  claim every other: Text {
+    other == id or identical(@boxes().get(other), (old self).boxes().get(other))
+  }
+
+  claim if succeeds and (old self).drag() is some(move) and move.box == id {
+    not @is_busy()
+  } else {
+    identical(@gesture, old @gesture)
+  }
 
   if not @boxes().has(id) { fail :no_such_box(id) }
   if not geometry.is_measurable(corner) { fail :bad_geometry(id) }
@@ -242,6 +309,9 @@ pub fn Editor.move_box(edit self, id: Str, corner: Point) fails BoxError {
 
 // Returns the layout with any dragged box back where it was.
 fn Editor.layout_at_rest(self) -> Layout {
+  claim result.boxes.keys() == @boxes().keys()
+  claim every id: Text { identical(result.boxes.get(id), @at_rest(id)) }
+
   var layout = copy @layout
   if @gesture is some(gesture) { gesture.abandon(edit layout) }
   layout
@@ -276,5 +346,23 @@ fn Event.point(self) -> Point? {
   match self {
     :press(at, _) | :move(at) | :release(at) => at
     :cancel => none
+  }
+}
+
+// The terms that the claims use.
+
+spec fn Editor.drag(self) -> Move? {
+  if @gesture is some(gesture) and gesture.action is :carrying(move) { move } else { none }
+}
+
+// A box as the caller was last told of it, which differs only while it's being dragged.
+spec fn Editor.at_rest(self, id: Text) -> BoxSpec? {
+  box = @boxes().get(id)
+  if @drag() is some(move) and move.box == id { placed(box, move.from) } else { box }
+}
+
+spec fn Editor.keeps_all_but(self, id: Str, before: Editor) -> Bool {
+  every other: Text {
+    other == id or identical(@boxes().get(other), before.at_rest(other))
   }
 }

@@ -106,3 +106,7 @@ spec fn has_ports(ports: Map<PortId, PortRule>, box: Text, sockets: [PortSpec]) 
 spec fn declares(box: BoxSpec, id: PortId) -> Bool {
   box.id == id.box and any socket in box.ports { socket.name == id.name }
 }
+
+pub spec fn placed(box: BoxSpec?, corner: Point) -> BoxSpec? {
+  if box is some(found) { BoxSpec { ..found, corner } } else { none }
+}

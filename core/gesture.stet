@@ -115,3 +115,13 @@ pub spec fn Gesture.is_right_for(self, circuit: Circuit) -> Bool {
     :carrying(_) | :cutting(_) => true
   }
 }
+
+// Whether a dragged box is where the gesture says that it is. A click leaves it where it was.
+pub spec fn Gesture.is_shown_in(self, layout: Layout) -> Bool {
+  if @action is :carrying(move) {
+    identical(layout.boxes.get(move.box)?.corner, some(move.to))
+      and (@is_dragging or identical(move.to, move.from))
+  } else {
+    true
+  }
+}

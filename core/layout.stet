@@ -1,5 +1,5 @@
 // Where the boxes, ports and wires are, and which of them is at a point.
-import ./boxes { BoxError, BoxSpec, are_rules_of, is_well_formed }
+import ./boxes { BoxError, BoxSpec, are_rules_of, is_well_formed, placed }
 import ./geometry { Curve, Point, WireShape, distance }
 import ./rules { Rules }
 import ./wires { PortId, Wire }
@@ -36,9 +36,22 @@ pub fn Layout.new(boxes: [BoxSpec], shape: WireShape) -> Layout fails BoxError {
 // A new box goes on top, and one that replaces another takes its layer.
 pub fn Layout.put(edit self, box: BoxSpec) { @boxes[box.id] = box }
 
-pub fn Layout.remove(edit self, box: Str) { @boxes.retain((id, _) => id != box) }
+pub fn Layout.remove(edit self, box: Str) {
+  claim @boxes.keys() == (old @boxes).keys().filter(id => id != box)
+  claim every id: Text {
+    if id == box { not @boxes.has(id) } else { identical(@boxes.get(id), (old @boxes).get(id)) }
+  }
+
+  @boxes.retain((id, _) => id != box)
+}
 
 pub fn Layout.place(edit self, box: Str, corner: Point) {
+  claim @boxes.keys() == (old @boxes).keys()
+  claim every id: Text {
+    was = (old @boxes).get(id)
+    identical(@boxes.get(id), if id == box { placed(was, corner) } else { was })
+  }
+
   claim every rules: Rules {
     if are_rules_of(rules, (old @boxes).values()) { are_rules_of(rules, @boxes.values()) }
   }

@@ -49,3 +49,7 @@ pub data Preview {
 }
 
 pub spec fn Outcome.is_accepted_drop(self) -> Bool { self is :connected(_) | :put_back }
+
+pub spec fn Outcome.move(self) -> Move? {
+  if self is :moved(move) | :spliced(move, _) | :not_spliced(move, _) { move } else { none }
+}

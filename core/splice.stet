@@ -14,6 +14,8 @@ pub fn preview(circuit: Circuit, layout: Layout, move: Move) -> Preview {
     else => false
   }
 
+  claim identical(result.outcome.move(), some(move))
+
   claim layout.draws(result.outcome.batch().added, result.loose)
 
   box = layout.boxes[move.box]

@@ -11,7 +11,15 @@ fn Spot.point(self) -> Point {
   point(xs[Int(@column) % xs.size], ys[Int(@row) % ys.size])
 }
 
-type Step = press(Spot, Tool) | move(Spot) | release(Spot) | cancel | undo | remove_e | put_e(Spot)
+type Step =
+  | press(Spot, Tool)
+  | move(Spot)
+  | release(Spot)
+  | cancel
+  | undo
+  | remove_e
+  | put_e(Spot)
+  | move_b(Spot)
 
 test "a caller that follows the outcomes always has the same wires and boxes" (steps: List<Step>) {
   var editor = editor_with([wire("a.out", "b.in"), wire("a.out", "e.mix"), wire("b.out", "c.in")])
@@ -35,6 +43,10 @@ test "a caller that follows the outcomes always has the same wires and boxes" (s
       :put_e(spot) => {
         editor.put_box(effect("e", spot.point().x, spot.point().y))
         corners["e"] = spot.point()
+      }
+      :move_b(spot) => {
+        editor.move_box("b", spot.point())
+        corners["b"] = spot.point()
       }
     }
 

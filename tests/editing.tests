@@ -1,5 +1,5 @@
 // Changes that the caller makes itself.
-import wiring { Batch, BoxSpec, PortSpec, point }
+import wiring { Batch, BoxSpec, Event, PortSpec, point }
 import ./patch { at, boxes, drag, editor_with, effect, hold, id, wire }
 
 test "a gesture can be undone and redone by its batch" {
@@ -83,6 +83,21 @@ test "a pull carries on while a box is moved" {
   expect editor.preview().target == id("b.in")
   expect editor.move_box("z", point(0.0, 0.0)) fails :no_such_box("z")
   expect editor.move_box("b", point(0.0 / 0.0, 0.0)) fails :bad_geometry("b")
+}
+
+test "a drag carries on while another box is moved, or a move of its own box fails" {
+  var editor = editor_with([])
+  hold(edit editor, point(450.0, 50.0), point(450.0, 150.0))
+  editor.move_box("c", point(7.0, 700.0))
+  expect editor.move_box("b", point(0.0 / 0.0, 0.0)) fails :bad_geometry("b")
+  expect editor.boxes()["b"].corner == point(400.0, 100.0)
+
+  (event, corner) = each(
+    (Event.release(point(450.0, 160.0)), point(400.0, 110.0)),
+    (Event.cancel, point(400.0, 0.0)),
+  )
+  expect editor.handle(event) is :moved(_) | :abandoned
+  expect editor.boxes()["b"].corner == corner and editor.boxes()["c"].corner == point(7.0, 700.0)
 }
 
 test "the caller's change to a dragged box isn't undone by the end of the drag" {
