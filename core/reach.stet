@@ -2,7 +2,7 @@
 part reach_proof
 
 import graph
-import ./loops { Walk, feeds, has_loop, is_loop, is_walk }
+import ./loops { Walk, feeds, has_loop, is_loop, is_walk, leads, neighbors_of, next_boxes }
 import ./wires { PortId, Side, Wire }
 
 // The loose wires are fixed to `anchors`, and are looking for a port on the given side. An input
@@ -40,38 +40,7 @@ pub fn looping_boxes(wires: [Wire], exempt: Set<Text>, side: Side, anchors: [Por
   found
 }
 
-fn neighbors_of(wires: [Wire], exempt: Set<Text>, side: Side) -> Map<Text, List<Text>> {
-  claim every box: Text {
-    every next: Text {
-      next_boxes(result, box).has(next) == leads(wires, exempt, side, box, next)
-    }
-  }
-
-  var neighbors = Map<Text, List<Text>>()
-  for at, wire in wires {
-    invariant every box: Text {
-      every next: Text {
-        next_boxes(neighbors, box).has(next) == leads(wires[..at], exempt, side, box, next)
-      }
-    }
-
-    if exempt.has(wire.from.box) or exempt.has(wire.to.box) { continue }
-    neighbors.get_or_insert(wire.end(side).box, []).push(wire.end(side.opposite()).box)
-  }
-
-  neighbors
-}
-
-fn next_boxes(neighbors: Map<Text, List<Text>>, box: Text) -> List<Text> {
-  neighbors.get(box) else []
-}
-
 // The wires that join one port to each of the anchors.
 pub spec fn fan(side: Side, id: PortId, anchors: [PortId]) -> [Wire] {
   anchors.map(anchor => Wire.between(side, id, anchor))
-}
-
-// Whether the search can go from `box` to `next` in one step.
-spec fn leads(wires: [Wire], exempt: Set<Text>, side: Side, box: Text, next: Text) -> Bool {
-  if side == :output { feeds(wires, exempt, box, next) } else { feeds(wires, exempt, next, box) }
 }
