@@ -2,6 +2,9 @@
 
 pub module
 
+// A panic would take the caller's editor down in the middle of a gesture.
+must not panic
+
 import ./core/boxes as box_specs { placed }
 import ./core/circuit { Circuit, changed, without }
 import ./core/geometry
@@ -9,6 +12,7 @@ import ./core/gesture as gestures { Gesture }
 import ./core/layout as layouts { Layout }
 import ./core/outcome as outcomes
 import ./core/pulling { loses_no_wire }
+import ./core/removal_proof { removal_breaks_no_rule }
 import ./core/splice { is_splice }
 import ./core/wires as wire_types
 
@@ -61,6 +65,7 @@ pub type Editor {
   }
   // The rules that are enforced are those of the boxes that are shown.
   claim box_specs.are_rules_of(@circuit.rules, @layout.boxes.values())
+  claim @layout.has_ports_of(@circuit.rules)
   claim every pub method { @circuit.rules.compatible == old @circuit.rules.compatible }
   claim every pub method { @layout.shape == old @layout.shape }
 
@@ -274,10 +279,10 @@ pub fn Editor.remove_box(edit self, id: Str) -> Batch fails BoxError {
   if not @boxes().has(id) { fail :no_such_box(id) }
   removed = @circuit.wires.filter(wire => wire.touches_box(id))
   var layout = @layout_at_rest()
+  spec before = layout
   layout.remove(id)
-  self = @rebuilt(layout, without(@circuit.wires, removed)) catch _ {
-    panic("removing a box with its wires breaks no rule")
-  }
+  proof removal_breaks_no_rule(@circuit, before, layout, id, removed)
+  self = @rebuilt(layout, without(@circuit.wires, removed)) catch _ { never }
 
   Batch { removed }
 }
@@ -310,6 +315,7 @@ pub fn Editor.move_box(edit self, id: Str, corner: Point) fails BoxError {
 // Returns the layout with any dragged box back where it was.
 fn Editor.layout_at_rest(self) -> Layout {
   claim result.boxes.keys() == @boxes().keys()
+  claim box_specs.are_rules_of(@circuit.rules, result.boxes.values())
   claim every id: Text { identical(result.boxes.get(id), @at_rest(id)) }
 
   var layout = copy @layout
@@ -319,6 +325,8 @@ fn Editor.layout_at_rest(self) -> Layout {
 
 fn Editor.rebuilt(self, take layout: Layout, take wires: List<Wire>) -> Editor
     fails BoxError | Refusal {
+  claim if (old layout).allows(@circuit.rules.compatible, old wires) { succeeds }
+
   rules = box_specs.rules_of(layout.boxes.values(), @circuit.rules.compatible.keys())
   Editor { circuit: Circuit.new(rules, wires), layout, tolerances: @tolerances }
 }

@@ -1,6 +1,6 @@
 // Boxes as the caller describes them, and the rules that follow from them.
 import ./geometry { Point, Rect, is_measurable }
-import ./rules { PortRule, Rules }
+import ./rules { PortRule, Rules, are_distinct }
 import ./wires { PortId, Side }
 
 pub data PortSpec {
@@ -62,23 +62,46 @@ pub fn is_well_formed(box: BoxSpec) -> Bool {
 
 pub fn rules_of(boxes: [BoxSpec], compatible: [(Text, Text)]) -> Rules fails BoxError {
   claim if succeeds { are_rules_of(result, boxes) }
+  claim if are_distinct(boxes.map(box => box.id)) and every box in boxes { has_unique_ports(box) } {
+    succeeds
+  }
+
   claim if succeeds {
     every pair: (Text, Text) { result.compatible.has(pair) == compatible.has(pair) }
   }
 
   var ports = Map<PortId, PortRule>()
-  for box in boxes { add_ports(edit ports, box) }
+  for at, box in boxes {
+    invariant every id, _ in ports {
+      any done in boxes[..at] { declares(done, id) }
+    }
+
+    prove if are_distinct(boxes.map(each => each.id)) {
+      every done in boxes[..at] { done.id != box.id }
+    }
+
+    add_ports(edit ports, box)
+  }
 
   exempt = Set.of(boxes.filter(box => box.allows_loops).map(box => box.id))
   Rules { ports, compatible: Set.of(compatible), exempt }
 }
 
 fn add_ports(edit ports: Map<PortId, PortRule>, box: BoxSpec) fails BoxError {
-  claim if succeeds { has_ports(ports, box.id, box.ports) }
+  claim if succeeds {
+    has_ports(ports, box.id, box.ports) and has_unique_ports(box)
+  }
+
+  claim if has_unique_ports(box) and every id, _ in old ports { id.box != box.id } { succeeds }
   claim every id, rule in old ports { ports.get(id) == rule }
   claim every id, _ in ports { (old ports).has(id) or declares(box, id) }
 
-  for socket in box.ports {
+  for at, socket in box.ports {
+    invariant every id, _ in ports {
+      (old ports).has(id)
+        or (id.box == box.id and any done in box.ports[..at] { done.name == id.name })
+    }
+
     id = PortId { box: box.id, name: socket.name }
     if ports.has(id) { fail :repeated_port(id) }
     ports[id] = PortRule { side: socket.side, kind: socket.kind, limit: socket.limit }
@@ -87,7 +110,9 @@ fn add_ports(edit ports: Map<PortId, PortRule>, box: BoxSpec) fails BoxError {
 
 // Whether the rules say what the caller did.
 pub spec fn are_rules_of(rules: Rules, boxes: [BoxSpec]) -> Bool {
-  (every box in boxes { has_ports(rules.ports, box.id, box.ports) })
+  (every box in boxes {
+    has_ports(rules.ports, box.id, box.ports) and has_unique_ports(box)
+  })
     and (every id, _ in rules.ports {
       any box in boxes { declares(box, id) }
     })
@@ -100,6 +125,12 @@ spec fn has_ports(ports: Map<PortId, PortRule>, box: Text, sockets: [PortSpec]) 
   every socket in sockets {
     ports.get(PortId { box, name: socket.name })
       == PortRule { side: socket.side, kind: socket.kind, limit: socket.limit }
+  }
+}
+
+pub spec fn has_unique_ports(box: BoxSpec) -> Bool {
+  every i in 0..box.ports.size {
+    every j in 0..i { box.ports[i].name != box.ports[j].name }
   }
 }
 

@@ -39,7 +39,11 @@ pub fn Gesture.begin(
   tool: Tool,
   tolerances: Tolerances,
 ) -> Gesture? {
-  claim if result is some(gesture) { gesture.is_right_for(circuit) }
+  proved require layout.has_ports_of(circuit.rules)
+
+  claim if result is some(gesture) {
+    gesture.is_right_for(circuit) and gesture.is_shown_in(layout)
+  }
 
   if tool == :knife {
     return Gesture { action: :cutting(Stroke.new(at)), tool, pressed_at: at, pointer: at }
@@ -66,6 +70,8 @@ pub fn Gesture.move_to(
   at: Point,
   tolerances: Tolerances,
 ) {
+  proved require layout.has_ends_of(wires) and @is_shown_in(layout)
+
   @pointer = at
   if distance(at, @pressed_at) > tolerances.drag_distance { @is_dragging = true }
 
@@ -84,11 +90,16 @@ pub fn Gesture.move_to(
 
 // Undoes what the gesture has done to the layout.
 pub fn Gesture.abandon(self, edit layout: Layout) {
+  proved require @is_shown_in(layout)
+
   if @action is :carrying(move) { layout.place(move.box, move.from) }
 }
 
 pub fn Gesture.preview(self, circuit: Circuit, layout: Layout, tolerances: Tolerances) -> Preview {
-  claim if @is_right_for(circuit) { circuit.accepts(result.outcome.batch()) }
+  proved require layout.has_ports_of(circuit.rules)
+  proved require @is_right_for(circuit) and @is_shown_in(layout)
+
+  claim circuit.accepts(result.outcome.batch())
 
   if not @is_dragging { return Preview { outcome: :abandoned } }
   match @action {

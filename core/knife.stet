@@ -7,12 +7,15 @@ import ./pull { fewer_wires_are_allowed }
 import ./wires { Batch, Wire }
 
 pub type Stroke { points: List<Point>, crossed: Set<Wire> = Set() }
+  claim not @points.is_empty()
 
 pub fn Stroke.new(start: Point) -> Stroke { Stroke { points: [start] } }
 
 // The whole line from the last point counts, so a fast stroke misses nothing between two events.
 pub fn Stroke.extend(edit self, wires: [Wire], layout: Layout, to: Point) {
-  step = Segment { start: @points.last() else panic("a stroke has its first point"), end: to }
+  proved require layout.has_ends_of(wires)
+
+  step = Segment { start: @points.last() else never, end: to }
   for wire in wires {
     if layout.curve(wire).crosses(step) { @crossed.add(wire) }
   }

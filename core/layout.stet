@@ -1,5 +1,5 @@
 // Where the boxes, ports and wires are, and which of them is at a point.
-import ./boxes { BoxError, BoxSpec, are_rules_of, is_well_formed, placed }
+import ./boxes { BoxError, BoxSpec, are_rules_of, has_unique_ports, is_well_formed, placed }
 import ./geometry { Curve, Point, WireShape, distance }
 import ./rules { Rules }
 import ./wires { PortId, Wire }
@@ -46,7 +46,10 @@ pub fn Layout.remove(edit self, box: Str) {
 }
 
 pub fn Layout.place(edit self, box: Str, corner: Point) {
+  proved require @boxes.has(box)
+
   claim @boxes.keys() == (old @boxes).keys()
+  claim every id: PortId { @has_port(id) == (old self).has_port(id) }
   claim every id: Text {
     was = (old @boxes).get(id)
     identical(@boxes.get(id), if id == box { placed(was, corner) } else { was })
@@ -60,6 +63,8 @@ pub fn Layout.place(edit self, box: Str, corner: Point) {
 }
 
 pub fn Layout.position(self, id: PortId) -> Point? {
+  claim (result is not none) == @has_port(id)
+
   box = try @boxes.get(id.box)
   socket = try box.ports.first_where(socket => socket.name == id.name)
   box.corner + socket.offset
@@ -67,15 +72,28 @@ pub fn Layout.position(self, id: PortId) -> Point? {
 
 // Like `position`, for a port that's known to exist.
 pub fn Layout.center(self, id: PortId) -> Point {
-  @position(id) else panic("the circuit and the layout have the same ports")
+  proved require @has_port(id)
+
+  @position(id) else never
 }
 
 pub fn Layout.curve(self, wire: Wire) -> Curve {
+  proved require @has_port(wire.from) and @has_port(wire.to)
+
   Curve.between(@center(wire.from), @center(wire.to), @shape)
 }
 
 // Ports are over their boxes, and boxes are over wires.
 pub fn Layout.hit(self, wires: [Wire], at: Point, tolerances: Tolerances) -> Hit? {
+  proved require @has_ends_of(wires)
+
+  claim match result {
+    some(:socket(id)) => @has_port(id)
+    some(:box(id)) => @boxes.has(id)
+    some(:wire(wire)) => wires.has(wire)
+    none => true
+  }
+
   top = @top_box(at)
   if @nearest_port(at, tolerances.port_radius, _ => true, from_layer: top else 0) is some(id) {
     return :socket(id)
@@ -101,6 +119,8 @@ pub fn Layout.nearest_port(
   is_wanted: fn(PortId) -> Bool,
   from_layer: Size = 0,
 ) -> PortId? {
+  claim if result is some(id) { @has_port(id) }
+
   var nearest: PortId? = none, least = radius
   for layer in from_layer..@boxes.size {
     box = @boxes.value_at(layer)
@@ -120,6 +140,8 @@ pub fn Layout.nearest_port(
 
 // Of two wires that are as near as each other, this returns the newer.
 pub fn Layout.nearest_wire(self, wires: [Wire], at: Point, radius: F64) -> Wire? {
+  proved require @has_ends_of(wires)
+
   claim if result is some(wire) { wires.has(wire) }
 
   var nearest: Wire? = none, least = radius
@@ -134,6 +156,28 @@ pub fn Layout.nearest_wire(self, wires: [Wire], at: Point, radius: F64) -> Wire?
 }
 
 // The terms that the claims use.
+
+pub spec fn Layout.has_port(self, id: PortId) -> Bool {
+  @boxes.get(id.box) is some(box) and any socket in box.ports { socket.name == id.name }
+}
+
+pub spec fn Layout.has_ports_of(self, rules: Rules) -> Bool {
+  every id: PortId { @has_port(id) == rules.ports.has(id) }
+}
+
+// Whether the boxes have rules, and the wires keep them.
+pub spec fn Layout.allows(self, compatible: Set<(Text, Text)>, wires: [Wire]) -> Bool {
+  (every _, box in @boxes { has_unique_ports(box) }) and every rules: Rules {
+    if are_rules_of(rules, @boxes.values())
+        and every pair: (Text, Text) { rules.compatible.has(pair) == compatible.has(pair) } {
+      rules.allow(wires)
+    }
+  }
+}
+
+pub spec fn Layout.has_ends_of(self, wires: [Wire]) -> Bool {
+  every wire in wires { @has_port(wire.from) and @has_port(wire.to) }
+}
 
 pub spec fn Layout.draws(self, wires: [Wire], curves: [Curve]) -> Bool {
   curves.size == wires.size and every at, wire in wires {

@@ -95,6 +95,7 @@ pub fn Pull.refusal(self, id: PortId) -> Refusal? {
 
 // What's known about the wires that stay where they are.
 type Survey { present: Set<Wire>, loads: Map<PortId, Int>, looping: Set<Text> }
+  claim every id: PortId { 0 <= (@loads.get(id) else 0) <= Size.max_items() }
 
 fn Survey.refusal(
   self,
@@ -131,10 +132,12 @@ fn Survey.load(self, id: PortId) -> Int { @loads.get(id) else 0 }
 pub spec fn Bundle.is_from(self, circuit: Circuit) -> Bool {
   not @anchors.is_empty()
     and are_distinct(@anchors)
+    and (every anchor in @anchors { circuit.rules.ports.has(anchor) })
     and every wire in @lifted { circuit.wires.has(wire) }
 }
 
 // A port is lit exactly when the circuit would accept the bundle there.
 pub spec fn Pull.is_right_for(self, circuit: Circuit) -> Bool {
-  every id: PortId { @lit.has(id) == circuit.accepts(@bundle.batch_to(id)) }
+  @bundle.is_from(circuit)
+    and every id: PortId { @lit.has(id) == circuit.accepts(@bundle.batch_to(id)) }
 }

@@ -8,6 +8,8 @@ import ./wires { Batch, PortId, Side, Wire }
 
 // A press on a port starts a new wire. If the port has no room for one, it picks up the newest.
 pub fn grab_port(circuit: Circuit, id: PortId) -> Bundle {
+  proved require circuit.rules.ports.has(id)
+
   claim result.is_from(circuit)
 
   side = side_of(circuit, id)
@@ -21,6 +23,8 @@ pub fn grab_port(circuit: Circuit, id: PortId) -> Bundle {
 
 // Picks up all of a port's wires, or starts a new one if it has none.
 pub fn grab_bundle(circuit: Circuit, id: PortId) -> Bundle {
+  proved require circuit.rules.ports.has(id)
+
   claim result.is_from(circuit)
   claim every wire in circuit.wires { result.lifted.has(wire) == wire.touches(id) }
 
@@ -32,6 +36,8 @@ pub fn grab_bundle(circuit: Circuit, id: PortId) -> Bundle {
 
 // Picks up a wire by the end that's nearer to the pointer.
 pub fn grab_wire(layout: Layout, wire: Wire, at: Point) -> Bundle {
+  proved require layout.has_port(wire.from) and layout.has_port(wire.to)
+
   curve = layout.curve(wire)
   Bundle.lift(
     [wire],
@@ -40,10 +46,14 @@ pub fn grab_wire(layout: Layout, wire: Wire, at: Point) -> Bundle {
 }
 
 fn side_of(circuit: Circuit, id: PortId) -> Side {
-  circuit.rules.ports.get(id)?.side else panic("the circuit and the layout have the same ports")
+  proved require circuit.rules.ports.has(id)
+
+  circuit.rules.ports[id].side
 }
 
 pub fn preview(pull: Pull, layout: Layout, pointer: Point, tolerances: Tolerances) -> Preview {
+  proved require every anchor in pull.bundle.anchors { layout.has_port(anchor) }
+
   claim if result.outcome is :connected(batch) {
     loses_no_wire(batch) and result.target is some(id) and batch == pull.bundle.batch_to(id)
   }
@@ -78,6 +88,8 @@ fn find_target(pull: Pull, layout: Layout, pointer: Point, tolerances: Tolerance
 }
 
 fn loose_curves(bundle: Bundle, layout: Layout, end: Point) -> List<Curve> {
+  proved require every anchor in bundle.anchors { layout.has_port(anchor) }
+
   bundle.anchors.map(anchor => match bundle.side {
     :input => Curve.between(layout.center(anchor), end, layout.shape)
     :output => Curve.between(end, layout.center(anchor), layout.shape)

@@ -7,6 +7,8 @@ import ./rules { Rules }
 import ./wires { Batch, PortId, Refusal, Side, Wire }
 
 pub fn preview(circuit: Circuit, layout: Layout, move: Move) -> Preview {
+  proved require layout.has_ports_of(circuit.rules) and layout.boxes.has(move.box)
+
   claim result.target is none and circuit.accepts(result.outcome.batch())
   claim match result.outcome {
     :spliced(moved, batch) => is_splice(batch, moved.box)
@@ -33,6 +35,8 @@ pub fn preview(circuit: Circuit, layout: Layout, move: Move) -> Preview {
 
 // Of the wires that touch a box and aren't its own, returns the one that's nearest to its center.
 fn wire_under(wires: [Wire], layout: Layout, box: BoxSpec) -> Wire? {
+  proved require layout.has_ends_of(wires)
+
   rect = box.rect()
   touching = wires.filter(wire => not wire.touches_box(box.id) and layout.curve(wire).touches(rect))
 
