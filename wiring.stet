@@ -11,7 +11,7 @@ import ./core/geometry
 import ./core/gesture as gestures { Gesture }
 import ./core/layout as layouts { Layout }
 import ./core/outcome as outcomes
-import ./core/pulling { loses_no_wire }
+import ./core/pulling { is_target, loses_no_wire }
 import ./core/removal_proof { removal_breaks_no_rule }
 import ./core/splice { is_splice }
 import ./core/wires as wire_types
@@ -161,7 +161,9 @@ pub fn Editor.handle(edit self, event: Event) -> Outcome fails BadPoint {
   claim if succeeds {
     match event {
       :press(at, _) => if @drag() is some(move) { @hit(at) == :box(move.box) }
-      :move(_) => @drag()?.box == (old self).drag()?.box and @is_busy() == (old self).is_busy()
+      :move(at) => @drag()?.box == (old self).drag()?.box
+        and @is_busy() == (old self).is_busy()
+        and if @gesture is some(gesture) { gesture.pointer == at }
       :release(_) | :cancel => not @is_busy()
     }
   }
@@ -197,6 +199,19 @@ pub fn Editor.handle(edit self, event: Event) -> Outcome fails BadPoint {
 pub fn Editor.preview(self) -> Preview {
   claim @circuit.accepts(result.outcome.batch())
   claim if result.target is some(id) { @is_lit(id) == result.outcome.is_accepted_drop() }
+  claim if @gesture is some(gesture) and gesture.pull() is some(pull) {
+    is_target(result.target, pull.lit, @layout, gesture.pointer, @tolerances)
+  }
+
+  // The user who aims at a lit port is never turned away, and no wire goes to a port beside the
+  // one that they aimed at.
+  claim every id: PortId {
+    if @is_aiming_at(id) {
+      result.target is some(target)
+        and @layout.share_spot(id, target)
+        and if @is_lit(id) { result.outcome.is_accepted_drop() }
+    }
+  }
 
   gesture = @gesture else return Preview {}
   gesture.preview(@circuit, @layout, @tolerances)
@@ -367,6 +382,12 @@ spec fn Editor.drag(self) -> Move? {
 spec fn Editor.at_rest(self, id: Text) -> BoxSpec? {
   box = @boxes().get(id)
   if @drag() is some(move) and move.box == id { placed(box, move.from) } else { box }
+}
+
+spec fn Editor.is_aiming_at(self, id: PortId) -> Bool {
+  @gesture is some(gesture)
+    and gesture.pull() is not none
+    and @layout.is_aimed_at(id, gesture.pointer, @tolerances.port_radius)
 }
 
 spec fn Editor.keeps_all_but(self, id: Str, before: Editor) -> Bool {

@@ -85,7 +85,7 @@ pub fn Layout.curve(self, wire: Wire) -> Curve {
 
 // Ports are over their boxes, and boxes are over wires.
 pub fn Layout.hit(self, wires: [Wire], at: Point, tolerances: Tolerances) -> Hit? {
-  proved require @has_ends_of(wires)
+  proved require @has_ends_of(wires) and @has_unique_ports()
 
   claim match result {
     some(:socket(id)) => @has_port(id)
@@ -119,14 +119,37 @@ pub fn Layout.nearest_port(
   is_wanted: fn(PortId) -> Bool,
   from_layer: Size = 0,
 ) -> PortId? {
-  claim if result is some(id) { @has_port(id) }
+  proved require @has_unique_ports()
+
+  claim if result is some(id) { is_wanted(id) and @is_within(id, at, radius) }
+  claim if from_layer == 0 {
+    every other: PortId {
+      if is_wanted(other) and @is_within(other, at, radius) {
+        result is some(id) and not @is_nearer(other, id, at)
+      }
+    }
+  }
 
   var nearest: PortId? = none, least = radius
   for layer in from_layer..@boxes.size {
+    invariant @is_bound(least, nearest, at, radius)
+    invariant every other: PortId {
+      if from_layer == 0 and is_wanted(other) and @comes_before(other, layer, 0) {
+        @is_outdone(other, least, nearest, at, radius)
+      }
+    }
+
     box = @boxes.value_at(layer)
-    for socket in box.ports {
+    for index, socket in box.ports {
+      invariant @is_bound(least, nearest, at, radius)
+      invariant every other: PortId {
+        if from_layer == 0 and is_wanted(other) and @comes_before(other, layer, index) {
+          @is_outdone(other, least, nearest, at, radius)
+        }
+      }
+
       gap = distance(at, box.corner + socket.offset)
-      if gap > least { continue }
+      if not (gap <= least) { continue }
       id = PortId { box: box.id, name: socket.name }
       if is_wanted(id) {
         nearest = id
@@ -161,13 +184,44 @@ pub spec fn Layout.has_port(self, id: PortId) -> Bool {
   @boxes.get(id.box) is some(box) and any socket in box.ports { socket.name == id.name }
 }
 
+pub spec fn Layout.has_unique_ports(self) -> Bool {
+  every _, box in @boxes { has_unique_ports(box) }
+}
+
+pub spec fn Layout.is_within(self, id: PortId, at: Point, radius: F64) -> Bool {
+  @position(id) is some(center) and distance(at, center) <= radius
+}
+
+pub spec fn Layout.is_nearer(self, id: PortId, other: PortId, at: Point) -> Bool {
+  @position(id) is some(near)
+    and @position(other) is some(far)
+    and distance(at, near) < distance(at, far)
+}
+
+pub spec fn Layout.is_nearest(self, id: PortId, at: Point, radius: F64) -> Bool {
+  @is_within(id, at, radius) and every other: PortId {
+    if @is_within(other, at, radius) { not @is_nearer(other, id, at) }
+  }
+}
+
+pub spec fn Layout.share_spot(self, id: PortId, other: PortId) -> Bool {
+  id == other or @position(id) == @position(other)
+}
+
+// Whether a point is on a port, and nearer to it than to any port that's somewhere else.
+pub spec fn Layout.is_aimed_at(self, id: PortId, at: Point, radius: F64) -> Bool {
+  @is_within(id, at, radius) and every other: PortId {
+    if @is_within(other, at, radius) { @share_spot(id, other) or @is_nearer(id, other, at) }
+  }
+}
+
 pub spec fn Layout.has_ports_of(self, rules: Rules) -> Bool {
-  every id: PortId { @has_port(id) == rules.ports.has(id) }
+  @has_unique_ports() and every id: PortId { @has_port(id) == rules.ports.has(id) }
 }
 
 // Whether the boxes have rules, and the wires keep them.
 pub spec fn Layout.allows(self, compatible: Set<(Text, Text)>, wires: [Wire]) -> Bool {
-  (every _, box in @boxes { has_unique_ports(box) }) and every rules: Rules {
+  @has_unique_ports() and every rules: Rules {
     if are_rules_of(rules, @boxes.values())
         and every pair: (Text, Text) { rules.compatible.has(pair) == compatible.has(pair) } {
       rules.allow(wires)
@@ -185,4 +239,32 @@ pub spec fn Layout.draws(self, wires: [Wire], curves: [Curve]) -> Bool {
       and @position(wire.to) is some(end)
       and identical(curves[at], Curve.between(start, end, @shape))
   }
+}
+
+// The terms that the search for the nearest port uses.
+
+spec fn Layout.is_bound(self, least: F64, nearest: PortId?, at: Point, radius: F64) -> Bool {
+  id = nearest else return identical(least, radius)
+  least <= radius and @position(id) is some(center) and identical(least, distance(at, center))
+}
+
+spec fn Layout.is_outdone(
+  self,
+  id: PortId,
+  least: F64,
+  nearest: PortId?,
+  at: Point,
+  radius: F64,
+) -> Bool {
+  if @position(id) is some(center) and distance(at, center) <= radius {
+    nearest is not none and least <= distance(at, center)
+  } else {
+    true
+  }
+}
+
+spec fn Layout.comes_before(self, id: PortId, layer: Int, index: Int) -> Bool {
+  own = @boxes.position(id.box) else return false
+  place = @boxes.value_at(own).ports.find_where(socket => socket.name == id.name) else return false
+  own < layer or (own == layer and place < index)
 }

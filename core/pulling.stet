@@ -52,11 +52,14 @@ fn side_of(circuit: Circuit, id: PortId) -> Side {
 }
 
 pub fn preview(pull: Pull, layout: Layout, pointer: Point, tolerances: Tolerances) -> Preview {
+  proved require layout.has_unique_ports()
   proved require every anchor in pull.bundle.anchors { layout.has_port(anchor) }
 
   claim if result.outcome is :connected(batch) {
     loses_no_wire(batch) and result.target is some(id) and batch == pull.bundle.batch_to(id)
   }
+
+  claim is_target(result.target, pull.lit, layout, pointer, tolerances)
 
   // Wires that have snapped to a port are drawn as they will be once they're dropped there.
   claim if result.outcome is :connected(batch) { layout.draws(batch.added, result.loose) }
@@ -80,11 +83,21 @@ fn drop_on(pull: Pull, id: PortId) -> Outcome {
 // A port that the pointer is on is the target even if it's dark, or a drop there would be accepted
 // by a lit neighbor. Boxes hide no ports here, since each lit port has to take a drop.
 fn find_target(pull: Pull, layout: Layout, pointer: Point, tolerances: Tolerances) -> PortId? {
+  proved require layout.has_unique_ports()
+
+  claim if result is some(id) { layout.has_port(id) }
+  claim is_target(result, pull.lit, layout, pointer, tolerances)
+
   under = layout.nearest_port(pointer, tolerances.port_radius, _ => true)
     else return layout.nearest_port(pointer, tolerances.snap_radius, id => pull.lit.has(id))
 
   // Where ports are drawn on top of each other, as on a folded box, a lit one wins.
-  layout.nearest_port(layout.center(under), 0.0, id => pull.lit.has(id)) else under
+  spot = layout.position(under)
+  layout.nearest_port(
+    pointer,
+    tolerances.port_radius,
+    id => pull.lit.has(id) and layout.position(id) == spot,
+  ) else under
 }
 
 fn loose_curves(bundle: Bundle, layout: Layout, end: Point) -> List<Curve> {
@@ -102,4 +115,30 @@ pub spec fn loses_no_wire(batch: Batch) -> Bool {
   batch.added.size == batch.removed.size and every at, wire in batch.removed {
     batch.added[at].from == wire.from or batch.added[at].to == wire.to
   }
+}
+
+// On a port, the target is at the nearest port's spot, and is dark only if every port there is.
+// Away from all ports, it's the nearest lit one in reach.
+pub spec fn is_target(
+  target: PortId?,
+  lit: Set<PortId>,
+  layout: Layout,
+  at: Point,
+  tolerances: Tolerances,
+) -> Bool {
+  (on_port, snap) = (tolerances.port_radius, tolerances.snap_radius)
+  if every id: PortId { not layout.is_within(id, at, on_port) } {
+    chosen = target else return every id in lit { not layout.is_within(id, at, snap) }
+    return lit.has(chosen) and layout.is_within(chosen, at, snap) and every id in lit {
+      if layout.is_within(id, at, snap) { not layout.is_nearer(id, chosen, at) }
+    }
+  }
+
+  chosen = target else return false
+  (any under: PortId {
+    layout.is_nearest(under, at, on_port) and layout.share_spot(under, chosen)
+  })
+    and every id in lit {
+      if layout.is_within(id, at, on_port) and layout.share_spot(id, chosen) { lit.has(chosen) }
+    }
 }
