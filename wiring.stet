@@ -203,6 +203,23 @@ pub fn Editor.preview(self) -> Preview {
     is_target(result.target, pull.lit, @layout, gesture.pointer, @tolerances)
   }
 
+  // A drop takes all of the wires in hand to the target, or gives that port's reason.
+  claim if result.target is some(id) {
+    @gesture?.pull() is some(pull) and match result.outcome {
+      :connected(batch) => batch == pull.bundle.batch_to(id)
+      :put_back => pull.bundle.batch_to(id).added == pull.bundle.lifted
+      :refused(reason) => @refusal_at(id) == reason
+      else => false
+    }
+  } else {
+    not result.outcome.is_accepted_drop()
+  }
+
+  // The wires that will go are the ones that are dimmed.
+  claim if result.outcome is :connected(batch) | :spliced(_, batch) | :cut(batch) {
+    result.lifted == batch.removed
+  }
+
   // The user who aims at a lit port is never turned away, and no wire goes to a port beside the
   // one that they aimed at.
   claim every id: PortId {
@@ -225,7 +242,11 @@ pub fn Editor.is_lit(self, id: PortId) -> Bool {
 }
 
 // Why they wouldn't be. It's none if they would, or if there are no wires in hand.
-pub fn Editor.refusal_at(self, id: PortId) -> Refusal? { (try @gesture?.pull()).refusal(id) }
+pub fn Editor.refusal_at(self, id: PortId) -> Refusal? {
+  claim (result is none) == (@is_lit(id) or @gesture?.pull() is none)
+
+  (try @gesture?.pull()).refusal(id)
+}
 
 // Whether a press has begun a gesture. If it hasn't, the caller is free to pan or select instead.
 pub fn Editor.is_busy(self) -> Bool { @gesture is not none }

@@ -20,6 +20,11 @@ pub fn preview(circuit: Circuit, layout: Layout, move: Move) -> Preview {
 
   claim layout.draws(result.outcome.batch().added, result.loose)
 
+  // Only a wire that touches the box, and isn't its own, is spliced.
+  claim every wire in result.outcome.batch().removed {
+    not wire.touches_box(move.box) and layout.curve(wire).touches(layout.boxes[move.box].rect())
+  }
+
   box = layout.boxes[move.box]
   wire = wire_under(circuit.wires, layout, box) else return Preview { outcome: :moved(move) }
   batch = plan(circuit, box, wire) catch reason {
@@ -37,6 +42,10 @@ pub fn preview(circuit: Circuit, layout: Layout, move: Move) -> Preview {
 fn wire_under(wires: [Wire], layout: Layout, box: BoxSpec) -> Wire? {
   proved require layout.has_ends_of(wires)
 
+  claim if result is some(wire) {
+    wires.has(wire) and not wire.touches_box(box.id) and layout.curve(wire).touches(box.rect())
+  }
+
   rect = box.rect()
   touching = wires.filter(wire => not wire.touches_box(box.id) and layout.curve(wire).touches(rect))
 
@@ -45,7 +54,9 @@ fn wire_under(wires: [Wire], layout: Layout, box: BoxSpec) -> Wire? {
 
 // The two ports can be chosen separately, since a loop doesn't depend on which ones it uses.
 fn plan(circuit: Circuit, box: BoxSpec, wire: Wire) -> Batch fails Refusal {
-  claim if succeeds { circuit.accepts(result) and is_splice(result, box.id) }
+  claim if succeeds {
+    circuit.accepts(result) and is_splice(result, box.id) and result.removed == [wire]
+  }
 
   own = circuit.wires.filter(each => each.touches_box(box.id))
   input = choose_port(circuit.rules, own, box, :input, wire.from) else fail :no_input(box.id)
