@@ -48,4 +48,20 @@ test "a delay excuses only the loops that pass through it" {
   expect refusal([echo[0], echo[1], echo[2], wire("b.out", "a.mix")]) is :makes_loop("a" | "b")
 }
 
-expect "{Refusal.over_limit(id("c.in"))}" == "c.in can't take that many wires"
+test "each refusal prints in plain English" {
+  cable = wire("a.out", "b.in")
+  (reason, text) = each(
+    (Refusal.no_such_port(id("z.in")), "there's no port z.in"),
+    (Refusal.no_such_wire(cable), "there's no wire a.out -> b.in"),
+    (Refusal.not_an_output(id("b.in")), "b.in isn't an output"),
+    (Refusal.not_an_input(id("a.out")), "a.out isn't an input"),
+    (Refusal.incompatible("audio", "number"), "audio can't be connected to number"),
+    (Refusal.over_limit(id("c.in")), "c.in can't take that many wires"),
+    (Refusal.already_wired(cable), "a.out is already wired to b.in"),
+    (Refusal.makes_loop("a"), "that would make a loop through a"),
+    (Refusal.no_input("e"), "e has no free input that fits"),
+    (Refusal.no_output("e"), "e has no free output that fits"),
+  )
+
+  expect "{reason}" == text
+}

@@ -1,7 +1,9 @@
 // Plays random sessions, and compares each gesture with a slow model of the spec that calls none of
 // the package's logic. Wires are straight here, and core/geometry.tests covers curves.
 import random
-import wiring { Batch, BoxSpec, Editor, Outcome, Point, PortId, PortSpec, Side, Wire, point }
+import wiring {
+  Batch, BoxSpec, Editor, Outcome, Point, PortId, PortSpec, Refusal, Side, Wire, point,
+}
 import ./patch { hold }
 
 const kinds: List<Text> = ["red", "green", "blue"]
@@ -43,6 +45,37 @@ fn Model.accepts(self, batch: Batch) -> Bool {
   }
 
   not @boxes.any(box => @comes_back(wires, [box.id]))
+}
+
+// Whether a reason names something that really would be wrong after a batch.
+fn Model.is_true(self, reason: Refusal, batch: Batch) -> Bool {
+  wires = @after(batch)
+  match reason {
+    :not_an_output(id) => @find(id).0.side == :input and wires.any(wire => wire.from == id)
+    :not_an_input(id) => @find(id).0.side == :output and wires.any(wire => wire.to == id)
+    :incompatible(from, to) => from != to
+      and not @compatible.has((from, to))
+      and wires.any(wire => @find(wire.from).0.kind == from and @find(wire.to).0.kind == to)
+    :over_limit(id) => @find(id).0.limit is some(limit)
+      and wires.count(wire => wire.from == id or wire.to == id) > limit
+    :already_wired(wire) => wires.count(other => other == wire) > 1
+    :makes_loop(box) => @comes_back(wires, [box])
+    :no_such_port(_) | :no_such_wire(_) | :no_input(_) | :no_output(_) => false
+  }
+}
+
+// The same, for all of the ways to splice a box into one wire.
+fn Model.stops_splice(self, reason: Refusal, box: Str, splices: [Batch]) -> Bool {
+  anywhere = Model { ..self, boxes: @boxes.map(each => BoxSpec { ..each, allows_loops: true }) }
+  takes_half = [0, 1].map(half => splices.any(batch => {
+    anywhere.accepts(Batch { removed: batch.removed, added: [batch.added[half]] })
+  }))
+
+  match reason {
+    :no_input(named) => named == box and not takes_half[0]
+    :no_output(named) => named == box and not takes_half[1]
+    else => splices.any(batch => anywhere.accepts(batch) and @is_true(reason, batch))
+  }
 }
 
 // Whether a path can be continued to its first box, with no box on it that allows loops.
@@ -100,9 +133,10 @@ fn Session.new(seed: u32) -> Session {
 
 fn Session.play(edit self) {
   for _ in 0..25 {
-    match @rng.below(8) {
+    match @rng.below(9) {
       0 => @cut()
       1 | 2 => @drop_box()
+      8 => @change_box()
       else => @pull()
     }
 
@@ -137,11 +171,13 @@ fn Session.pull(edit self) {
     var trial = copy @editor
     outcome = trial.handle(:release(position))
     if @model.accepts(batch) {
+      expect @editor.refusal_at(id) is none
       expect outcome == if id == start { Outcome.put_back } else { Outcome.connected(batch) }
       if id != start { accepted.push((position, batch)) }
     } else {
       expect outcome is :refused(reason) and @editor.refusal_at(id) == reason
       expect trial.wires() == @model.wires
+      if outcome is :refused(given) { expect @model.is_true(given, batch) }
       if outcome is :refused(:makes_loop(_)) { @seen.add("loop") }
     }
   }
@@ -183,12 +219,34 @@ fn Session.drop_box(edit self) {
 
   possible = splices.filter(batch => @model.accepts(batch))
   if possible.is_empty() {
-    expect outcome is :not_spliced(_, _)
+    expect outcome is :not_spliced(_, reason) and @model.stops_splice(reason, box.id, splices)
     @seen.add("not spliced")
   } else {
     expect outcome is :spliced(_, batch) and possible.has(batch)
     @model.wires = @model.after(outcome.batch())
     @seen.add("spliced")
+  }
+}
+
+// Changes one thing about a box, which is accepted if its wires still keep the rules.
+fn Session.change_box(edit self) {
+  var changed = copy @model
+  layer = @rng.below(changed.boxes.size)
+  row = @rng.below(4)
+  match @rng.below(3) {
+    0 => changed.boxes[layer].ports[row].kind = kinds[@rng.below(kinds.size)]
+    1 => changed.boxes[layer].ports[row].limit = limits[@rng.below(limits.size)]
+    else => changed.boxes[layer].allows_loops = not changed.boxes[layer].allows_loops
+  }
+
+  if changed.accepts(Batch {}) {
+    @editor.put_box(changed.boxes[layer])
+    @model = changed
+    @seen.add("changed")
+  } else {
+    expect @editor.put_box(changed.boxes[layer]) fails Refusal(reason)
+      and changed.is_true(reason, Batch {})
+    @seen.add("not changed")
   }
 }
 
@@ -221,6 +279,8 @@ test "the sessions reach every kind of ending" {
     seen.add_all(session.seen)
   }
 
-  expect seen.keys().sorted()
-    == ["cut", "lifted 0", "lifted 1", "lifted 2", "loop", "not spliced", "spliced"]
+  expect seen.keys().sorted() == [
+    "changed", "cut", "lifted 0", "lifted 1", "lifted 2", "loop", "not changed", "not spliced",
+    "spliced",
+  ]
 }

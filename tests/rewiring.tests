@@ -11,7 +11,7 @@ test "a press on a full port picks up its newest wire" {
 
 test "a press on a port with room starts another wire" {
   var editor = editor_with([wire("a.out", "b.in")])
-  expect drag(edit editor, at("a.out"), at("c.in")).batch()
+  expect drag(edit editor, at("a.out"), at("c.in"), each(:grab, :slide)).batch()
     == Batch { added: [wire("a.out", "c.in")] }
 }
 
@@ -21,6 +21,13 @@ test "a press on a wire picks up its nearer end" {
     each((150.0, "d.out", wire("d.out", "b.in")), (350.0, "e.in", wire("a.out", "e.in")))
   _ = drag(edit editor, point(x, 20.0), at(to))
   expect editor.wires() == [moved]
+}
+
+test "the end that's picked up changes at the middle of the wire, with any tool but the knife" {
+  var editor = editor_with([wire("a.out", "b.in")])
+  x = each(249.0, 251.0)
+  hold(edit editor, point(x, 20.0), point(250.0, 200.0), each(:grab, :bundle, :slide))
+  expect editor.is_lit(id("d.out")) == (x < 250.0) and editor.is_lit(id("e.in")) == (x > 250.0)
 }
 
 test "a rewire that comes to nothing leaves the wires as they were, in order" {

@@ -1,4 +1,4 @@
-import wiring { Batch, BoxSpec, Editor, Move, Outcome, Refusal, Tool, point }
+import wiring { Batch, BoxSpec, Editor, Move, Outcome, PortSpec, Refusal, Tool, point }
 import ./patch { boxes, drag, editor_with, effect, hold, id, wire }
 
 // Drops e midway between a and b.
@@ -61,6 +61,40 @@ test "of two wires under a box, the one nearer its center is spliced" {
   var editor = editor_with([wire("a.out", "b.in"), wire("a.level", "b.gain")])
   (y, spliced) = each((45.0, editor.wires()[0]), (55.0, editor.wires()[1]))
   expect drag(edit editor, point(450.0, 350.0), point(250.0, y)).batch().removed == [spliced]
+}
+
+test "of several ports that only fit by the table, the first is used" {
+  ports: List<PortSpec> = [
+    PortSpec.input("first", "audio", point(0.0, 20.0)),
+    PortSpec.input("second", "audio", point(0.0, 50.0)),
+    PortSpec.output("third", "number", point(100.0, 20.0)),
+    PortSpec.output("fourth", "number", point(100.0, 50.0)),
+  ]
+
+  var editor = editor_with([wire("a.level", "b.in")])
+  editor.put_box(BoxSpec { ..effect("e", 400.0, 300.0), ports })
+  expect drop_e(edit editor).batch().added == [wire("a.level", "e.first"), wire("e.third", "b.in")]
+}
+
+test "a large box is spliced into a wire that's far from its center" {
+  var editor = editor_with([wire("a.out", "b.in")])
+  editor.put_box(BoxSpec { ..effect("e", 400.0, 300.0), size: point(100.0, 5000.0) })
+  expect drop_e(edit editor) is :spliced(_, _)
+}
+
+test "a box's own wires don't hide the wire that it's dropped on" {
+  own = each(wire("e.out", "d.mix"), wire("d.out", "e.mix"), wire("e.level", "a.gain"))
+  var editor = editor_with([own])
+  expect drop_e(edit editor) == :moved(e_move())
+
+  editor = editor_with([wire("b.out", "c.in"), own])
+  expect drag(edit editor, point(450.0, 350.0), point(650.0, 69.0)).batch().removed
+    == [wire("b.out", "c.in")]
+}
+
+test "the bundle tool splices a box too" {
+  var editor = editor_with([wire("a.out", "b.in")])
+  expect drop_e(edit editor, :bundle) is :spliced(_, _)
 }
 
 test "a box has to touch the wire when it's dropped" {
