@@ -17,6 +17,10 @@ pub fn is_measurable(at: Point) -> Bool {
   at.x.abs() <= max_coordinate and at.y.abs() <= max_coordinate
 }
 
+pub fn nearest_measurable(at: Point) -> Point {
+  at.map(coordinate => coordinate.clamp(-max_coordinate, max_coordinate))
+}
+
 pub fn distance(a: Point, b: Point) -> F64 { (a - b).length() }
 
 internal data Rect { low: Point, high: Point }

@@ -66,6 +66,13 @@ fn samples(curve: Curve) -> List<Point> {
   })
 }
 
+test "the pieces stray from a curve by less than 1/50,000 of its size" {
+  end = each(point(1000.0, 1000.0), point(-1000.0, 1000.0), point(-1000.0, 0.0), point(0.0, 1000.0))
+  curve = Curve.between(point(0.0, 0.0), end, each(WireShape.all))
+  limit = distance(curve.bounds().low, curve.bounds().high) / 50_000.0
+  expect samples(curve).all(at => curve.distance_within(at, limit) is not none)
+}
+
 data Spot { x: u8, y: u8 }
 
 fn Spot.point(self) -> Point { point(F64(@x), F64(@y)) }

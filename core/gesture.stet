@@ -1,6 +1,6 @@
 // A gesture runs from a press to a release. It reads the wires, and never changes them.
 import ./circuit { Circuit }
-import ./geometry { Point, distance, is_measurable }
+import ./geometry { Point, distance, nearest_measurable }
 import ./knife { Stroke }
 import ./layout { Layout, Tolerances }
 import ./outcome { Move, Preview }
@@ -79,10 +79,8 @@ pub fn Gesture.move_to(
     :pulling(_) => {}
     :cutting(stroke) => stroke.extend(wires, layout, at)
     :carrying(move) => if @is_dragging {
-      corner = move.from + (at - @pressed_at)
-
       // A box stops at the edge of what can be measured, so that it can always be loaded again.
-      if is_measurable(corner) { move.to = corner }
+      move.to = nearest_measurable(move.from + (at - @pressed_at))
       layout.place(move.box, move.to)
     }
   }

@@ -1,5 +1,5 @@
-import wiring { Editor, Move, point }
-import ./patch { at, boxes, drag, editor_with, hold, id, wire }
+import wiring { BoxSpec, Editor, Move, point }
+import ./patch { at, boxes, drag, editor_with, effect, hold, id, wire }
 
 test "a box keeps its grip under the pointer, and its wires follow" {
   var editor = editor_with([wire("a.out", "b.in")])
@@ -35,4 +35,10 @@ test "a box can't be dragged to where it couldn't be loaded again" {
   editor = Editor.new([wide], [])
   expect drag(edit editor, point(-1e149, 0.0), point(-1e150, 0.0)) is :moved(_)
   expect Editor.new(editor.boxes().values(), []).boxes().size == 1
+}
+
+test "a box that's dragged past the edge stops there, and slides along it" {
+  var editor = Editor.new([BoxSpec { ..effect("a", -5e149, 0.0), size: point(1e150, 100.0) }], [])
+  expect drag(edit editor, point(4e149, 50.0), point(-1e150, 250.0))
+    == :moved(Move { box: "a", from: point(-5e149, 0.0), to: point(-1e150, 200.0) })
 }

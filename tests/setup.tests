@@ -17,12 +17,13 @@ test "names can't be repeated" {
 
 test "a box that can't be measured is refused" {
   box = effect("a", 0.0, 0.0)
-  bad = point(1.0, each(0.0 / 0.0, F64.infinity(), -1e200))
+  bad = point(1.0, each(0.0 / 0.0, F64.infinity(), -1e200, 1.000001e150))
   ports = [PortSpec.input("in", "audio", bad)]
   expect Editor.new([BoxSpec { ..box, corner: bad }], []) fails :bad_geometry("a")
   expect Editor.new([BoxSpec { ..box, size: bad }], []) fails :bad_geometry("a")
   expect Editor.new([BoxSpec { ..box, ports }], []) fails :bad_geometry("a")
   expect Editor.new([BoxSpec { ..box, size: point(-1.0, 5.0) }], []) fails :bad_geometry("a")
+  expect Editor.new([BoxSpec { ..box, size: point(5.0, -1.0) }], []) fails :bad_geometry("a")
   expect editor_with([]).hit(bad) is none
 }
 
