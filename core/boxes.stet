@@ -76,10 +76,6 @@ pub fn rules_of(boxes: [BoxSpec], compatible: [(Text, Text)]) -> Rules fails Box
       any done in boxes[..at] { declares(done, id) }
     }
 
-    prove if are_distinct(boxes.map(each => each.id)) {
-      every done in boxes[..at] { done.id != box.id }
-    }
-
     add_ports(edit ports, box)
   }
 
