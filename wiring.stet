@@ -158,6 +158,11 @@ pub fn Editor.handle(edit self, event: Event) -> Outcome fails BadPoint {
     every id: Text { identical(@boxes().get(id), @at_rest(id)) }
   }
 
+  // Only a release reports a move, and it's of the box that the press landed on.
+  claim if succeeds and result.move() is some(move) {
+    event is :release(_) and (old self).drag()?.box == move.box
+  }
+
   claim if succeeds {
     match event {
       :press(at, _) => if @drag() is some(move) { @hit(at) == :box(move.box) }
