@@ -49,6 +49,11 @@ fn wire_under(wires: [Wire], layout: Layout, box: BoxSpec) -> Wire? {
   rect = box.rect()
   touching = wires.filter(wire => not wire.touches_box(box.id) and layout.curve(wire).touches(rect))
 
+  // The claim is slow to prove without this, and a caller's `stet add` would give up on it.
+  prove every wire in touching {
+    wires.has(wire) and not wire.touches_box(box.id) and layout.curve(wire).touches(rect)
+  }
+
   layout.nearest_wire(touching, rect.center(), F64.infinity())
 }
 
