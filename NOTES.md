@@ -17,6 +17,9 @@
 4. An abandoned or refused rewire leaves the original, and a bundle moves whole or not at all.
 5. A stroke cuts the wires that it crosses, and no others.
 6. The wires change only by the batch that the caller is given, and that's the one the preview showed.
+7. The wire that's drawn is the one that's pressed, cut and spliced, whatever its shape.
+8. A gesture moves only the box that was pressed, and an abandoned drag puts it back.
+9. A call that fails changes nothing, and no call panics.
 
 ## Other rules that a user would notice
 - A pair in the table of types works in one direction, and pairs don't chain.
@@ -29,7 +32,7 @@
   later in its box's list. Of wires that are equally near, the newer counts.
 - Nothing lights up or moves until the pointer has gone further than `drag_distance` from the press.
 - A press during a gesture abandons it, and so does a successful `apply`, `put_box` or `remove_box`.
-  `move_box` abandons only a drag of the same box. An abandoned drag puts its box back.
+  `move_box` abandons only a drag of the same box.
 - A box is offered only to the wire that's nearest its center, of those that touch it and aren't its
   own. It may have wires already.
 - On each side, a splice uses the box's first port that has room and has the same type as the port
