@@ -53,6 +53,38 @@ test "a lit port takes a drop when it's under another box or another port" {
     == [wire("a.out", "folded.audio")]
 }
 
+// The buried box is wholly under b. Its one port is 10 to the right of the given port of b.
+fn with_buried_port(beside: Str, kind: Str) -> Editor {
+  buried = BoxSpec {
+    id: "buried",
+    corner: at(beside) + point(10.0, -10.0),
+    size: point(20.0, 20.0),
+    ports: [PortSpec.input("in", kind, point(0.0, 10.0))],
+  }
+
+  Editor.new([effect("a", 0.0, 0.0), buried, effect("b", 400.0, 0.0)], [])
+}
+
+test "a port that's hidden under a box neither refuses nor takes a drop on a lit port" {
+  var editor = with_buried_port("b.in", each("text", "audio"))
+  expect editor.hit(point(406.0, 20.0)) == :socket(id("b.in"))
+  expect drag(edit editor, at("a.out"), point(406.0, 20.0))
+    == :connected(Batch { added: [wire("a.out", "b.in")] })
+}
+
+test "a port that's hidden under a box doesn't take a drop on a dark port" {
+  var editor = with_buried_port("b.gain", "audio")
+  expect editor.hit(point(406.0, 80.0)) == :socket(id("b.gain"))
+  expect drag(edit editor, at("a.out"), point(406.0, 80.0))
+    == :refused(:incompatible("audio", "number"))
+}
+
+test "a dark port that's hidden under a box doesn't stop a wire from snapping" {
+  var editor = with_buried_port("b.in", "text")
+  expect drag(edit editor, at("a.out"), point(412.0, 20.0))
+    == :connected(Batch { added: [wire("a.out", "b.in")] })
+}
+
 test "a pull is abandoned by a drop on nothing, a cancel or a second press" {
   var editor = editor_with([])
   hold(edit editor, at("a.out"), at("b.in"))
