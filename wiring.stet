@@ -61,7 +61,9 @@ pub type Editor {
   pub tolerances: Tolerances = Tolerances {},
 }
   claim if @gesture is some(gesture) {
-    gesture.is_right_for(@circuit) and gesture.is_shown_in(@layout)
+    gesture.is_right_for(@circuit)
+      and gesture.is_shown_in(@layout)
+      and geometry.is_measurable(gesture.pointer)
   }
   // The rules that are enforced are those of the boxes that are shown.
   claim box_specs.are_rules_of(@circuit.rules, @layout.boxes.values())
@@ -223,6 +225,19 @@ pub fn Editor.preview(self) -> Preview {
   // The wires that will go are the ones that are dimmed.
   claim if result.outcome is :connected(batch) | :spliced(_, batch) | :cut(batch) {
     result.lifted == batch.removed
+  }
+
+  // A drop on the port that shows under the pointer is accepted if that port is lit, and never goes
+  // anywhere else.
+  claim if @loose_end() is some(at) and @hit(at) is some(:socket(id)) {
+    result.target is some(target)
+      and @layout.share_spot(id, target)
+      and if @is_lit(id) { result.outcome.is_accepted_drop() }
+  }
+
+  // Only a port that shows can turn a drop away.
+  claim if result.outcome is :refused(_) {
+    @loose_end() is some(at) and @hit(at) is some(:socket(_))
   }
 
   // The user who aims at a lit port is never turned away, and no wire goes to a port beside the
@@ -408,6 +423,11 @@ spec fn Editor.drag(self) -> Move? {
 spec fn Editor.at_rest(self, id: Text) -> BoxSpec? {
   box = @boxes().get(id)
   if @drag() is some(move) and move.box == id { placed(box, move.from) } else { box }
+}
+
+// Where the pointer is, if there are wires in hand.
+spec fn Editor.loose_end(self) -> Point? {
+  if @gesture is some(gesture) and gesture.pull() is not none { gesture.pointer } else { none }
 }
 
 spec fn Editor.is_aiming_at(self, id: PortId) -> Bool {
