@@ -24,10 +24,11 @@
 ## Other rules that a user would notice
 - A pair in the table of types works in one direction, and pairs don't chain.
 - Two ports share at most one wire. A wire from a box to itself is a loop.
-- A press lands on a port before a box, and on a box before a wire. A box hides the ports under it
-  from a press, but not from a drop.
-- A drop right on a dark port is refused, even within reach of a lit one. Otherwise the wire goes to
-  the nearest lit port in reach. Of ports at the very same point, a lit one wins, and then the top one.
+- A press lands on a port before a box, and on a box before a wire. A box hides the ports under it,
+  so neither a press nor a drop is on one of those.
+- A drop right on a dark port is refused, even within reach of a lit one. Where no port shows, the wire
+  goes to the nearest lit port in reach, even a hidden one.
+- Of ports at the very same point, a drop goes to a lit one, and then to the top one.
 - Of ports that are equally near the pointer, the top one counts. That's the one on the later box, or
   later in its box's list. Of wires that are equally near, the newer counts.
 - Nothing lights up or moves until the pointer has gone further than `drag_distance` from the press.

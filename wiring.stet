@@ -240,13 +240,12 @@ pub fn Editor.preview(self) -> Preview {
     @loose_end() is some(at) and @hit(at) is some(:socket(_))
   }
 
-  // The user who aims at a lit port is never turned away, and no wire goes to a port beside the
-  // one that they aimed at.
+  // A lit port takes a drop even from under a box, unless another port shows there.
   claim every id: PortId {
-    if @is_aiming_at(id) {
-      result.target is some(target)
-        and @layout.share_spot(id, target)
-        and if @is_lit(id) { result.outcome.is_accepted_drop() }
+    if @is_lit(id)
+        and @loose_end() is some(at)
+        and @layout.is_within(id, at, @tolerances.port_radius) {
+      result.outcome.is_accepted_drop() or @hit(at) is some(:socket(_))
     }
   }
 
@@ -388,6 +387,8 @@ fn Editor.rebuilt(self, take layout: Layout, take wires: List<Wire>) -> Editor
 }
 
 fn Editor.move_to(edit self, at: Point) {
+  proved require geometry.is_measurable(at)
+
   if edit @gesture is some(gesture) and gesture.pointer != at {
     gesture.move_to(edit @layout, @circuit.wires, at, @tolerances)
   }
@@ -428,12 +429,6 @@ spec fn Editor.at_rest(self, id: Text) -> BoxSpec? {
 // Where the pointer is, if there are wires in hand.
 spec fn Editor.loose_end(self) -> Point? {
   if @gesture is some(gesture) and gesture.pull() is not none { gesture.pointer } else { none }
-}
-
-spec fn Editor.is_aiming_at(self, id: PortId) -> Bool {
-  @gesture is some(gesture)
-    and gesture.pull() is not none
-    and @layout.is_aimed_at(id, gesture.pointer, @tolerances.port_radius)
 }
 
 spec fn Editor.keeps_all_but(self, id: Str, before: Editor) -> Bool {

@@ -94,13 +94,22 @@ pub fn Layout.hit(self, wires: [Wire], at: Point, tolerances: Tolerances) -> Hit
     none => true
   }
 
-  top = @top_box(at)
-  if @nearest_port(at, tolerances.port_radius, _ => true, from_layer: top else 0) is some(id) {
-    return :socket(id)
+  if @port_at(at, tolerances.port_radius) is some(id) { return :socket(id) }
+  if @top_box(at) is some(layer) { return :box(@boxes.key_at(layer)) }
+  :wire(try @nearest_wire(wires, at, tolerances.wire_radius))
+}
+
+// The port that a press or a drop is on, which is the nearest one that shows at that point.
+pub fn Layout.port_at(self, at: Point, radius: F64) -> PortId? {
+  proved require @has_unique_ports()
+
+  claim if result is some(id) { @shows(id, at, radius) }
+  claim every other: PortId {
+    if @shows(other, at, radius) { result is some(id) and not @is_nearer(other, id, at) }
   }
 
-  if top is some(layer) { return :box(@boxes.key_at(layer)) }
-  :wire(try @nearest_wire(wires, at, tolerances.wire_radius))
+  top = @top_box(at) else 0
+  @nearest_port(at, radius, id => @boxes.position(id.box) is some(layer) and layer >= top)
 }
 
 fn Layout.top_box(self, at: Point) -> Int? {
@@ -112,29 +121,21 @@ fn Layout.top_box(self, at: Point) -> Int? {
 }
 
 // Of two ports that are as near as each other, this returns the one that's drawn later.
-pub fn Layout.nearest_port(
-  self,
-  at: Point,
-  radius: F64,
-  is_wanted: fn(PortId) -> Bool,
-  from_layer: Size = 0,
-) -> PortId? {
+pub fn Layout.nearest_port(self, at: Point, radius: F64, is_wanted: fn(PortId) -> Bool) -> PortId? {
   proved require @has_unique_ports()
 
   claim if result is some(id) { is_wanted(id) and @is_within(id, at, radius) }
-  claim if from_layer == 0 {
-    every other: PortId {
-      if is_wanted(other) and @is_within(other, at, radius) {
-        result is some(id) and not @is_nearer(other, id, at)
-      }
+  claim every other: PortId {
+    if is_wanted(other) and @is_within(other, at, radius) {
+      result is some(id) and not @is_nearer(other, id, at)
     }
   }
 
   var nearest: PortId? = none, least = radius
-  for layer in from_layer..@boxes.size {
+  for layer in 0..@boxes.size {
     invariant @is_bound(least, nearest, at, radius)
     invariant every other: PortId {
-      if from_layer == 0 and is_wanted(other) and @comes_before(other, layer, 0) {
+      if is_wanted(other) and @comes_before(other, layer, 0) {
         @is_outdone(other, least, nearest, at, radius)
       }
     }
@@ -143,7 +144,7 @@ pub fn Layout.nearest_port(
     for index, socket in box.ports {
       invariant @is_bound(least, nearest, at, radius)
       invariant every other: PortId {
-        if from_layer == 0 and is_wanted(other) and @comes_before(other, layer, index) {
+        if is_wanted(other) and @comes_before(other, layer, index) {
           @is_outdone(other, least, nearest, at, radius)
         }
       }
@@ -198,21 +199,21 @@ pub spec fn Layout.is_nearer(self, id: PortId, other: PortId, at: Point) -> Bool
     and distance(at, near) < distance(at, far)
 }
 
+// Whether a point is on a port, with no higher box in the way.
+pub spec fn Layout.shows(self, id: PortId, at: Point, radius: F64) -> Bool {
+  @is_within(id, at, radius)
+    and @boxes.position(id.box) is some(own)
+    and every layer in own + 1..@boxes.size { not @boxes.value_at(layer).rect().contains(at) }
+}
+
 pub spec fn Layout.is_nearest(self, id: PortId, at: Point, radius: F64) -> Bool {
-  @is_within(id, at, radius) and every other: PortId {
-    if @is_within(other, at, radius) { not @is_nearer(other, id, at) }
+  @shows(id, at, radius) and every other: PortId {
+    if @shows(other, at, radius) { not @is_nearer(other, id, at) }
   }
 }
 
 pub spec fn Layout.share_spot(self, id: PortId, other: PortId) -> Bool {
   id == other or @position(id) == @position(other)
-}
-
-// Whether a point is on a port, and nearer to it than to any port that's somewhere else.
-pub spec fn Layout.is_aimed_at(self, id: PortId, at: Point, radius: F64) -> Bool {
-  @is_within(id, at, radius) and every other: PortId {
-    if @is_within(other, at, radius) { @share_spot(id, other) or @is_nearer(id, other, at) }
-  }
 }
 
 pub spec fn Layout.has_ports_of(self, rules: Rules) -> Bool {

@@ -81,15 +81,16 @@ fn drop_on(pull: Pull, id: PortId) -> Outcome {
 }
 
 // A port that the pointer is on is the target even if it's dark, or a drop there would be accepted
-// by a lit neighbor. Boxes hide no ports here, since each lit port has to take a drop.
+// by a lit neighbor. Anywhere else, a lit port draws the wire to it even from under a box.
 fn find_target(pull: Pull, layout: Layout, pointer: Point, tolerances: Tolerances) -> PortId? {
   proved require layout.has_unique_ports()
 
   claim if result is some(id) { layout.has_port(id) }
   claim is_target(result, pull.lit, layout, pointer, tolerances)
 
-  under = layout.nearest_port(pointer, tolerances.port_radius, _ => true)
-    else return layout.nearest_port(pointer, tolerances.snap_radius, id => pull.lit.has(id))
+  reach = max(tolerances.snap_radius, tolerances.port_radius)
+  under = layout.port_at(pointer, tolerances.port_radius)
+    else return layout.nearest_port(pointer, reach, id => pull.lit.has(id))
 
   // Where ports are drawn on top of each other, as on a folded box, a lit one wins.
   spot = layout.position(under)
@@ -117,8 +118,8 @@ pub spec fn loses_no_wire(batch: Batch) -> Bool {
   }
 }
 
-// On a port, the target is at the nearest port's spot, and is dark only if every port there is.
-// Away from all ports, it's the nearest lit one in reach.
+// On a port, the target is at that port's spot, and is dark only if every port there is.
+// Where no port shows, it's the nearest lit one in reach.
 pub spec fn is_target(
   target: PortId?,
   lit: Set<PortId>,
@@ -126,11 +127,12 @@ pub spec fn is_target(
   at: Point,
   tolerances: Tolerances,
 ) -> Bool {
-  (on_port, snap) = (tolerances.port_radius, tolerances.snap_radius)
-  if every id: PortId { not layout.is_within(id, at, on_port) } {
-    chosen = target else return every id in lit { not layout.is_within(id, at, snap) }
-    return lit.has(chosen) and layout.is_within(chosen, at, snap) and every id in lit {
-      if layout.is_within(id, at, snap) { not layout.is_nearer(id, chosen, at) }
+  on_port = tolerances.port_radius
+  reach = max(tolerances.snap_radius, on_port)
+  if every id: PortId { not layout.shows(id, at, on_port) } {
+    chosen = target else return every id in lit { not layout.is_within(id, at, reach) }
+    return lit.has(chosen) and layout.is_within(chosen, at, reach) and every id in lit {
+      if layout.is_within(id, at, reach) { not layout.is_nearer(id, chosen, at) }
     }
   }
 

@@ -69,11 +69,12 @@ fn Pile.hit(self, at: Point) -> Hit? {
 
 fn Pile.target(self, at: Point) -> Socket? {
   lit = @sockets().filter(socket => socket.fits)
-  if nearest(@sockets(), at, @editor.tolerances.port_radius) is some(under) {
+  if @hit(at) is some(:socket(shown)) {
+    under = @sockets().filter(socket => socket.id == shown)[0]
     return lit.filter(socket => socket.center == under.center).last() else under
   }
 
-  nearest(lit, at, @editor.tolerances.snap_radius)
+  nearest(lit, at, max(@editor.tolerances.snap_radius, @editor.tolerances.port_radius))
 }
 
 fn grid() -> List<Point> {
