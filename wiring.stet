@@ -235,6 +235,15 @@ pub fn Editor.preview(self) -> Preview {
       and if @is_lit(id) { result.outcome.is_accepted_drop() }
   }
 
+  // Wires that are dropped at the spot that they came from stay as they were.
+  claim if result.target is some(target) and @gesture?.pull() is some(pull) {
+    every id: PortId {
+      if pull.bundle.was_plugged_into(id) and @layout.share_spot(id, target) {
+        result.outcome is :put_back
+      }
+    }
+  }
+
   // Only a port that shows can turn a drop away.
   claim if result.outcome is :refused(_) {
     @loose_end() is some(at) and @hit(at) is some(:socket(_))

@@ -136,6 +136,10 @@ pub spec fn Bundle.is_from(self, circuit: Circuit) -> Bool {
     and every wire in @lifted { circuit.wires.has(wire) }
 }
 
+pub spec fn Bundle.was_plugged_into(self, id: PortId) -> Bool {
+  any wire in @lifted { wire.end(@side) == id }
+}
+
 // A port is lit exactly when the circuit would accept the bundle there.
 pub spec fn Pull.is_right_for(self, circuit: Circuit) -> Bool {
   @bundle.is_from(circuit)
