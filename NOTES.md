@@ -28,7 +28,8 @@
   so neither a press nor a drop is on one of those.
 - A drop right on a dark port is refused, even within reach of a lit one. Where no port shows, the wire
   goes to the nearest lit port in reach, even a hidden one.
-- Of ports at the very same point, a drop goes to a lit one, and then to the top one.
+- Of ports at the very same point, a drop goes to the one that the wires came from, or else to the top
+  lit one.
 - Of ports that are equally near the pointer, the top one counts. That's the one on the later box, or
   later in its box's list. Of wires that are equally near, the newer counts.
 - Nothing lights up or moves until the pointer has gone further than `drag_distance` from the press.

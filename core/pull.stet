@@ -23,6 +23,7 @@ pub type Bundle {
     @anchors.size <= 1
   } else {
     @anchors.size == @lifted.size
+      and share_end(@lifted, @side)
       and every at, wire in @lifted { @anchors[at] == wire.end(@side.opposite()) }
   }
 
@@ -32,8 +33,13 @@ pub fn Bundle.new_wire(anchor: PortId, side: Side) -> Bundle {
 
 // Picks up wires by their ends on the given side.
 pub fn Bundle.lift(wires: [Wire], side: Side) -> Bundle {
+  proved require share_end(wires, side)
+
   Bundle { side, anchors: wires.map(wire => wire.end(side.opposite())), lifted: copy wires }
 }
+
+// The port that the wires were picked up from, or none for a new wire.
+pub fn Bundle.home(self) -> PortId? { (try @lifted.first()).end(@side) }
 
 // Returns the changes that dropping the bundle on a port asks for.
 pub fn Bundle.batch_to(self, id: PortId) -> Batch {
@@ -82,6 +88,7 @@ pub fn Pull.new(circuit: Circuit, bundle: Bundle) -> Pull {
     }
   }
 
+  proof home_is_allowed(circuit, bundle)
   Pull { bundle, lit, refusals }
 }
 
@@ -136,12 +143,21 @@ pub spec fn Bundle.is_from(self, circuit: Circuit) -> Bool {
     and every wire in @lifted { circuit.wires.has(wire) }
 }
 
+spec fn share_end(wires: [Wire], side: Side) -> Bool {
+  every wire in wires { wire.end(side) == wires[0].end(side) }
+}
+
 pub spec fn Bundle.was_plugged_into(self, id: PortId) -> Bool {
   any wire in @lifted { wire.end(@side) == id }
 }
 
-// A port is lit exactly when the circuit would accept the bundle there.
+// A port is lit exactly when the circuit would accept the bundle there, as it does at its home.
 pub spec fn Pull.is_right_for(self, circuit: Circuit) -> Bool {
   @bundle.is_from(circuit)
+    and @can_go_home()
     and every id: PortId { @lit.has(id) == circuit.accepts(@bundle.batch_to(id)) }
+}
+
+pub spec fn Pull.can_go_home(self) -> Bool {
+  if @bundle.home() is some(id) { @lit.has(id) } else { true }
 }

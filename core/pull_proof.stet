@@ -25,10 +25,40 @@ pub proof fn fewer_wires_are_allowed(rules: Rules, wires: [Wire], removed: [Wire
 
   claim rules.allow(kept(wires, removed))
 
-  rest = kept(wires, removed)
-  prove every walk: Walk {
-    if is_loop(rest, rules.exempt, walk) { is_loop(wires, rules.exempt, walk) }
+  subset_is_allowed(rules, wires, kept(wires, removed))
+}
+
+// Nor does putting them in another order.
+pub proof fn subset_is_allowed(rules: Rules, wires: [Wire], subset: [Wire]) {
+  require rules.allow(wires), are_distinct(subset), every wire in subset { wires.has(wire) }
+
+  claim rules.allow(subset)
+
+  prove every id: PortId { load(subset, id) <= load(wires, id) } by {
+    pigeonhole(
+      subset.filter(wire => wire.from == id or wire.to == id),
+      wire => wire,
+      wires.filter(wire => wire.from == id or wire.to == id),
+    )
   }
+
+  prove every walk: Walk {
+    if is_loop(subset, rules.exempt, walk) { is_loop(wires, rules.exempt, walk) }
+  }
+}
+
+proof fn home_is_allowed(circuit: Circuit, bundle: Bundle) {
+  require bundle.is_from(circuit)
+
+  claim if bundle.home() is some(id) { circuit.accepts(bundle.batch_to(id)) }
+
+  prove if bundle.home() is some(id) { fan(bundle.side, id, bundle.anchors) == bundle.lifted }
+
+  subset_is_allowed(
+    circuit.rules,
+    circuit.wires,
+    kept(circuit.wires, bundle.lifted) + bundle.lifted,
+  )
 }
 
 proof fn fan_is_allowed(rules: Rules, rest: [Wire], bundle: Bundle, id: PortId) {

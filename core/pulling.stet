@@ -52,7 +52,7 @@ fn side_of(circuit: Circuit, id: PortId) -> Side {
 }
 
 pub fn preview(pull: Pull, layout: Layout, pointer: Point, tolerances: Tolerances) -> Preview {
-  proved require layout.has_unique_ports()
+  proved require layout.has_unique_ports() and pull.can_go_home()
   proved require every anchor in pull.bundle.anchors { layout.has_port(anchor) }
 
   claim if result.outcome is :connected(batch) {
@@ -83,22 +83,24 @@ fn drop_on(pull: Pull, id: PortId) -> Outcome {
 // A port that the pointer is on is the target even if it's dark, or a drop there would be accepted
 // by a lit neighbor. Anywhere else, a lit port draws the wire to it even from under a box.
 fn find_target(pull: Pull, layout: Layout, pointer: Point, tolerances: Tolerances) -> PortId? {
-  proved require layout.has_unique_ports()
+  proved require layout.has_unique_ports() and pull.can_go_home()
 
   claim if result is some(id) { layout.has_port(id) }
   claim is_target(result, pull.lit, layout, pointer, tolerances)
+  claim if result is some(id) and pull.bundle.home() is some(home) and layout.share_spot(home, id) {
+    id == home
+  }
 
   reach = max(tolerances.snap_radius, tolerances.port_radius)
-  under = layout.port_at(pointer, tolerances.port_radius)
-    else return layout.nearest_port(pointer, reach, id => pull.lit.has(id))
+  near = try (layout.port_at(pointer, tolerances.port_radius)
+    else layout.nearest_port(pointer, reach, id => pull.lit.has(id)))
 
-  // Where ports are drawn on top of each other, as on a folded box, a lit one wins.
-  spot = layout.position(under)
-  layout.nearest_port(
-    pointer,
-    tolerances.port_radius,
-    id => pull.lit.has(id) and layout.position(id) == spot,
-  ) else under
+  // Where ports are drawn on top of each other, as on a folded box, the wires go back to their own,
+  // or else to a lit one.
+  spot = layout.position(near)
+  if pull.bundle.home() is some(home) and layout.position(home) == spot { return home }
+  layout.nearest_port(pointer, reach, id => pull.lit.has(id) and layout.position(id) == spot)
+    else near
 }
 
 fn loose_curves(bundle: Bundle, layout: Layout, end: Point) -> List<Curve> {
