@@ -11,6 +11,17 @@ test "a gesture can be undone and redone by its batch" {
   expect editor.wires() == [wire("a.out", "e.in")]
 }
 
+test "a batch that removes a wire twice can be undone" {
+  cable = wire("a.out", "b.in")
+  var editor = editor_with([cable])
+
+  // Unplugging each of two selected boxes names the wire between them twice.
+  removed = ["a", "b"].flat_map(box => editor.wires().filter(each => each.touches_box(box)))
+  editor.apply(Batch { removed })
+  editor.apply(Batch { removed }.inverse())
+  expect editor.wires() == [cable]
+}
+
 test "a batch with one bad change makes none of its changes" {
   wires = [wire("a.out", "b.in"), wire("b.out", "c.in")]
   var editor = editor_with(wires)
