@@ -42,8 +42,8 @@ pub fn Wire.touches(self, id: PortId) -> Bool { @from == id or @to == id }
 
 pub fn Wire.touches_box(self, box: Str) -> Bool { @from.box == box or @to.box == box }
 
-// Returns the batch that undoes this one.
-pub fn Batch.inverse(self) -> Batch { Batch { removed: @added, added: @removed } }
+// Returns the batch that undoes this one. A wire that's listed twice as removed comes back once.
+pub fn Batch.inverse(self) -> Batch { Batch { removed: @added, added: Set.of(@removed).keys() } }
 
 pub PortId is Shown {
   fn text(self) -> Text { "{@box}.{@name}" }
