@@ -82,6 +82,13 @@ test "a wire is pressed, cut and spliced where it's drawn, and not where another
   expect (misses > 0) == (shape != other)
 }
 
+test "a stroke that ends right on a sloping straight wire cuts it" {
+  var editor = scene(:straight, point(500.0, 100.0))
+  step = F64(each(1..100))
+  on_wire = point(5.0 * step, step)
+  expect drag(edit editor, on_wire + point(0.0, each(-20.0, 20.0)), on_wire, :knife) is :cut(_)
+}
+
 test "a loose wire is drawn as the wire that it will become, whichever end is free" {
   var editor = scene(each(WireShape.all), point(600.0, 500.0))
   curve = drawn(editor)
