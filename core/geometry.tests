@@ -77,6 +77,24 @@ data Spot { x: u8, y: u8 }
 
 fn Spot.point(self) -> Point { point(F64(@x), F64(@y)) }
 
+// Every number here is exact, so this decides the cases that the next test can't.
+test "a straight wire is met by what touches it, and not by what stops short" (spots: [Spot; 3]) {
+  start = spots[0].point()
+  (step, away) = (spots[1].point() - start, spots[2].point() - start)
+  for steps in 1..12 {
+    curve = Curve.between(start, start + step.scale(F64(steps)), :straight)
+    for taken in 0..=steps {
+      on_wire = start + step.scale(F64(taken))
+      stroke = Segment { start: on_wire + away, end: on_wire }
+      expect curve.touches(stroke.bounds())
+      expect curve.crosses(stroke)
+
+      short = Segment { ..stroke, end: on_wire + away.scale(1.0 / 1_048_576.0) }
+      if step.cross(away) != 0.0 { expect not curve.crosses(short) }
+    }
+  }
+}
+
 // Samples are under 0.2 apart, so only a shape that comes as close as that is left undecided.
 test "measurements agree with points taken from the formula" (spots: [Spot; 4], shape: WireShape) {
   curve = Curve.between(spots[0].point(), spots[1].point(), shape)
