@@ -89,10 +89,12 @@ pub fn Curve.between(start: Point, end: Point, shape: WireShape) -> Curve {
 }
 
 internal fn Curve.crosses(self, stroke: Segment) -> Bool {
+  if @line() is some(line) { return line.crosses(stroke) }
   @pieces(area => stroke.touches(area)).any(piece => piece.crosses(stroke))
 }
 
 internal fn Curve.touches(self, rect: Rect) -> Bool {
+  if @line() is some(line) { return line.touches(rect) }
   @pieces(area => area.overlaps(rect)).any(piece => piece.touches(rect))
 }
 
@@ -101,6 +103,12 @@ internal fn Curve.distance_within(self, at: Point, radius: F64) -> F64? {
   distances = @pieces(area => area.distance_to(at) <= radius).map(piece => piece.distance_to(at))
   nearest = try distances.min_by(each => each)
   if nearest <= radius { nearest } else { none }
+}
+
+// Returns a straight wire whole, since its pieces would be rounded off the line and miss a touch.
+fn Curve.line(self) -> Segment? {
+  if self != Curve.between(@start, @end, :straight) { return none }
+  Segment { start: @start, end: @end }
 }
 
 // Returns the curve's straight pieces, skipping each stretch whose bounds aren't near enough.
