@@ -1,5 +1,5 @@
 // Checks that no call takes much longer than loading the patch, where one port has 10,000 wires.
-import wiring { BoxSpec, Editor, PortId, PortSpec, Wire, point }
+import wiring { BoxSpec, Editor, PortId, PortSpec, Tool, Wire, point }
 
 const spoke_count = 10_000
 
@@ -19,12 +19,18 @@ fn wire(from: Str, to: Str) -> Wire {
   Wire { from: PortId { box: from, name: "out" }, to: PortId { box: to, name: "in" } }
 }
 
-// The clock feeds every spoke.
+// The clock feeds every spoke, and every spoke feeds the bus.
 fn load() -> Editor {
-  var boxes: List<BoxSpec> = [box("clock", 0.0, 0.0)], wires = List<Wire>()
+  var boxes: List<BoxSpec> = [
+    box("clock", 0.0, 0.0),
+    box("bus", 1000.0, 0.0),
+    box("spare", 500.0, -500.0),
+  ]
+  var wires = List<Wire>()
   for n in 0..spoke_count {
     boxes.push(box("spoke{n}", 500.0, F64(n) * 50.0))
     wires.push(wire("clock", "spoke{n}"))
+    wires.push(wire("spoke{n}", "bus"))
   }
 
   Editor.new(boxes, [], wires)
@@ -46,8 +52,26 @@ fn check_time<E>(name: Str, call: fn(edit Editor) -> Bool fails E) {
 }
 
 fn main() {
-  check_time("picking up the clock's wires", editor => {
-    _ = editor.handle(:press(point(100.0, 20.0), :bundle))
-    editor.is_busy()
+  drags = [
+    ("the clock's output", point(100.0, 20.0), point(600.0, -480.0)),
+    ("the bus's input", point(1000.0, 20.0), point(500.0, -480.0)),
+    ("a wire", point(400.0, 20.0), point(500.0, -480.0)),
+    ("the spare box", point(550.0, -480.0), point(150.0, 20.0)),
+  ]
+
+  for (name, from, to) in drags {
+    for tool in Tool.all {
+      check_time("{tool} from {name}, and its undo", editor => {
+        _ = editor.handle(:press(from, tool))
+        outcome = editor.handle(:release(to))
+        editor.apply(outcome.batch().inverse())
+        outcome is not :nothing | :abandoned
+      })
+    }
+  }
+
+  check_time("replacing and removing the bus", editor => {
+    editor.put_box(box("bus", 2000.0, 0.0))
+    editor.remove_box("bus").removed.size == spoke_count
   })
 }
