@@ -61,9 +61,15 @@ pub fn Pull.new(circuit: Circuit, bundle: Bundle) -> Pull {
 
   rest = without(circuit.wires, bundle.lifted)
   proof fewer_wires_are_allowed(circuit.rules, circuit.wires, bundle.lifted)
+  loads = count_loads(rest)
+  full_anchor = copy bundle.anchors.first_where(
+    anchor => not circuit.rules.can_hold(anchor, (loads.get(anchor) else 0) + 1)
+  )
   survey = Survey {
-    present: Set.of(rest),
-    loads: count_loads(rest),
+    samples: one_of_each_type(circuit.rules, bundle.anchors),
+    doubled: wires_to_anchors(rest, bundle),
+    full_anchor,
+    loads,
     looping: looping_boxes(rest, circuit.rules.exempt, bundle.side, bundle.anchors),
   }
 
@@ -100,8 +106,17 @@ pub fn Pull.refusal(self, id: PortId) -> Refusal? {
   @refusals.get(id) else :no_such_port(id)
 }
 
-// What's known about the wires that stay where they are.
-type Survey { present: Set<Wire>, loads: Map<PortId, Int>, looping: Set<Text> }
+// What's known about the anchors and the wires that stay where they are. It lets a port be judged
+// without going over either.
+type Survey {
+  // A port whose type fits these anchors fits them all.
+  samples: List<PortId>,
+  // For each port that has a wire to an anchor already, one such wire.
+  doubled: Map<PortId, Wire>,
+  full_anchor: PortId?,
+  loads: Map<PortId, Int>,
+  looping: Set<Text>,
+}
   claim every id: PortId { 0 <= (@loads.get(id) else 0) <= Size.max_items() }
 
 fn Survey.refusal(
@@ -118,21 +133,50 @@ fn Survey.refusal(
     fan_is_allowed(rules, rest, bundle, id)
   }
 
-  for at, anchor in bundle.anchors {
-    invariant every done in bundle.anchors[..at] { takes_wire(rules, rest, bundle.side, id, done) }
-
-    wire = Wire.between(bundle.side, id, anchor)
-    if rules.type_refusal(wire) is some(reason) { return reason }
-    if @present.has(wire) { return :already_wired(wire) }
-    if not rules.can_hold(anchor, @load(anchor) + 1) { return :over_limit(anchor) }
+  for anchor in @samples {
+    if rules.type_refusal(Wire.between(bundle.side, id, anchor)) is some(reason) { return reason }
   }
 
+  if @doubled.get(id) is some(wire) { return :already_wired(wire) }
+  if @full_anchor is some(anchor) { return :over_limit(anchor) }
   if not rules.can_hold(id, @load(id) + bundle.anchors.size) { return :over_limit(id) }
   if @looping.has(id.box) { return :makes_loop(id.box) }
   none
 }
 
 fn Survey.load(self, id: PortId) -> Int { @loads.get(id) else 0 }
+
+fn one_of_each_type(rules: Rules, anchors: [PortId]) -> List<PortId> {
+  proved require every anchor in anchors { rules.ports.has(anchor) }
+
+  claim are_samples(rules, result, anchors)
+
+  var samples = Map<(Side, Text), PortId>()
+  for at, anchor in anchors {
+    invariant every key, sample in samples { anchors.has(sample) and type_of(rules, sample) == key }
+    invariant every done in anchors[..at] { type_of(rules, done) is some(key) and samples.has(key) }
+
+    rule = rules.ports[anchor]
+    samples[(rule.side, rule.kind)] = anchor
+  }
+
+  samples.values()
+}
+
+// Returns wires that have an end at an anchor, by the port at their other end.
+fn wires_to_anchors(wires: [Wire], bundle: Bundle) -> Map<PortId, Wire> {
+  claim every id: PortId { result.has(id) == is_wired_to_anchor(wires, bundle, id) }
+
+  anchors = Set.of(bundle.anchors)
+  var found = Map<PortId, Wire>()
+  for at, wire in wires {
+    invariant every id: PortId { found.has(id) == is_wired_to_anchor(wires[..at], bundle, id) }
+
+    if anchors.has(wire.end(bundle.side.opposite())) { found[wire.end(bundle.side)] = wire }
+  }
+
+  found
+}
 
 // The terms that the claims use.
 

@@ -2,11 +2,30 @@
 part of pull
 
 spec fn Survey.describes(self, rules: Rules, bundle: Bundle, rest: [Wire]) -> Bool {
-  (every wire: Wire { @present.has(wire) == rest.has(wire) }) and every id: PortId {
-    @load(id) == load(rest, id)
-      and @looping.has(id.box)
-        == has_loop(rest + fan(bundle.side, id, bundle.anchors), rules.exempt)
+  are_samples(rules, @samples, bundle.anchors)
+    and (@full_anchor is none)
+      == (every anchor in bundle.anchors { has_room(rules, anchor, load(rest, anchor) + 1) })
+    and every id: PortId {
+      @load(id) == load(rest, id)
+        and @doubled.has(id) == is_wired_to_anchor(rest, bundle, id)
+        and @looping.has(id.box)
+          == has_loop(rest + fan(bundle.side, id, bundle.anchors), rules.exempt)
+    }
+}
+
+spec fn are_samples(rules: Rules, samples: [PortId], anchors: [PortId]) -> Bool {
+  (every sample in samples { anchors.has(sample) }) and every anchor in anchors {
+    any sample in samples { type_of(rules, sample) == type_of(rules, anchor) }
   }
+}
+
+spec fn type_of(rules: Rules, id: PortId) -> (Side, Text)? {
+  rule = try rules.ports.get(id)
+  (rule.side, rule.kind)
+}
+
+spec fn is_wired_to_anchor(wires: [Wire], bundle: Bundle, id: PortId) -> Bool {
+  any anchor in bundle.anchors { wires.has(Wire.between(bundle.side, id, anchor)) }
 }
 
 spec fn has_room(rules: Rules, id: PortId, count: Int) -> Bool {
