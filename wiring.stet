@@ -13,6 +13,7 @@ import ./core/layout as layouts { Layout }
 import ./core/outcome as outcomes
 import ./core/pulling { is_target, loses_no_wire }
 import ./core/removal_proof { removal_breaks_no_rule }
+import ./core/rules as rule_checks { are_distinct }
 import ./core/splice { is_splice }
 import ./core/wires as wire_types
 
@@ -86,6 +87,13 @@ pub fn Editor.new(
       and every pair: (Text, Text) {
         result.circuit.rules.compatible.has(pair) == compatible.has(pair)
       }
+  }
+
+  // It loads every patch that keeps the rules.
+  claim if are_distinct(boxes.map(box => box.id))
+      and (every box in boxes { box_specs.is_well_formed(box) })
+      and box_specs.allow(boxes, compatible, wires) {
+    succeeds
   }
 
   layout = Layout.new(boxes, shape)
@@ -312,10 +320,16 @@ pub fn Editor.put_box(edit self, box: BoxSpec) fails BoxError | Refusal {
     @boxes().keys() == if (old self).boxes().has(box.id) { layers } else { layers + [box.id] }
   }
 
+  // It takes every box that would leave the rules true.
+  claim if box_specs.is_well_formed(box)
+      and (old self).layout_at_rest()
+        .with_box(box)
+        .allows(old @circuit.rules.compatible, (old self).wires()) {
+    succeeds
+  }
+
   if not box_specs.is_well_formed(box) { fail BoxError.bad_geometry(box.id) }
-  var layout = @layout_at_rest()
-  layout.put(box)
-  self = @rebuilt(layout, copy @circuit.wires)
+  self = @rebuilt(@layout_at_rest().with_box(box), copy @circuit.wires)
 }
 
 // Removes a box and its wires, and returns the batch that removed those.

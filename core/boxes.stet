@@ -1,7 +1,7 @@
 // Boxes as the caller describes them, and the rules that follow from them.
 import ./geometry { Point, Rect, is_measurable }
 import ./rules { PortRule, Rules, are_distinct }
-import ./wires { PortId, Side }
+import ./wires { PortId, Side, Wire }
 
 pub data PortSpec {
   // No other port of the box may have the same name, even on the other side.
@@ -115,6 +115,16 @@ pub spec fn are_rules_of(rules: Rules, boxes: [BoxSpec]) -> Bool {
     and every id: Text {
       rules.exempt.has(id) == any box in boxes { box.id == id and box.allows_loops }
     }
+}
+
+// Whether the boxes have rules, and the wires keep them.
+pub spec fn allow(boxes: [BoxSpec], compatible: [(Text, Text)], wires: [Wire]) -> Bool {
+  (every box in boxes { has_unique_ports(box) }) and every rules: Rules {
+    if are_rules_of(rules, boxes)
+        and every pair: (Text, Text) { rules.compatible.has(pair) == compatible.has(pair) } {
+      rules.allow(wires)
+    }
+  }
 }
 
 spec fn has_ports(ports: Map<PortId, PortRule>, box: Text, sockets: [PortSpec]) -> Bool {

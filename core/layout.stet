@@ -1,5 +1,5 @@
 // Where the boxes, ports and wires are, and which of them is at a point.
-import ./boxes { BoxError, BoxSpec, are_rules_of, has_unique_ports, is_well_formed, placed }
+import ./boxes { BoxError, BoxSpec, allow, are_rules_of, has_unique_ports, is_well_formed, placed }
 import ./geometry { Curve, Point, WireShape, distance }
 import ./rules { Rules }
 import ./wires { PortId, Wire }
@@ -34,7 +34,10 @@ pub fn Layout.new(boxes: [BoxSpec], shape: WireShape) -> Layout fails BoxError {
 }
 
 // A new box goes on top, and one that replaces another takes its layer.
-pub fn Layout.put(edit self, box: BoxSpec) { @boxes[box.id] = box }
+pub fn Layout.with_box(take self, box: BoxSpec) -> Layout {
+  @boxes[box.id] = box
+  self
+}
 
 pub fn Layout.remove(edit self, box: Str) {
   claim @boxes.keys() == (old @boxes).keys().filter(id => id != box)
@@ -220,14 +223,8 @@ pub spec fn Layout.has_ports_of(self, rules: Rules) -> Bool {
   @has_unique_ports() and every id: PortId { @has_port(id) == rules.ports.has(id) }
 }
 
-// Whether the boxes have rules, and the wires keep them.
 pub spec fn Layout.allows(self, compatible: Set<(Text, Text)>, wires: [Wire]) -> Bool {
-  @has_unique_ports() and every rules: Rules {
-    if are_rules_of(rules, @boxes.values())
-        and every pair: (Text, Text) { rules.compatible.has(pair) == compatible.has(pair) } {
-      rules.allow(wires)
-    }
-  }
+  allow(@boxes.values(), compatible.keys(), wires)
 }
 
 pub spec fn Layout.has_ends_of(self, wires: [Wire]) -> Bool {

@@ -27,6 +27,17 @@ test "a box that can't be measured is refused" {
   expect editor_with([]).hit(bad) is none
 }
 
+test "a box may have any number of ports, no size, and any place that can be measured" {
+  (count, place, length) = (each(0, 7, 1000), each(-1e150, 0.0, 1e150), each(0.0, 1e150))
+  spot = point(place, -place)
+  ports = List.filled_by(count, n => PortSpec.input("in{n}", "audio", spot))
+  box = BoxSpec { id: "", corner: spot, size: point(length, length), ports }
+  expect Editor.new([box], []) succeeds
+
+  var editor = editor_with([wire("a.out", "b.in")])
+  expect editor.put_box(box) succeeds
+}
+
 test "saved wires have to follow the rules" {
   expect editor_with([wire("a.out", "b.gain")]) fails :incompatible("audio", "number")
   expect editor_with([wire("a.out", "a.in")]) fails :makes_loop("a")
