@@ -14,7 +14,7 @@ import ./core/outcome as outcomes
 import ./core/pulling { is_target, loses_no_wire }
 import ./core/removal_proof { removal_breaks_no_rule }
 import ./core/rules as rule_checks { are_distinct }
-import ./core/splice { is_splice }
+import ./core/splice { is_splice, is_under }
 import ./core/wires as wire_types
 
 // What the caller describes.
@@ -233,6 +233,17 @@ pub fn Editor.preview(self) -> Preview {
   // The wires that will go are the ones that are dimmed.
   claim if result.outcome is :connected(batch) | :spliced(_, batch) | :cut(batch) {
     result.lifted == batch.removed
+  }
+
+  // Wires that have snapped to a port are drawn as they will be, even when they're being put back.
+  claim if result.target is some(id) and @is_lit(id) and @gesture?.pull() is some(pull) {
+    @layout.draws(pull.bundle.batch_to(id).added, result.loose)
+  }
+
+  // So are the halves of a splice, and only a wire that's under the box is spliced.
+  claim if result.outcome is :spliced(move, batch) {
+    @layout.draws(batch.added, result.loose)
+      and every wire in batch.removed { is_under(@layout, wire, move.box) }
   }
 
   // A drop on the port that shows under the pointer is accepted if that port is lit, and never goes

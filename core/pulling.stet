@@ -62,7 +62,9 @@ pub fn preview(pull: Pull, layout: Layout, pointer: Point, tolerances: Tolerance
   claim is_target(result.target, pull.lit, layout, pointer, tolerances)
 
   // Wires that have snapped to a port are drawn as they will be once they're dropped there.
-  claim if result.outcome is :connected(batch) { layout.draws(batch.added, result.loose) }
+  claim if result.target is some(id) and pull.lit.has(id) {
+    layout.draws(pull.bundle.batch_to(id).added, result.loose)
+  }
 
   target = find_target(pull, layout, pointer, tolerances)
   end = if target is some(id) and pull.lit.has(id) { layout.center(id) } else { pointer }

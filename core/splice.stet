@@ -20,10 +20,7 @@ pub fn preview(circuit: Circuit, layout: Layout, move: Move) -> Preview {
 
   claim layout.draws(result.outcome.batch().added, result.loose)
 
-  // Only a wire that touches the box, and isn't its own, is spliced.
-  claim every wire in result.outcome.batch().removed {
-    not wire.touches_box(move.box) and layout.curve(wire).touches(layout.boxes[move.box].rect())
-  }
+  claim every wire in result.outcome.batch().removed { is_under(layout, wire, move.box) }
 
   box = layout.boxes[move.box]
   wire = wire_under(circuit.wires, layout, box) else return Preview { outcome: :moved(move) }
@@ -100,4 +97,12 @@ pub spec fn is_splice(batch: Batch, box: Text) -> Bool {
     and before.to.box == box
     and after.from.box == box
     and after.to == wire.to
+}
+
+// Whether a wire touches a box, and isn't its own.
+pub spec fn is_under(layout: Layout, wire: Wire, id: Text) -> Bool {
+  layout.has_ends_of([wire])
+    and layout.boxes.get(id) is some(box)
+    and not wire.touches_box(id)
+    and layout.curve(wire).touches(box.rect())
 }
