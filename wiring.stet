@@ -183,6 +183,12 @@ pub fn Editor.handle(edit self, event: Event) -> Outcome fails BadPoint {
     }
   }
 
+  // A press on anything begins a gesture, and takes hold of no wire but those that it points at.
+  claim if succeeds and event is :press(at, tool) {
+    @is_busy() == (tool == :knife or @hit(at) is not none)
+      and if @gesture is some(gesture) { gesture.starts_from(@hit(at), tool) }
+  }
+
   // A release where the pointer last was does what the preview showed.
   claim if succeeds
       and event is :release(at)

@@ -2,7 +2,7 @@
 import ./circuit { Circuit }
 import ./geometry { Point, distance, nearest_measurable }
 import ./knife { Stroke }
-import ./layout { Layout, Tolerances }
+import ./layout { Hit, Layout, Tolerances }
 import ./outcome { Move, Preview }
 import ./pull { Pull }
 import ./pulling
@@ -44,6 +44,11 @@ pub fn Gesture.begin(
   claim if result is some(gesture) {
     gesture.is_right_for(circuit) and gesture.is_shown_in(layout)
   }
+
+  spec hit = layout.hit(circuit.wires, at, tolerances)
+
+  claim (result is not none) == (tool == :knife or hit is not none)
+  claim if result is some(gesture) { gesture.starts_from(hit, tool) }
 
   if tool == :knife {
     return Gesture { action: :cutting(Stroke.new(at)), tool, pressed_at: at, pointer: at }
@@ -132,5 +137,21 @@ pub spec fn Gesture.is_shown_in(self, layout: Layout) -> Bool {
       and (@is_dragging or identical(move.to, move.from))
   } else {
     true
+  }
+}
+
+// Whether the gesture acts on what was pressed.
+pub spec fn Gesture.starts_from(self, hit: Hit?, tool: Tool) -> Bool {
+  if tool == :knife { return @action is :cutting(_) }
+  match hit {
+    some(:socket(id)) => @action is :pulling(pull)
+      and if pull.bundle.lifted.is_empty() {
+        pull.bundle.anchors == [id]
+      } else {
+        pull.bundle.home() == id
+      }
+    some(:wire(wire)) => @action is :pulling(pull) and pull.bundle.lifted == [wire]
+    some(:box(id)) => @is_carrying(id)
+    none => false
   }
 }
