@@ -9,6 +9,15 @@
   has marked `allows_loops`, such as a delay.
 - **Does a refused splice put the box back?** Here "changes nothing" is about the wires. The box
   stays where it was dropped, or it would be hard to move at all in a crowded patch.
+- **Should a port that's hidden under another box take a drop?** Here it lights up and draws the wire
+  to it, except where another port shows. So a wire can go where the user can't see, and a lit port
+  that other ports cover can't be reached. It could stay dark instead.
+- **Should ports light up at the press?** Here they wait until it's a drag, so that a click doesn't
+  flash them. But a release on a port with no move before it is accepted, though the port was never lit.
+- **If a box can't be spliced into the nearest wire, should it try the others under it?** Here it
+  doesn't, so that it never goes into a wire that it only grazes.
+- **Should a negative or NaN tolerance be a failure that the caller can catch?** Here it's their
+  mistake, and panics at the assignment. A failure would need a setter in place of the public field.
 
 ## Rules that must always hold
 1. A port lights up exactly when dropping there would be accepted.
@@ -42,4 +51,5 @@
 - A stroke cuts a wire that it only touches, and one that's hidden under a box. A wire that it has
   crossed stays marked if the caller then moves that wire's box.
 - A wire that's moved or restored by an undo counts as the newest.
-- A coordinate that's NaN or beyond 1e150 is refused, and a dragged box stops at that edge.
+- A coordinate that's NaN or beyond 1e150 is refused, and a dragged box stops at that edge. The pointer
+  can't follow a port whose offset takes it past the edge.
