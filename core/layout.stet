@@ -86,6 +86,14 @@ pub fn Layout.curve(self, wire: Wire) -> Curve {
   Curve.between(@center(wire.from), @center(wire.to), @shape)
 }
 
+pub fn Layout.curves(self, wires: [Wire]) -> List<Curve> {
+  proved require @has_ends_of(wires)
+
+  claim @draws(wires, result)
+
+  wires.map(wire => @curve(wire))
+}
+
 // Ports are over their boxes, and boxes are over wires.
 pub fn Layout.hit(self, wires: [Wire], at: Point, tolerances: Tolerances) -> Hit? {
   proved require @has_ends_of(wires) and @has_unique_ports()

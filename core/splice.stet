@@ -28,11 +28,10 @@ pub fn preview(circuit: Circuit, layout: Layout, move: Move) -> Preview {
     return Preview { outcome: :not_spliced(move, reason) }
   }
 
-  Preview {
-    outcome: :spliced(move, batch),
-    loose: batch.added.map(added => layout.curve(added)),
-    lifted: [wire],
-  }
+  // A caller's `stet prove` gives up without this, since it has none of the saved proofs.
+  prove every added in batch.added { circuit.rules.is_well_typed(added) }
+
+  Preview { outcome: :spliced(move, batch), loose: layout.curves(batch.added), lifted: [wire] }
 }
 
 // Of the wires that touch a box and aren't its own, returns the one that's nearest to its center.
