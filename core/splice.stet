@@ -28,7 +28,7 @@ pub fn preview(circuit: Circuit, layout: Layout, move: Move) -> Preview {
     return Preview { outcome: :not_spliced(move, reason) }
   }
 
-  // A caller's `stet prove` gives up without this, since it has none of the saved proofs.
+  // The new wires keep the rules, so their ports exist.
   prove every added in batch.added { circuit.rules.is_well_typed(added) }
 
   Preview { outcome: :spliced(move, batch), loose: layout.curves(batch.added), lifted: [wire] }
