@@ -1,23 +1,9 @@
 # Notes
 
 ## Open questions
-- **Should a drop on a full port replace the wire that's there?** Some editors do that. Here it's
-  refused, so that no wire goes unless the user points at it.
-- **Does letting go of a picked-up wire over empty space delete it?** Here that counts as an
-  abandoned rewire, so the wire goes back. Cutting is the way to delete one.
-- **Which loops are forbidden?** Here all are, except those that pass through a box that the caller
-  has marked `allows_loops`, such as a delay.
-- **Does a refused splice put the box back?** Here "changes nothing" is about the wires. The box
-  stays where it was dropped, or it would be hard to move at all in a crowded patch.
 - **Should a port that's hidden under another box take a drop?** Here it lights up and draws the wire
   to it, except where another port shows. So a wire can go where the user can't see, and a lit port
   that other ports cover can't be reached. It could stay dark instead.
-- **Should ports light up at the press?** Here they wait until it's a drag, so that a click doesn't
-  flash them. But a release on a port with no move before it is accepted, though the port was never lit.
-- **If a box can't be spliced into the nearest wire, should it try the others under it?** Here it
-  doesn't, so that it never goes into a wire that it only grazes.
-- **Should a negative or NaN tolerance be a failure that the caller can catch?** Here it's their
-  mistake, and panics at the assignment. A failure would need a setter in place of the public field.
 
 ## Rules that must always hold
 1. A port lights up exactly when dropping there would be accepted.
@@ -33,6 +19,9 @@
 ## Other rules that a user would notice
 - A pair in the table of types works in one direction, and pairs don't chain.
 - Two ports share at most one wire. A wire from a box to itself is a loop.
+- Every loop is forbidden, except one that passes through a box that's marked `allows_loops`.
+- A drop on a full port is refused, and never replaces the wire that's there.
+- A picked-up wire that's let go over nothing goes back. Cutting is the way to delete one.
 - A press lands on a port before a box, and on a box before a wire. A box hides the ports under it,
   so neither a press nor a drop is on one of those.
 - A drop right on a dark port is refused, even within reach of a lit one. Where no port shows, the wire
@@ -42,10 +31,12 @@
 - Of ports that are equally near the pointer, the top one counts. That's the one on the later box, or
   later in its box's list. Of wires that are equally near, the newer counts.
 - Nothing lights up or moves until the pointer has gone further than `drag_distance` from the press.
+  A release counts as a move to its point first, so it may connect to a port that wasn't yet lit.
 - A press during a gesture abandons it, and so does a successful `apply`, `put_box` or `remove_box`.
   `move_box` abandons only a drag of the same box.
 - A box is offered only to the wire that's nearest its center, of those that touch it and aren't its
-  own. It may have wires already.
+  own. If that wire can't take it, the others aren't tried. It may have wires already.
+- A box whose splice is refused stays where it was dropped.
 - On each side, a splice uses the box's first port that has room and has the same type as the port
   that it will join, or else its first that has room and is compatible.
 - A stroke cuts a wire that it only touches, and one that's hidden under a box. A wire that it has
@@ -53,3 +44,4 @@
 - A wire that's moved or restored by an undo counts as the newest.
 - A coordinate that's NaN or beyond 1e150 is refused, and a dragged box stops at that edge. The pointer
   can't follow a port whose offset takes it past the edge.
+- A negative or NaN tolerance is the caller's mistake, and panics at their assignment.
