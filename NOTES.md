@@ -30,6 +30,7 @@
   lit one.
 - Of ports that are equally near the pointer, the top one counts. That's the one on the later box, or
   later in its box's list. Of wires that are equally near, the newer counts.
+- A press that's equally near both ends of a wire picks up its input end.
 - Nothing lights up or moves until the pointer has gone further than `drag_distance` from the press.
   A release counts as a move to its point first, so it may connect to a port that wasn't yet lit.
 - A press during a gesture abandons it, and so does a successful `apply`, `put_box` or `remove_box`.

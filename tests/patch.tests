@@ -24,6 +24,18 @@ pub fn effect(name: Str, x: F64, y: F64) -> BoxSpec {
   }
 }
 
+// Its one output is at (100, 20).
+pub fn tone() -> BoxSpec {
+  ports: List<PortSpec> = [PortSpec.output("out", "audio", point(100.0, 20.0))]
+  BoxSpec { id: "tone", corner: point(0.0, 0.0), size: point(100.0, 40.0), ports }
+}
+
+// Its one input is 20 below its corner.
+pub fn sink(name: Str, x: F64, y: F64, kind: Str = "audio") -> BoxSpec {
+  ports: List<PortSpec> = [PortSpec.input("in", kind, point(0.0, 20.0))]
+  BoxSpec { id: name, corner: point(x, y), size: point(100.0, 40.0), ports }
+}
+
 //   a   b   c
 //   d   e   delay
 pub fn boxes() -> List<BoxSpec> {

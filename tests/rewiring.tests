@@ -1,5 +1,5 @@
-import wiring { Batch, Refusal, point }
-import ./patch { at, drag, editor_with, effect, hold, id, wire }
+import wiring { Batch, Editor, Refusal, point }
+import ./patch { at, drag, editor_with, effect, hold, id, sink, tone, wire }
 
 test "a press on a full port picks up its newest wire" {
   (older, newer) = (wire("a.level", "b.gain"), wire("a.level", "c.gain"))
@@ -28,6 +28,14 @@ test "the end that's picked up changes at the middle of the wire, with any tool 
   x = each(249.0, 251.0)
   hold(edit editor, point(x, 20.0), point(250.0, 200.0), each(:grab, :bundle, :slide))
   expect editor.is_lit(id("d.out")) == (x < 250.0) and editor.is_lit(id("e.in")) == (x > 250.0)
+}
+
+test "a press that's equally near both ends of a wire picks up its input end" {
+  cable = wire("tone.out", "speaker.in")
+  var editor = Editor.new([tone(), sink("speaker", 300.0, 0.0)], [], [cable])
+  hold(edit editor, point(200.0, 20.0), point(200.0, 100.0))
+  expect editor.preview().loose.map(curve => (curve.start, curve.end))
+    == [(point(100.0, 20.0), point(200.0, 100.0))]
 }
 
 test "a rewire that comes to nothing leaves the wires as they were, in order" {
