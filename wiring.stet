@@ -150,6 +150,13 @@ pub fn Editor.handle(edit self, event: Event) -> Outcome fails BadPoint {
     }
   }
 
+  // No drop plugs a wire in where the user can't see, wherever the pointer was before the release.
+  claim if succeeds and result is :connected(batch) {
+    (old @gesture)?.action is some(:pulling(pull)) and every wire in batch.added {
+      not @layout.is_covered(if pull.bundle.side == :input { wire.to } else { wire.from })
+    }
+  }
+
   // A box changes only by the move that the caller is told of, so an abandoned drag puts it back.
   claim @boxes().keys() == (old self).boxes().keys()
   claim if succeeds {
@@ -274,7 +281,16 @@ pub fn Editor.preview(self) -> Preview {
     @loose_end() is some(at) and @hit(at) is some(:socket(_))
   }
 
-  // A lit port takes a drop even from under a box, unless another port shows there.
+  // A drop on a lit port's center is accepted there, however the boxes overlap.
+  claim every id: PortId {
+    if @is_lit(id) and @loose_end() is some(at) and @position(id) == at {
+      result.outcome.is_accepted_drop()
+        and result.target is some(target)
+        and @position(target) == at
+    }
+  }
+
+  // So is a drop on its rim, even where a box hides that, unless another port shows there.
   claim every id: PortId {
     if @is_lit(id)
         and @loose_end() is some(at)
@@ -289,7 +305,10 @@ pub fn Editor.preview(self) -> Preview {
 
 // Whether the wires in the user's hand would be accepted at a port.
 pub fn Editor.is_lit(self, id: PortId) -> Bool {
-  claim result == (@gesture?.pull() is some(pull) and @circuit.accepts(pull.bundle.batch_to(id)))
+  claim result
+    == (@gesture?.pull() is some(pull)
+      and @circuit.accepts(pull.bundle.batch_to(id))
+      and not @layout.is_covered(id))
 
   @gesture?.pull() is some(pull) and pull.lit.has(id)
 }

@@ -217,6 +217,13 @@ pub spec fn Layout.shows(self, id: PortId, at: Point, radius: F64) -> Bool {
     and every layer in own + 1..@boxes.size { not @boxes.value_at(layer).rect().contains(at) }
 }
 
+// Whether a port's center is on a box that's higher than its own.
+pub spec fn Layout.is_covered(self, id: PortId) -> Bool {
+  @position(id) is some(center)
+    and @boxes.position(id.box) is some(own)
+    and any layer in own + 1..@boxes.size { @boxes.value_at(layer).rect().contains(center) }
+}
+
 pub spec fn Layout.is_nearest(self, id: PortId, at: Point, radius: F64) -> Bool {
   @shows(id, at, radius) and every other: PortId {
     if @shows(other, at, radius) { not @is_nearer(other, id, at) }

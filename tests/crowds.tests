@@ -6,9 +6,20 @@ import wiring {
 }
 import ./patch { effect, hold, id, wire }
 
-data Socket { id: PortId, layer: Int, center: Point, fits: Bool }
+data Socket { id: PortId, layer: Int, center: Point, fits: Bool, cover: Text? }
 
-type Pile { boxes: List<BoxSpec>, editor: Editor }
+fn Socket.is_lit(self) -> Bool { @fits and @cover is none }
+
+fn Socket.reason(self) -> Text? {
+  if not @fits { return "audio can't be connected to text" }
+  "{@id} is covered by {try @cover}"
+}
+
+type Pile { boxes: List<BoxSpec>, editor: Editor, lifted: List<Wire> = [] }
+
+fn is_on(box: BoxSpec, at: Point) -> Bool {
+  0.0 <= at.x - box.corner.x <= box.size.x and 0.0 <= at.y - box.corner.y <= box.size.y
+}
 
 fn whole_point(edit rng: random.Rng, limit: Int) -> Point {
   point(F64(rng.below(limit) * 2), F64(rng.below(limit) * 2))
@@ -17,10 +28,11 @@ fn whole_point(edit rng: random.Rng, limit: Int) -> Point {
 // Wires are pulled from a box that's far from the pile, and fit only the audio ports.
 fn Pile.new(seed: u32) -> Pile {
   var rng = random.new(seed), boxes: List<BoxSpec> = [effect("far", -500.0, -500.0)]
+  for edit socket in boxes[0].ports { socket.kind = "audio" }
   for layer in 0..4 {
     ports = List.filled_by(3, n => {
       kind = if rng.below(2) == 0 { "audio" } else { "text" }
-      PortSpec.input("p{n}", kind, whole_point(edit rng, 3))
+      PortSpec.input("p{n}", kind, whole_point(edit rng, 3), limit: 2)
     })
 
     corner = whole_point(edit rng, 3)
@@ -41,7 +53,8 @@ fn Pile.sockets(self) -> List<Socket> {
     for socket in box.ports {
       name = PortId { box: box.id, name: socket.name }
       center = box.corner + socket.offset
-      all.push(Socket { id: name, layer, center, fits: socket.kind == "audio" })
+      cover = copy @boxes[layer + 1..].last_where(higher => is_on(higher, center))?.id
+      all.push(Socket { id: name, layer, center, fits: socket.kind == "audio", cover })
     }
   }
 
@@ -55,10 +68,7 @@ fn nearest(sockets: [Socket], at: Point, radius: F64) -> Socket? {
 }
 
 fn Pile.hit(self, at: Point) -> Hit? {
-  top = @boxes.find_last_where(box => {
-    0.0 <= at.x - box.corner.x <= box.size.x and 0.0 <= at.y - box.corner.y <= box.size.y
-  })
-
+  top = @boxes.find_last_where(box => is_on(box, at))
   showing = @sockets().filter(socket => socket.layer >= (top else 0))
   if nearest(showing, at, @editor.tolerances.port_radius) is some(socket) {
     return :socket(socket.id)
@@ -68,13 +78,15 @@ fn Pile.hit(self, at: Point) -> Hit? {
 }
 
 fn Pile.target(self, at: Point) -> Socket? {
-  lit = @sockets().filter(socket => socket.fits)
-  if @hit(at) is some(:socket(shown)) {
-    under = @sockets().filter(socket => socket.id == shown)[0]
-    return lit.filter(socket => socket.center == under.center).last() else under
+  lit = @sockets().filter(socket => socket.is_lit())
+  near = if @hit(at) is some(:socket(shown)) {
+    @sockets().filter(socket => socket.id == shown)[0]
+  } else {
+    try nearest(lit, at, max(@editor.tolerances.snap_radius, @editor.tolerances.port_radius))
   }
 
-  nearest(lit, at, max(@editor.tolerances.snap_radius, @editor.tolerances.port_radius))
+  at_spot = lit.filter(socket => socket.center == near.center)
+  at_spot.first_where(socket => socket.id == @lifted.first()?.to) else at_spot.last() else near
 }
 
 fn grid() -> List<Point> {
@@ -88,27 +100,77 @@ test "a press lands on the nearest port that shows, or else on the top box" (see
 
 test "a drop anywhere goes to the right port, and is accepted if that's lit" (seed: u32) {
   set_time_limit(120s)
-  pile = Pile.new(seed)
-  var editor = copy pile.editor
-  hold(edit editor, point(-400.0, -480.0), point(-200.0, -200.0))
-  for socket in pile.sockets() { expect editor.is_lit(socket.id) == socket.fits }
+  var pile = Pile.new(seed)
+  hold(edit pile.editor, point(-400.0, -480.0), point(-200.0, -200.0))
+  pile.expect_drops()
+}
+
+test "so does a drop of wires that were picked up, after the caller has moved boxes" (seed: u32) {
+  set_time_limit(120s)
+  var pile = Pile.new(seed), rng = random.new(seed +% 1)
+  home =
+    rng.choice(pile.sockets().filter(socket => socket.fits and socket.id.name == "p2")) else return
+  pile.pick_up(home.id, ["far.out", "far.level"][..1 + rng.below(2)])
+  for _ in 0..rng.below(4) {
+    edit box = pile.boxes[1 + rng.below(4)]
+    box.corner = whole_point(edit rng, 3)
+    pile.editor.move_box(box.id, box.corner)
+  }
+
+  pile.expect_drops()
+}
+
+// Plugs wires into a box's top port, and picks them up while that box is clear of the pile.
+fn Pile.pick_up(edit self, home: PortId, outputs: [Str]) {
+  @lifted = outputs.map(output => Wire { from: id(output), to: home })
+  @editor.apply(Batch { added: @lifted })
+  corner = @editor.boxes()[home.box].corner
+  @editor.move_box(home.box, point(500.0, 500.0))
+  hold(edit @editor, @editor.position(home) else panic("no such port"), point(-200.0, 0.0), :bundle)
+  @editor.move_box(home.box, corner)
+}
+
+fn Pile.expect_drops(self) {
+  var editor = copy @editor
+  for socket in @sockets() {
+    expect editor.is_lit(socket.id) == socket.is_lit()
+    expect editor.refusal_at(socket.id).map(reason => "{reason}") == socket.reason()
+
+    var trial = copy editor
+    if socket.is_lit() {
+      expect trial.handle(:release(socket.center)) is :connected(_) | :put_back
+    }
+  }
 
   for at in grid() {
-    target = pile.target(at)
+    target = @target(at)
     _ = editor.handle(:move(at))
     expect editor.preview().target == target?.id
 
     var trial = copy editor
     outcome = trial.handle(:release(at))
-    if target is some(socket) and socket.fits {
-      expect outcome == :connected(Batch { added: [Wire { from: id("far.out"), to: socket.id }] })
+    if target is some(socket) and socket.is_lit() {
+      expect outcome == @accepted_by(socket.id)
       expect editor.preview().loose[0].end == socket.center
     } else {
-      expect outcome
-        == if target is none { Outcome.abandoned } else { :refused(:incompatible("audio", "text")) }
-      expect editor.preview().loose[0].end == at
+      if target is some(socket) {
+        expect outcome is :refused(reason) and socket.reason() == "{reason}"
+      } else {
+        expect outcome == :abandoned
+      }
+
+      expect editor.preview().loose[0].end == at and trial.wires() == @lifted
     }
   }
+}
+
+fn Pile.accepted_by(self, to: PortId) -> Outcome {
+  if @lifted.is_empty() {
+    return :connected(Batch { added: [Wire { from: id("far.out"), to }] })
+  }
+
+  if @lifted[0].to == to { return :put_back }
+  :connected(Batch { removed: @lifted, added: @lifted.map(each => Wire { ..each, to }) })
 }
 
 test "a lit port wins over the dark one on top of it when another lit port is just as near" {
