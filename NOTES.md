@@ -1,12 +1,11 @@
 # Notes
 
 ## Open questions
-- **Should a port that's hidden under another box take a drop?** Here it lights up and draws the wire
-  to it, except where another port shows. So a wire can go where the user can't see, and a lit port
-  that other ports cover can't be reached. It could stay dark instead.
+None.
 
 ## Rules that must always hold
-1. A port lights up exactly when dropping there would be accepted.
+1. A port lights up exactly when dropping there would be accepted. A drop on a lit port's center is
+   accepted, by it or another lit port at that point, however the boxes overlap.
 2. No gesture breaks a type rule or a connection limit, or makes a forbidden loop.
 3. A splice replaces one wire with two, or changes nothing.
 4. An abandoned or refused rewire leaves the original, and a bundle moves whole or not at all.
@@ -15,6 +14,7 @@
 7. The wire that's drawn is the one that's pressed, cut and spliced, whatever its shape.
 8. A gesture moves only the box that was pressed, and an abandoned drag puts it back.
 9. A call that fails changes nothing, and no call panics.
+10. No drop plugs a wire into a dark port, and a covered port is always dark.
 
 ## Other rules that a user would notice
 - A pair in the table of types works in one direction, and pairs don't chain.
@@ -24,10 +24,16 @@
 - A picked-up wire that's let go over nothing goes back. Cutting is the way to delete one.
 - A press lands on a port before a box, and on a box before a wire. A box hides the ports under it,
   so neither a press nor a drop is on one of those.
-- A drop right on a dark port is refused, even within reach of a lit one. Where no port shows, the wire
-  goes to the nearest lit port in reach, even a hidden one.
-- Of ports at the very same point, a drop goes to the one that the wires came from, or else to the top
-  lit one.
+- A port is covered when its center is on a higher box, edges included, whatever the tolerances. It
+  draws no wire toward it and takes no drop, even of wires that came from it.
+- A covered port's reason names the highest box over it, unless the wires would break another rule there.
+- If the caller moves a box while wires are in hand, the lights, reasons and preview follow at once.
+- Covering only affects drops. A covered port keeps its wires, and can be pressed where it sticks out,
+  spliced, or wired by `apply`.
+- A drop right on a dark port is refused, even within reach of a lit one, and even on the part of a
+  covered port that sticks out. Where no port shows, the wire goes to the nearest lit port in reach.
+- Of lit ports at the very same point, a drop goes to the one that the wires came from, or else to the
+  top one.
 - Of ports that are equally near the pointer, the top one counts. That's the one on the later box, or
   later in its box's list. Of wires that are equally near, the newer counts.
 - A press that's equally near both ends of a wire picks up its input end.

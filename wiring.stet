@@ -228,7 +228,7 @@ pub fn Editor.preview(self) -> Preview {
   claim @circuit.accepts(result.outcome.batch())
   claim if result.target is some(id) { @is_lit(id) == result.outcome.is_accepted_drop() }
   claim if @gesture is some(gesture) and gesture.pull() is some(pull) {
-    is_target(result.target, pull.lit, @layout, gesture.pointer, @tolerances)
+    is_target(result.target, pull.allowed, @layout, gesture.pointer, @tolerances)
   }
 
   // A drop takes all of the wires in hand to the target, or gives that port's reason.
@@ -267,10 +267,13 @@ pub fn Editor.preview(self) -> Preview {
       and if @is_lit(id) { result.outcome.is_accepted_drop() }
   }
 
-  // Wires that are dropped at the spot that they came from stay as they were.
+  // Wires that are dropped at the spot that they came from stay as they were, unless their port is
+  // covered.
   claim if result.target is some(target) and @gesture?.pull() is some(pull) {
     every id: PortId {
-      if pull.bundle.was_plugged_into(id) and @layout.share_spot(id, target) {
+      if pull.bundle.was_plugged_into(id)
+          and not @layout.is_covered(id)
+          and @layout.share_spot(id, target) {
         result.outcome is :put_back
       }
     }
@@ -303,21 +306,22 @@ pub fn Editor.preview(self) -> Preview {
   gesture.preview(@circuit, @layout, @tolerances)
 }
 
-// Whether the wires in the user's hand would be accepted at a port.
+// Whether the wires in the user's hand would be accepted at a port. They never are if its center is
+// under a higher box.
 pub fn Editor.is_lit(self, id: PortId) -> Bool {
   claim result
     == (@gesture?.pull() is some(pull)
       and @circuit.accepts(pull.bundle.batch_to(id))
       and not @layout.is_covered(id))
 
-  @gesture?.pull() is some(pull) and pull.lit.has(id)
+  @gesture?.pull() is some(pull) and pulling.is_lit(pull, @layout, id)
 }
 
 // Why they wouldn't be. It's none if they would, or if there are no wires in hand.
 pub fn Editor.refusal_at(self, id: PortId) -> Refusal? {
   claim (result is none) == (@is_lit(id) or @gesture?.pull() is none)
 
-  (try @gesture?.pull()).refusal(id)
+  pulling.refusal(try @gesture?.pull(), @layout, id)
 }
 
 // Whether a press has begun a gesture. If it hasn't, the caller is free to pan or select instead.

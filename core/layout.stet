@@ -123,6 +123,14 @@ pub fn Layout.port_at(self, at: Point, radius: F64) -> PortId? {
   @nearest_port(at, radius, id => @boxes.position(id.box) is some(layer) and layer >= top)
 }
 
+// The highest box that covers a port, if any does.
+pub fn Layout.cover(self, id: PortId) -> Text? {
+  claim (result is not none) == @is_covered(id)
+
+  top = try @top_box(try @position(id))
+  if top > try @boxes.position(id.box) { @boxes.key_at(top) } else { none }
+}
+
 fn Layout.top_box(self, at: Point) -> Int? {
   for layer in reverse 0..@boxes.size {
     if @boxes.value_at(layer).rect().contains(at) { return layer }

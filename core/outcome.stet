@@ -14,7 +14,7 @@ pub type Outcome =
   | refused(Refusal)
   // The wires in hand were dropped on a port that was lit.
   | connected(Batch)
-  // The wires in hand were dropped on the port that they came from, which is lit too.
+  // The wires in hand were dropped on the port that they came from, and it was lit.
   | put_back
   // A box was dragged, and wasn't offered to any wire.
   | moved(Move)

@@ -50,7 +50,8 @@ pub fn Bundle.batch_to(self, id: PortId) -> Batch {
 
 pub type Pull {
   pub readonly bundle: Bundle,
-  pub readonly lit: Set<PortId>,
+  // The ports where the bundle would keep the wiring rules, whether or not they're covered.
+  pub readonly allowed: Set<PortId>,
   refusals: Map<PortId, Refusal>,
 }
 
@@ -80,29 +81,29 @@ pub fn Pull.new(circuit: Circuit, bundle: Bundle) -> Pull {
     fan_is_allowed(circuit.rules, rest, bundle, id)
   }
 
-  var lit = Set<PortId>(), refusals = Map<PortId, Refusal>()
+  var allowed = Set<PortId>(), refusals = Map<PortId, Refusal>()
   for id, _ in circuit.rules.ports {
     invariant every other: PortId {
-      lit.has(other)
+      allowed.has(other)
         == (not _rest.has(other)
           and circuit.rules.allow(rest + fan(bundle.side, other, bundle.anchors)))
     }
 
     match survey.refusal(circuit.rules, bundle, id, proof_only(rest)) {
       some(reason) => refusals[id] = reason
-      none => lit.add(id)
+      none => allowed.add(id)
     }
   }
 
   proof home_is_allowed(circuit, bundle)
-  Pull { bundle, lit, refusals }
+  Pull { bundle, allowed, refusals }
 }
 
-// Says why a port isn't lit.
+// Says which wiring rule the bundle would break at a port.
 pub fn Pull.refusal(self, id: PortId) -> Refusal? {
-  claim (result is none) == @lit.has(id)
+  claim (result is none) == @allowed.has(id)
 
-  if @lit.has(id) { return none }
+  if @allowed.has(id) { return none }
   @refusals.get(id) else :no_such_port(id)
 }
 
@@ -195,13 +196,13 @@ pub spec fn Bundle.was_plugged_into(self, id: PortId) -> Bool {
   any wire in @lifted { wire.end(@side) == id }
 }
 
-// A port is lit exactly when the circuit would accept the bundle there, as it does at its home.
+// A port is allowed exactly when the circuit would accept the bundle there, as it does at its home.
 pub spec fn Pull.is_right_for(self, circuit: Circuit) -> Bool {
   @bundle.is_from(circuit)
     and @can_go_home()
-    and every id: PortId { @lit.has(id) == circuit.accepts(@bundle.batch_to(id)) }
+    and every id: PortId { @allowed.has(id) == circuit.accepts(@bundle.batch_to(id)) }
 }
 
 pub spec fn Pull.can_go_home(self) -> Bool {
-  if @bundle.home() is some(id) { @lit.has(id) } else { true }
+  if @bundle.home() is some(id) { @allowed.has(id) } else { true }
 }

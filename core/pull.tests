@@ -1,6 +1,6 @@
 import ./helpers { id, sample_rules, wire }
 
-fn lit_names(pull: Pull) -> List<Text> { pull.lit.map(each => "{each}").sorted() }
+fn allowed_names(pull: Pull) -> List<Text> { pull.allowed.map(each => "{each}").sorted() }
 
 fn chain() -> Circuit {
   Circuit.new(sample_rules(), [wire("a.out", "b.in"), wire("b.out", "c.mix")])
@@ -8,7 +8,7 @@ fn chain() -> Circuit {
 
 test "each port that stays dark has a reason" {
   pull = Pull.new(chain(), Bundle.new_wire(id("b.out"), :input))
-  expect lit_names(pull) == ["c.in", "delay.in", "delay.mix"]
+  expect allowed_names(pull) == ["c.in", "delay.in", "delay.mix"]
   expect pull.refusal(id("c.in")) is none
   expect pull.refusal(id("c.out")) == :not_an_input(id("c.out"))
   expect pull.refusal(id("c.gain")) == :incompatible("audio", "number")
@@ -20,12 +20,12 @@ test "each port that stays dark has a reason" {
 
 test "a wire that's picked up no longer fills its port" {
   pull = Pull.new(chain(), Bundle.lift([wire("a.out", "b.in")], :input))
-  expect pull.lit.has(id("b.in"))
+  expect pull.allowed.has(id("b.in"))
 }
 
 test "a bundle needs room for all of its wires" {
   wires = [wire("a.out", "c.mix"), wire("b.out", "c.mix")]
   pull = Pull.new(Circuit.new(sample_rules(), wires), Bundle.lift(wires, :input))
-  expect lit_names(pull) == ["c.mix", "delay.mix"]
+  expect allowed_names(pull) == ["c.mix", "delay.mix"]
   expect pull.refusal(id("delay.in")) == :over_limit(id("delay.in"))
 }

@@ -4,7 +4,7 @@ import ./geometry { Curve, Point, distance }
 import ./layout { Layout, Tolerances }
 import ./outcome { Outcome, Preview }
 import ./pull { Bundle, Pull }
-import ./wires { Batch, PortId, Side, Wire }
+import ./wires { Batch, PortId, Refusal, Side, Wire }
 
 // A press on a port starts a new wire. If the port has no room for one, it picks up the newest.
 pub fn grab_port(circuit: Circuit, id: PortId) -> Bundle {
@@ -51,6 +51,19 @@ fn side_of(circuit: Circuit, id: PortId) -> Side {
   circuit.rules.ports[id].side
 }
 
+pub fn is_lit(pull: Pull, layout: Layout, id: PortId) -> Bool {
+  claim result == is_open(id, pull.allowed, layout)
+
+  pull.allowed.has(id) and layout.cover(id) is none
+}
+
+// Says why a port isn't lit. A wiring rule comes first, since moving a box wouldn't mend that.
+pub fn refusal(pull: Pull, layout: Layout, id: PortId) -> Refusal? {
+  claim (result is none) == is_open(id, pull.allowed, layout)
+
+  pull.refusal(id) else :covered(id, try layout.cover(id))
+}
+
 pub fn preview(pull: Pull, layout: Layout, pointer: Point, tolerances: Tolerances) -> Preview {
   proved require layout.has_unique_ports() and pull.can_go_home()
   proved require every anchor in pull.bundle.anchors { layout.has_port(anchor) }
@@ -59,50 +72,61 @@ pub fn preview(pull: Pull, layout: Layout, pointer: Point, tolerances: Tolerance
     loses_no_wire(batch) and result.target is some(id) and batch == pull.bundle.batch_to(id)
   }
 
-  claim is_target(result.target, pull.lit, layout, pointer, tolerances)
+  claim is_target(result.target, pull.allowed, layout, pointer, tolerances)
 
   // Wires that have snapped to a port are drawn as they will be once they're dropped there.
-  claim if result.target is some(id) and pull.lit.has(id) {
+  claim if result.target is some(id) and is_open(id, pull.allowed, layout) {
     layout.draws(pull.bundle.batch_to(id).added, result.loose)
   }
 
   target = find_target(pull, layout, pointer, tolerances)
-  end = if target is some(id) and pull.lit.has(id) { layout.center(id) } else { pointer }
+  end = if target is some(id) and is_lit(pull, layout, id) { layout.center(id) } else { pointer }
   Preview {
-    outcome: if target is some(id) { drop_on(pull, id) } else { :abandoned },
+    outcome: if target is some(id) { drop_on(pull, layout, id) } else { :abandoned },
     loose: loose_curves(pull.bundle, layout, end),
     lifted: pull.bundle.lifted,
     target,
   }
 }
 
-fn drop_on(pull: Pull, id: PortId) -> Outcome {
-  if pull.refusal(id) is some(reason) { return :refused(reason) }
+fn drop_on(pull: Pull, layout: Layout, id: PortId) -> Outcome {
+  if refusal(pull, layout, id) is some(reason) { return :refused(reason) }
   batch = pull.bundle.batch_to(id)
   if batch.added == batch.removed { :put_back } else { :connected(batch) }
 }
 
 // A port that the pointer is on is the target even if it's dark, or a drop there would be accepted
-// by a lit neighbor. Anywhere else, a lit port draws the wire to it even from under a box.
+// by a lit neighbor. Anywhere else, the nearest lit port draws the wire to it.
 fn find_target(pull: Pull, layout: Layout, pointer: Point, tolerances: Tolerances) -> PortId? {
   proved require layout.has_unique_ports() and pull.can_go_home()
 
   claim if result is some(id) { layout.has_port(id) }
-  claim is_target(result, pull.lit, layout, pointer, tolerances)
-  claim if result is some(id) and pull.bundle.home() is some(home) and layout.share_spot(home, id) {
+  claim is_target(result, pull.allowed, layout, pointer, tolerances)
+  claim if result is some(id)
+      and pull.bundle.home() is some(home)
+      and layout.share_spot(home, id)
+      and not layout.is_covered(home) {
     id == home
   }
 
   reach = max(tolerances.snap_radius, tolerances.port_radius)
   near = try (layout.port_at(pointer, tolerances.port_radius)
-    else layout.nearest_port(pointer, reach, id => pull.lit.has(id)))
+    else layout.nearest_port(pointer, reach, id => is_lit(pull, layout, id)))
 
-  // Where ports are drawn on top of each other, as on a folded box, the wires go back to their own,
-  // or else to a lit one.
+  // Where ports are drawn on top of each other, as on a folded box, the wires go back to their own
+  // if that's lit, or else to another lit one.
   spot = layout.position(near)
-  if pull.bundle.home() is some(home) and layout.position(home) == spot { return home }
-  layout.nearest_port(pointer, reach, id => pull.lit.has(id) and layout.position(id) == spot)
-    else near
+  if pull.bundle.home() is some(home)
+      and layout.position(home) == spot
+      and is_lit(pull, layout, home) {
+    return home
+  }
+
+  layout.nearest_port(
+    pointer,
+    reach,
+    id => layout.position(id) == spot and is_lit(pull, layout, id),
+  ) else near
 }
 
 fn loose_curves(bundle: Bundle, layout: Layout, end: Point) -> List<Curve> {
@@ -122,11 +146,16 @@ pub spec fn loses_no_wire(batch: Batch) -> Bool {
   }
 }
 
+// Whether a port should be lit: the wiring rules allow it, and no box covers it.
+pub spec fn is_open(id: PortId, allowed: Set<PortId>, layout: Layout) -> Bool {
+  allowed.has(id) and not layout.is_covered(id)
+}
+
 // On a port, the target is at that port's spot, and is dark only if every port there is.
 // Where no port shows, it's the nearest lit one in reach.
 pub spec fn is_target(
   target: PortId?,
-  lit: Set<PortId>,
+  allowed: Set<PortId>,
   layout: Layout,
   at: Point,
   tolerances: Tolerances,
@@ -134,17 +163,28 @@ pub spec fn is_target(
   on_port = tolerances.port_radius
   reach = max(tolerances.snap_radius, on_port)
   if every id: PortId { not layout.shows(id, at, on_port) } {
-    chosen = target else return every id in lit { not layout.is_within(id, at, reach) }
-    return lit.has(chosen) and layout.is_within(chosen, at, reach) and every id in lit {
-      if layout.is_within(id, at, reach) { not layout.is_nearer(id, chosen, at) }
+    chosen = target else return every id: PortId {
+      if is_open(id, allowed, layout) { not layout.is_within(id, at, reach) }
     }
+
+    return is_open(chosen, allowed, layout)
+      and layout.is_within(chosen, at, reach)
+      and every id: PortId {
+        if is_open(id, allowed, layout) and layout.is_within(id, at, reach) {
+          not layout.is_nearer(id, chosen, at)
+        }
+      }
   }
 
   chosen = target else return false
   (any under: PortId {
     layout.is_nearest(under, at, on_port) and layout.share_spot(under, chosen)
   })
-    and every id in lit {
-      if layout.is_within(id, at, on_port) and layout.share_spot(id, chosen) { lit.has(chosen) }
+    and every id: PortId {
+      if is_open(id, allowed, layout)
+          and layout.is_within(id, at, on_port)
+          and layout.share_spot(id, chosen) {
+        is_open(chosen, allowed, layout)
+      }
     }
 }

@@ -24,6 +24,8 @@ pub type Refusal =
   // The box that was to be spliced in has no port on that side that could take the wire.
   | no_input(Text)
   | no_output(Text)
+  // The port, and the highest box that its center is under.
+  | covered(PortId, Text)
 
 pub fn Side.opposite(self) -> Side {
   if self == :input { :output } else { :input }
@@ -66,6 +68,7 @@ pub Refusal is Shown {
       :makes_loop(box) => "that would make a loop through {box}"
       :no_input(box) => "{box} has no free input that fits"
       :no_output(box) => "{box} has no free output that fits"
+      :covered(id, box) => "{id} is covered by {box}"
     }
   }
 }

@@ -60,7 +60,7 @@ fn Model.is_true(self, reason: Refusal, batch: Batch) -> Bool {
       and wires.count(wire => wire.from == id or wire.to == id) > limit
     :already_wired(wire) => wires.count(other => other == wire) > 1
     :makes_loop(box) => @comes_back(wires, [box])
-    :no_such_port(_) | :no_such_wire(_) | :no_input(_) | :no_output(_) => false
+    :no_such_port(_) | :no_such_wire(_) | :no_input(_) | :no_output(_) | :covered(_, _) => false
   }
 }
 

@@ -45,10 +45,13 @@ test "a full port and a loop are refused, and a loop through a delay isn't" {
   expect drag(edit editor, at("delay.out"), at("a.in")) is :connected(_)
 }
 
-test "a lit port takes a drop when it's under another box or another port" {
+test "a lit port takes a drop when it's under another port, but not under another box" {
   ports = ["number", "audio", "text"].map(kind => PortSpec.input(kind, kind, point(0.0, 0.0)))
   folded = BoxSpec { ..effect("folded", 400.0, 0.0), ports }
   var editor = Editor.new([effect("a", 0.0, 0.0), folded, effect("cover", 350.0, -50.0)], [])
+  expect drag(edit editor, at("a.out"), point(400.0, 0.0)) == :abandoned
+
+  _ = editor.remove_box("cover")
   expect drag(edit editor, at("a.out"), point(400.0, 0.0)).batch().added
     == [wire("a.out", "folded.audio")]
 }
