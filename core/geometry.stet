@@ -29,6 +29,14 @@ internal fn Rect.contains(self, at: Point) -> Bool { @overlaps(Rect { low: at, h
 
 internal fn Rect.center(self) -> Point { @low.mix(@high, 0.5) }
 
+// The least rectangle that has both.
+internal fn Rect.union(self, other: Rect) -> Rect {
+  Rect {
+    low: point(@low.x.min_ignoring_nan(other.low.x), @low.y.min_ignoring_nan(other.low.y)),
+    high: point(@high.x.max_ignoring_nan(other.high.x), @high.y.max_ignoring_nan(other.high.y)),
+  }
+}
+
 fn Rect.overlaps(self, other: Rect) -> Bool {
   @low.x <= other.high.x
     and other.low.x <= @high.x

@@ -1,0 +1,117 @@
+// Finds the top rectangle at a point without going over them all, however they overlap.
+//
+// The rectangles are the leaves of a binary tree, with like ones side by side. Node 1 is the root,
+// and the children of node n are 2n and 2n + 1. The leaves' order only affects the speed.
+import ./geometry { Point, Rect, point }
+
+// The bounds of the rectangles below a node, and the highest of their layers, or -1 for none.
+data Node { bounds: Rect, top: Int }
+
+const nowhere = Rect {
+  low: point(F64.infinity(), F64.infinity()),
+  high: point(-F64.infinity(), -F64.infinity()),
+}
+
+// Moves take rectangles away from their neighbors in the tree, so it's sorted again this many times
+// for each time that they could all have moved.
+const sorts_per_round = 8
+
+internal type Stack {
+  // From the bottom layer to the top.
+  internal readonly rects: List<Rect>,
+  nodes: List<Node>,
+  // Each layer's node.
+  leaves: List<Int>,
+  moves_until_sort: Size,
+}
+
+internal fn Stack.new(take rects: List<Rect>) -> Stack {
+  var width = 1
+  while width < rects.size { width *= 2 }
+
+  var nodes = List.filled(2 * width, Node { bounds: nowhere, top: -1 })
+  var leaves = List.filled(rects.size, 0)
+  for at, layer in leaf_order(rects, width) {
+    leaves[layer] = width + at
+    nodes[width + at] = Node { bounds: rects[layer], top: layer }
+  }
+
+  for n in reverse 1..width { nodes[n] = join(nodes[2 * n], nodes[2 * n + 1]) }
+  moves_until_sort = rects.size / sorts_per_round
+  Stack { rects, nodes, leaves, moves_until_sort }
+}
+
+// Gives a layer a new rectangle.
+internal fn Stack.place(edit self, layer: Int, rect: Rect) {
+  @rects[layer] = rect
+  if @moves_until_sort == 0 {
+    self = Stack.new(@rects)
+    return
+  }
+
+  @moves_until_sort -= 1
+  var n = @leaves[layer]
+  @nodes[n].bounds = rect
+  while n > 1 {
+    n /= 2
+    @nodes[n] = join(@nodes[2 * n], @nodes[2 * n + 1])
+  }
+}
+
+// The highest layer that has the point, of those above `floor`.
+internal fn Stack.top_above(self, floor: Size, at: Point) -> Int? {
+  var best: Int = floor, pending: List<Int> = [1]
+  while pending.pop() is some(n) {
+    node = @nodes[n]
+    if node.top <= best or not node.bounds.contains(at) { continue }
+    if @rects[node.top].contains(at) {
+      best = node.top
+    } else if 2 * n < @nodes.size {
+      // The higher child is searched first, since what's found there may rule out the other.
+      higher = if @nodes[2 * n].top == node.top { 0 } else { 1 }
+      pending.push(2 * n + 1 - higher)
+      pending.push(2 * n + higher)
+    }
+  }
+
+  if best > floor { best } else { none }
+}
+
+fn join(a: Node, b: Node) -> Node {
+  Node { bounds: a.bounds.union(b.bounds), top: max(a.top, b.top) }
+}
+
+// Sorts the layers by the edge that differs most, and then each half again, and so on.
+fn leaf_order(rects: [Rect], width: Int) -> List<Int> {
+  var order = List.filled_by(rects.size, layer => layer), span = width
+  while span > 2 {
+    for start in 0..rects.size by span {
+      edit group = order[start..min(start + span, rects.size)]
+      edge = widest_edge(rects, group)
+      group.sort_by(layer => edges(rects[layer])[edge])
+    }
+
+    span /= 2
+  }
+
+  order
+}
+
+fn widest_edge(rects: [Rect], layers: [Int]) -> Int {
+  var least = [F64.infinity(); 4], most = [-F64.infinity(); 4]
+  for layer in layers {
+    for edge, value in edges(rects[layer]) {
+      least[edge] = min(least[edge], value)
+      most[edge] = max(most[edge], value)
+    }
+  }
+
+  var widest = 0
+  for edge in 1..4 {
+    if most[edge] - least[edge] > most[widest] - least[widest] { widest = edge }
+  }
+
+  widest
+}
+
+fn edges(rect: Rect) -> [F64; 4] { [rect.low.x, rect.low.y, rect.high.x, rect.high.y] }
