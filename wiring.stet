@@ -152,8 +152,8 @@ pub fn Editor.handle(edit self, event: Event) -> Outcome fails BadPoint {
 
   // No drop plugs a wire in where the user can't see, wherever the pointer was before the release.
   claim if succeeds and result is :connected(batch) {
-    (old @gesture)?.action is some(:pulling(pull)) and every wire in batch.added {
-      not @layout.is_covered(if pull.bundle.side == :input { wire.to } else { wire.from })
+    (old @gesture)?.action is some(:pulling(hand)) and every wire in batch.added {
+      not @layout.is_covered(if hand.pull.bundle.side == :input { wire.to } else { wire.from })
     }
   }
 
@@ -314,14 +314,14 @@ pub fn Editor.is_lit(self, id: PortId) -> Bool {
       and @circuit.accepts(pull.bundle.batch_to(id))
       and not @layout.is_covered(id))
 
-  @gesture?.pull() is some(pull) and pulling.is_lit(pull, @layout, id)
+  @gesture?.hand() is some(hand) and hand.is_lit(@layout, id)
 }
 
 // Why they wouldn't be. It's none if they would, or if there are no wires in hand.
 pub fn Editor.refusal_at(self, id: PortId) -> Refusal? {
   claim (result is none) == (@is_lit(id) or @gesture?.pull() is none)
 
-  pulling.refusal(try @gesture?.pull(), @layout, id)
+  (try @gesture?.hand()).refusal(@layout, id)
 }
 
 // Whether a press has begun a gesture. If it hasn't, the caller is free to pan or select instead.
@@ -421,13 +421,18 @@ pub fn Editor.move_box(edit self, id: Str, corner: Point) fails BoxError {
   claim if succeeds and (old self).drag() is some(move) and move.box == id {
     not @is_busy()
   } else {
-    identical(@gesture, old @gesture)
+    if old @gesture is some(before) {
+      @gesture is some(gesture) and gesture.continues(before)
+    } else {
+      not @is_busy()
+    }
   }
 
   if not @boxes().has(id) { fail :no_such_box(id) }
   if not geometry.is_measurable(corner) { fail :bad_geometry(id) }
   if @gesture is some(gesture) and gesture.is_carrying(id) { _ = @abandon() }
   @layout.place(id, corner)
+  if edit @gesture is some(gesture) { gesture.follow(@layout, id) }
 }
 
 // Returns the layout with any dragged box back where it was.

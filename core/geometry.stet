@@ -37,7 +37,7 @@ internal fn Rect.union(self, other: Rect) -> Rect {
   }
 }
 
-fn Rect.overlaps(self, other: Rect) -> Bool {
+internal fn Rect.overlaps(self, other: Rect) -> Bool {
   @low.x <= other.high.x
     and other.low.x <= @high.x
     and @low.y <= other.high.y

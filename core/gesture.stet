@@ -1,6 +1,7 @@
 // A gesture runs from a press to a release. It reads the wires, and never changes them.
 import ./circuit { Circuit }
 import ./geometry { Point, distance, nearest_measurable }
+import ./hand { Hand }
 import ./knife { Stroke }
 import ./layout { Hit, Layout, Tolerances }
 import ./outcome { Move, Preview }
@@ -20,7 +21,7 @@ pub type Tool =
   // Cuts wires, wherever the press is.
   | knife
 
-pub type Action = pulling(Pull) | carrying(Move) | cutting(Stroke)
+pub type Action = pulling(Hand) | carrying(Move) | cutting(Stroke)
 
 pub type Gesture {
   pub readonly action: Action,
@@ -55,9 +56,10 @@ pub fn Gesture.begin(
   }
 
   action: Action = match try layout.hit(circuit.wires, at, tolerances) {
-    :socket(id) if tool == :bundle => :pulling(Pull.new(circuit, pulling.grab_bundle(circuit, id)))
-    :socket(id) => :pulling(Pull.new(circuit, pulling.grab_port(circuit, id)))
-    :wire(wire) => :pulling(Pull.new(circuit, pulling.grab_wire(layout, wire, at)))
+    :socket(id) if tool == :bundle =>
+      :pulling(Hand.new(circuit, layout, pulling.grab_bundle(circuit, id)))
+    :socket(id) => :pulling(Hand.new(circuit, layout, pulling.grab_port(circuit, id)))
+    :wire(wire) => :pulling(Hand.new(circuit, layout, pulling.grab_wire(layout, wire, at)))
     :box(box) => {
       corner = layout.boxes[box].corner
       :carrying(Move { box, from: corner, to: corner })
@@ -91,6 +93,13 @@ pub fn Gesture.move_to(
   }
 }
 
+// Takes in that the caller has moved a box.
+pub fn Gesture.follow(edit self, layout: Layout, box: Str) {
+  proved require layout.boxes.has(box)
+
+  if edit @action is :pulling(hand) { hand.follow(layout, box) }
+}
+
 // Undoes what the gesture has done to the layout.
 pub fn Gesture.abandon(self, edit layout: Layout) {
   proved require @is_shown_in(layout)
@@ -106,7 +115,7 @@ pub fn Gesture.preview(self, circuit: Circuit, layout: Layout, tolerances: Toler
 
   if not @is_dragging { return Preview { outcome: :abandoned } }
   match @action {
-    :pulling(pull) => pulling.preview(pull, layout, @pointer, tolerances)
+    :pulling(hand) => pulling.preview(hand, layout, @pointer, tolerances)
     :carrying(move) if @tool == :slide => Preview { outcome: :moved(move) }
     :carrying(move) => splice.preview(circuit, layout, move)
     :cutting(stroke) => stroke.preview(circuit)
@@ -118,39 +127,51 @@ pub fn Gesture.is_carrying(self, box: Str) -> Bool {
 }
 
 // The wires in the user's hand, if there are any.
-pub fn Gesture.pull(self) -> read Pull? {
-  if @is_dragging and @action is :pulling(pull) { pull } else { none }
+pub fn Gesture.hand(self) -> read Hand? {
+  if @is_dragging and @action is :pulling(hand) { hand } else { none }
 }
+
+pub spec fn Gesture.pull(self) -> Pull? { @hand()?.pull }
 
 // Whether what the gesture has worked out still holds for the circuit.
 pub spec fn Gesture.is_right_for(self, circuit: Circuit) -> Bool {
   match @action {
-    :pulling(pull) => pull.is_right_for(circuit)
+    :pulling(hand) => hand.pull.is_right_for(circuit)
     :carrying(_) | :cutting(_) => true
   }
 }
 
-// Whether a dragged box is where the gesture says that it is. A click leaves it where it was.
+// Whether the boxes are where the gesture has them. A click leaves a box where it was.
 pub spec fn Gesture.is_shown_in(self, layout: Layout) -> Bool {
-  if @action is :carrying(move) {
-    identical(layout.boxes.get(move.box)?.corner, some(move.to))
+  match @action {
+    :pulling(hand) => hand.knows(layout)
+    :carrying(move) => identical(layout.boxes.get(move.box)?.corner, some(move.to))
       and (@is_dragging or identical(move.to, move.from))
-  } else {
-    true
+    :cutting(_) => true
   }
+}
+
+// Whether this is the same gesture as before, apart from where it has the boxes.
+pub spec fn Gesture.continues(self, before: Gesture) -> Bool {
+  identical(self, Gesture { ..before, action: @action })
+    and if before.action is :pulling(was) {
+      @action is :pulling(hand) and identical(hand.pull, was.pull)
+    } else {
+      identical(@action, before.action)
+    }
 }
 
 // Whether the gesture acts on what was pressed.
 pub spec fn Gesture.starts_from(self, hit: Hit?, tool: Tool) -> Bool {
   if tool == :knife { return @action is :cutting(_) }
   match hit {
-    some(:socket(id)) => @action is :pulling(pull)
-      and if pull.bundle.lifted.is_empty() {
-        pull.bundle.anchors == [id]
+    some(:socket(id)) => @action is :pulling(hand)
+      and if hand.pull.bundle.lifted.is_empty() {
+        hand.pull.bundle.anchors == [id]
       } else {
-        pull.bundle.home() == id
+        hand.pull.bundle.home() == id
       }
-    some(:wire(wire)) => @action is :pulling(pull) and pull.bundle.lifted == [wire]
+    some(:wire(wire)) => @action is :pulling(hand) and hand.pull.bundle.lifted == [wire]
     some(:box(id)) => @is_carrying(id)
     none => false
   }

@@ -123,14 +123,6 @@ pub fn Layout.port_at(self, at: Point, radius: F64) -> PortId? {
   @nearest_port(at, radius, id => @boxes.position(id.box) is some(layer) and layer >= top)
 }
 
-// The highest box that covers a port, if any does.
-pub fn Layout.cover(self, id: PortId) -> Text? {
-  claim (result is not none) == @is_covered(id)
-
-  top = try @top_box(try @position(id))
-  if top > try @boxes.position(id.box) { @boxes.key_at(top) } else { none }
-}
-
 fn Layout.top_box(self, at: Point) -> Int? {
   for layer in reverse 0..@boxes.size {
     if @boxes.value_at(layer).rect().contains(at) { return layer }
@@ -139,7 +131,8 @@ fn Layout.top_box(self, at: Point) -> Int? {
   none
 }
 
-// Of two ports that are as near as each other, this returns the one that's drawn later.
+// Of two ports that are as near as each other, this returns the one that's drawn later. It starts
+// at the top, so that it needn't ask about the rest of a pile.
 pub fn Layout.nearest_port(self, at: Point, radius: F64, is_wanted: fn(PortId) -> Bool) -> PortId? {
   proved require @has_unique_ports()
 
@@ -151,25 +144,26 @@ pub fn Layout.nearest_port(self, at: Point, radius: F64, is_wanted: fn(PortId) -
   }
 
   var nearest: PortId? = none, least = radius
-  for layer in 0..@boxes.size {
+  for layer in reverse 0..@boxes.size {
     invariant @is_bound(least, nearest, at, radius)
     invariant every other: PortId {
-      if is_wanted(other) and @comes_before(other, layer, 0) {
+      if is_wanted(other) and @is_at_or_above(other, layer, 0) {
         @is_outdone(other, least, nearest, at, radius)
       }
     }
 
     box = @boxes.value_at(layer)
-    for index, socket in box.ports {
+    for index, socket in reverse box.ports {
       invariant @is_bound(least, nearest, at, radius)
       invariant every other: PortId {
-        if is_wanted(other) and @comes_before(other, layer, index) {
+        if is_wanted(other) and @is_at_or_above(other, layer, index) {
           @is_outdone(other, least, nearest, at, radius)
         }
       }
 
       gap = distance(at, box.corner + socket.offset)
-      if not (gap <= least) { continue }
+      is_nearer = if nearest is none { gap <= least } else { gap < least }
+      if not is_nearer { continue }
       id = PortId { box: box.id, name: socket.name }
       if is_wanted(id) {
         nearest = id
@@ -284,8 +278,8 @@ spec fn Layout.is_outdone(
   }
 }
 
-spec fn Layout.comes_before(self, id: PortId, layer: Int, index: Int) -> Bool {
+spec fn Layout.is_at_or_above(self, id: PortId, layer: Int, index: Int) -> Bool {
   own = @boxes.position(id.box) else return false
   place = @boxes.value_at(own).ports.find_where(socket => socket.name == id.name) else return false
-  own < layer or (own == layer and place < index)
+  own > layer or (own == layer and place >= index)
 }

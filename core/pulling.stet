@@ -1,10 +1,11 @@
 // Aims the wires in the user's hand at a port.
 import ./circuit { Circuit }
 import ./geometry { Curve, Point, distance }
+import ./hand { Hand, is_open }
 import ./layout { Layout, Tolerances }
 import ./outcome { Outcome, Preview }
-import ./pull { Bundle, Pull }
-import ./wires { Batch, PortId, Refusal, Side, Wire }
+import ./pull { Bundle }
+import ./wires { Batch, PortId, Side, Wire }
 
 // A press on a port starts a new wire. If the port has no room for one, it picks up the newest.
 pub fn grab_port(circuit: Circuit, id: PortId) -> Bundle {
@@ -51,59 +52,48 @@ fn side_of(circuit: Circuit, id: PortId) -> Side {
   circuit.rules.ports[id].side
 }
 
-pub fn is_lit(pull: Pull, layout: Layout, id: PortId) -> Bool {
-  claim result == is_open(id, pull.allowed, layout)
-
-  pull.allowed.has(id) and layout.cover(id) is none
-}
-
-// Says why a port isn't lit. A wiring rule comes first, since moving a box wouldn't mend that.
-pub fn refusal(pull: Pull, layout: Layout, id: PortId) -> Refusal? {
-  claim (result is none) == is_open(id, pull.allowed, layout)
-
-  pull.refusal(id) else :covered(id, try layout.cover(id))
-}
-
-pub fn preview(pull: Pull, layout: Layout, pointer: Point, tolerances: Tolerances) -> Preview {
-  proved require layout.has_unique_ports() and pull.can_go_home()
-  proved require every anchor in pull.bundle.anchors { layout.has_port(anchor) }
+pub fn preview(hand: Hand, layout: Layout, pointer: Point, tolerances: Tolerances) -> Preview {
+  proved require layout.has_unique_ports() and hand.pull.can_go_home() and hand.knows(layout)
+  proved require every anchor in hand.pull.bundle.anchors { layout.has_port(anchor) }
 
   claim if result.outcome is :connected(batch) {
-    loses_no_wire(batch) and result.target is some(id) and batch == pull.bundle.batch_to(id)
+    loses_no_wire(batch) and result.target is some(id) and batch == hand.pull.bundle.batch_to(id)
   }
 
-  claim is_target(result.target, pull.allowed, layout, pointer, tolerances)
+  claim is_target(result.target, hand.pull.allowed, layout, pointer, tolerances)
 
   // Wires that have snapped to a port are drawn as they will be once they're dropped there.
-  claim if result.target is some(id) and is_open(id, pull.allowed, layout) {
-    layout.draws(pull.bundle.batch_to(id).added, result.loose)
+  claim if result.target is some(id) and is_open(id, hand.pull.allowed, layout) {
+    layout.draws(hand.pull.bundle.batch_to(id).added, result.loose)
   }
 
-  target = find_target(pull, layout, pointer, tolerances)
-  end = if target is some(id) and is_lit(pull, layout, id) { layout.center(id) } else { pointer }
+  target = find_target(hand, layout, pointer, tolerances)
+  end = if target is some(id) and hand.is_lit(layout, id) { layout.center(id) } else { pointer }
   Preview {
-    outcome: if target is some(id) { drop_on(pull, layout, id) } else { :abandoned },
-    loose: loose_curves(pull.bundle, layout, end),
-    lifted: pull.bundle.lifted,
+    outcome: if target is some(id) { drop_on(hand, layout, id) } else { :abandoned },
+    loose: loose_curves(hand.pull.bundle, layout, end),
+    lifted: hand.pull.bundle.lifted,
     target,
   }
 }
 
-fn drop_on(pull: Pull, layout: Layout, id: PortId) -> Outcome {
-  if refusal(pull, layout, id) is some(reason) { return :refused(reason) }
-  batch = pull.bundle.batch_to(id)
+fn drop_on(hand: Hand, layout: Layout, id: PortId) -> Outcome {
+  proved require hand.knows(layout)
+
+  if hand.refusal(layout, id) is some(reason) { return :refused(reason) }
+  batch = hand.pull.bundle.batch_to(id)
   if batch.added == batch.removed { :put_back } else { :connected(batch) }
 }
 
 // A port that the pointer is on is the target even if it's dark, or a drop there would be accepted
 // by a lit neighbor. Anywhere else, the nearest lit port draws the wire to it.
-fn find_target(pull: Pull, layout: Layout, pointer: Point, tolerances: Tolerances) -> PortId? {
-  proved require layout.has_unique_ports() and pull.can_go_home()
+fn find_target(hand: Hand, layout: Layout, pointer: Point, tolerances: Tolerances) -> PortId? {
+  proved require layout.has_unique_ports() and hand.pull.can_go_home() and hand.knows(layout)
 
   claim if result is some(id) { layout.has_port(id) }
-  claim is_target(result, pull.allowed, layout, pointer, tolerances)
+  claim is_target(result, hand.pull.allowed, layout, pointer, tolerances)
   claim if result is some(id)
-      and pull.bundle.home() is some(home)
+      and hand.pull.bundle.home() is some(home)
       and layout.share_spot(home, id)
       and not layout.is_covered(home) {
     id == home
@@ -111,22 +101,19 @@ fn find_target(pull: Pull, layout: Layout, pointer: Point, tolerances: Tolerance
 
   reach = max(tolerances.snap_radius, tolerances.port_radius)
   near = try (layout.port_at(pointer, tolerances.port_radius)
-    else layout.nearest_port(pointer, reach, id => is_lit(pull, layout, id)))
+    else layout.nearest_port(pointer, reach, id => hand.is_lit(layout, id)))
 
   // Where ports are drawn on top of each other, as on a folded box, the wires go back to their own
   // if that's lit, or else to another lit one.
   spot = layout.position(near)
-  if pull.bundle.home() is some(home)
+  if hand.pull.bundle.home() is some(home)
       and layout.position(home) == spot
-      and is_lit(pull, layout, home) {
+      and hand.is_lit(layout, home) {
     return home
   }
 
-  layout.nearest_port(
-    pointer,
-    reach,
-    id => layout.position(id) == spot and is_lit(pull, layout, id),
-  ) else near
+  layout.nearest_port(pointer, reach, id => layout.position(id) == spot and hand.is_lit(layout, id))
+    else near
 }
 
 fn loose_curves(bundle: Bundle, layout: Layout, end: Point) -> List<Curve> {
@@ -144,11 +131,6 @@ pub spec fn loses_no_wire(batch: Batch) -> Bool {
   batch.added.size == batch.removed.size and every at, wire in batch.removed {
     batch.added[at].from == wire.from or batch.added[at].to == wire.to
   }
-}
-
-// Whether a port should be lit: the wiring rules allow it, and no box covers it.
-pub spec fn is_open(id: PortId, allowed: Set<PortId>, layout: Layout) -> Bool {
-  allowed.has(id) and not layout.is_covered(id)
 }
 
 // On a port, the target is at that port's spot, and is dark only if every port there is.

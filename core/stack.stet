@@ -12,9 +12,9 @@ const nowhere = Rect {
   high: point(-F64.infinity(), -F64.infinity()),
 }
 
-// Moves take rectangles away from their neighbors in the tree, so it's sorted again this many times
-// for each time that they could all have moved.
-const sorts_per_round = 8
+// Moves take rectangles away from their neighbors in the tree, so it's sorted again once there have
+// been as many moves as there are rectangles. A jump to a new place counts as this many.
+const jump_weight = 32
 
 internal type Stack {
   // From the bottom layer to the top.
@@ -37,19 +37,20 @@ internal fn Stack.new(take rects: List<Rect>) -> Stack {
   }
 
   for n in reverse 1..width { nodes[n] = join(nodes[2 * n], nodes[2 * n + 1]) }
-  moves_until_sort = rects.size / sorts_per_round
+  moves_until_sort = rects.size
   Stack { rects, nodes, leaves, moves_until_sort }
 }
 
 // Gives a layer a new rectangle.
 internal fn Stack.place(edit self, layer: Int, rect: Rect) {
+  weight = if @rects[layer].overlaps(rect) { 1 } else { jump_weight }
   @rects[layer] = rect
-  if @moves_until_sort == 0 {
+  if @moves_until_sort < weight {
     self = Stack.new(@rects)
     return
   }
 
-  @moves_until_sort -= 1
+  @moves_until_sort -= weight
   var n = @leaves[layer]
   @nodes[n].bounds = rect
   while n > 1 {
