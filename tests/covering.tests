@@ -1,5 +1,5 @@
 // Wires in hand, over boxes that overlap.
-import wiring { Batch, BoxSpec, Editor, Outcome, Point, PortId, point }
+import wiring { Batch, BoxSpec, Editor, Outcome, Point, PortId, PortSpec, point }
 import ./patch { drag, effect, hold, id, sink, tone, wire }
 
 fn lid(name: Str, x: F64, y: F64) -> BoxSpec {
@@ -107,6 +107,16 @@ test "the reason names the highest box that covers the port" {
 
   editor.move_box("high", point(0.0, 500.0))
   expect reason_at(editor, "under.in") == "under.in is covered by low"
+}
+
+test "a drop on a lit port's center is accepted, however near a dark port is" {
+  ports: List<PortSpec> = [
+    PortSpec.input("in", "audio", point(0.0, 0.0)),
+    PortSpec.input("dark", "text", point(each(1.0, 1e-150, 1e-200, 5e-324), 0.0)),
+  ]
+
+  var editor = Editor.new([tone(), BoxSpec { ..lid("b", 0.0, 0.0), ports }], [])
+  expect drag(edit editor, point(100.0, 20.0), point(0.0, 0.0)) == connected_to("b.in")
 }
 
 test "wires can be picked up from a covered port, but not dropped there" {
