@@ -21,7 +21,14 @@ pub fn nearest_measurable(at: Point) -> Point {
   at.map(coordinate => coordinate.clamp(-max_coordinate, max_coordinate))
 }
 
-pub fn distance(a: Point, b: Point) -> F64 { (a - b).length() }
+// Only a point itself is at no distance, though the square of a tiny gap rounds to 0.
+pub fn distance(a: Point, b: Point) -> F64 {
+  claim if a == b and is_measurable(a) { result == 0.0 }
+  claim if result <= 0.0 { a == b }
+
+  length = (a - b).length()
+  if length == 0.0 and a != b { F64.smallest_normal() } else { length }
+}
 
 internal data Rect { low: Point, high: Point }
 
