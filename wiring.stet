@@ -291,6 +291,12 @@ pub fn Editor.preview(self) -> Preview {
         and result.target is some(target)
         and @position(target) == at
     }
+  } by {
+    if @gesture is some(gesture) and gesture.pull() is some(pull) {
+      pulling.lit_center_is_target(
+        result.target, pull.allowed, @layout, gesture.pointer, @tolerances, id,
+      )
+    }
   }
 
   // So is a drop on its rim, even where a box hides that, unless another port shows there.
@@ -320,6 +326,13 @@ pub fn Editor.is_lit(self, id: PortId) -> Bool {
 // Why they wouldn't be. It's none if they would, or if there are no wires in hand.
 pub fn Editor.refusal_at(self, id: PortId) -> Refusal? {
   claim (result is none) == (@is_lit(id) or @gesture?.pull() is none)
+
+  // If being covered is all that's wrong, it names the highest box that's in the way.
+  claim if result is some(reason)
+      and @gesture?.pull() is some(pull)
+      and @circuit.accepts(pull.bundle.batch_to(id)) {
+    reason is :covered(named, box) and named == id and @layout.is_top_over(box, id)
+  }
 
   (try @gesture?.hand()).refusal(@layout, id)
 }

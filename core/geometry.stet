@@ -30,6 +30,14 @@ pub fn distance(a: Point, b: Point) -> F64 {
   if length == 0.0 and a != b { F64.smallest_normal() } else { length }
 }
 
+// This needs saying because 0 and -0 are equal, but aren't the same number.
+pub proof fn equal_points_are_as_far(at: Point, a: Point, b: Point) {
+  require a == b
+
+  claim distance(at, a) == distance(at, b)
+    or (distance(at, a).is_nan() and distance(at, b).is_nan())
+}
+
 internal data Rect { low: Point, high: Point }
 
 internal fn Rect.contains(self, at: Point) -> Bool { @overlaps(Rect { low: at, high: at }) }

@@ -96,6 +96,7 @@ pub fn Gesture.move_to(
 // Takes in that the caller has moved a box.
 pub fn Gesture.follow(edit self, layout: Layout, box: Str) {
   proved require layout.boxes.has(box)
+  proved require if @action is :pulling(hand) { hand.knows_all_but(box, layout) }
 
   if edit @action is :pulling(hand) { hand.follow(layout, box) }
 }

@@ -22,7 +22,9 @@ pub fn Hand.new(circuit: Circuit, layout: Layout, bundle: Bundle) -> Hand {
 
 // Takes in a box's new place.
 pub fn Hand.follow(edit self, layout: Layout, box: Str) {
-  proved require layout.boxes.has(box)
+  proved require layout.boxes.has(box) and @knows_all_but(box, layout)
+
+  claim @knows(layout) and identical(@pull, old @pull)
 
   layer = layout.boxes.position(box) else never
   @stack.place(layer, layout.boxes.value_at(layer).rect())
@@ -41,6 +43,9 @@ pub fn Hand.refusal(self, layout: Layout, id: PortId) -> Refusal? {
   proved require @knows(layout)
 
   claim (result is none) == is_open(id, @pull.allowed, layout)
+  claim if @pull.allowed.has(id) and result is some(reason) {
+    reason is :covered(named, box) and named == id and layout.is_top_over(box, id)
+  }
 
   @pull.refusal(id) else :covered(id, layout.boxes.key_at(try @cover(layout, id)))
 }
@@ -50,6 +55,9 @@ fn Hand.cover(self, layout: Layout, id: PortId) -> Int? {
   proved require @knows(layout)
 
   claim (result is not none) == layout.is_covered(id)
+  claim if result is some(top) {
+    0 <= top < layout.boxes.size and layout.is_top_over(layout.boxes.key_at(top), id)
+  }
 
   @stack.top_above(try layout.boxes.position(id.box), try layout.position(id))
 }
@@ -65,5 +73,12 @@ pub spec fn is_open(id: PortId, allowed: Set<PortId>, layout: Layout) -> Bool {
 pub spec fn Hand.knows(self, layout: Layout) -> Bool {
   @stack.rects.size == layout.boxes.size and every layer in 0..layout.boxes.size {
     identical(@stack.rects[layer], layout.boxes.value_at(layer).rect())
+  }
+}
+
+pub spec fn Hand.knows_all_but(self, box: Str, layout: Layout) -> Bool {
+  @stack.rects.size == layout.boxes.size and every layer in 0..layout.boxes.size {
+    layout.boxes.key_at(layer) == box
+      or identical(@stack.rects[layer], layout.boxes.value_at(layer).rect())
   }
 }

@@ -226,6 +226,14 @@ pub spec fn Layout.is_covered(self, id: PortId) -> Bool {
     and any layer in own + 1..@boxes.size { @boxes.value_at(layer).rect().contains(center) }
 }
 
+// Whether a box is the highest one that's on a port's center.
+pub spec fn Layout.is_top_over(self, box: Text, id: PortId) -> Bool {
+  @position(id) is some(center)
+    and @boxes.position(box) is some(top)
+    and @boxes.value_at(top).rect().contains(center)
+    and every layer in top + 1..@boxes.size { not @boxes.value_at(layer).rect().contains(center) }
+}
+
 pub spec fn Layout.is_nearest(self, id: PortId, at: Point, radius: F64) -> Bool {
   @shows(id, at, radius) and every other: PortId {
     if @shows(other, at, radius) { not @is_nearer(other, id, at) }

@@ -1,6 +1,6 @@
 // Aims the wires in the user's hand at a port.
 import ./circuit { Circuit }
-import ./geometry { Curve, Point, distance }
+import ./geometry { Curve, Point, distance, equal_points_are_as_far, is_measurable }
 import ./hand { Hand, is_open }
 import ./layout { Layout, Tolerances }
 import ./outcome { Outcome, Preview }
@@ -62,6 +62,17 @@ pub fn preview(hand: Hand, layout: Layout, pointer: Point, tolerances: Tolerance
 
   claim is_target(result.target, hand.pull.allowed, layout, pointer, tolerances)
 
+  claim if result.target is some(id) {
+    result.outcome.is_accepted_drop() == is_open(id, hand.pull.allowed, layout)
+  }
+
+  claim if result.target is some(id)
+      and hand.pull.bundle.home() is some(home)
+      and not layout.is_covered(home)
+      and layout.share_spot(home, id) {
+    result.outcome is :put_back
+  }
+
   // Wires that have snapped to a port are drawn as they will be once they're dropped there.
   claim if result.target is some(id) and is_open(id, hand.pull.allowed, layout) {
     layout.draws(hand.pull.bundle.batch_to(id).added, result.loose)
@@ -102,10 +113,44 @@ fn find_target(hand: Hand, layout: Layout, pointer: Point, tolerances: Tolerance
   reach = max(tolerances.snap_radius, tolerances.port_radius)
   near = try (layout.port_at(pointer, tolerances.port_radius)
     else layout.nearest_port(pointer, reach, id => hand.is_lit(layout, id)))
+  choose_at_spot(hand, layout, near, pointer, reach)
+}
 
-  // Where ports are drawn on top of each other, as on a folded box, the wires go back to their own
-  // if that's lit, or else to another lit one.
+// Where ports are drawn on top of each other, as on a folded box, the wires go back to their own if
+// that's lit, or else to another lit one.
+fn choose_at_spot(hand: Hand, layout: Layout, near: PortId, pointer: Point, reach: F64) -> PortId {
+  proved require layout.has_unique_ports() and hand.knows(layout)
+  proved require layout.is_within(near, pointer, reach)
+
+  claim layout.has_port(result) and layout.share_spot(near, result)
+  claim layout.is_within(result, pointer, reach)
+  claim every id: PortId {
+    if layout.is_nearer(id, result, pointer) { layout.is_nearer(id, near, pointer) }
+  }
+
+  claim every id: PortId {
+    if is_open(id, hand.pull.allowed, layout)
+        and layout.is_within(id, pointer, reach)
+        and layout.share_spot(id, result) {
+      is_open(result, hand.pull.allowed, layout)
+    }
+  }
+
+  claim if hand.pull.bundle.home() is some(home)
+      and is_open(home, hand.pull.allowed, layout)
+      and layout.share_spot(home, result) {
+    result == home
+  }
+
   spot = layout.position(near)
+  prove every id: PortId {
+    if layout.position(id) == spot {
+      distance(pointer, layout.center(id)) == distance(pointer, layout.center(near))
+    }
+  } by {
+    equal_points_are_as_far(pointer, layout.center(id), layout.center(near))
+  }
+
   if hand.pull.bundle.home() is some(home)
       and layout.position(home) == spot
       and hand.is_lit(layout, home) {
@@ -123,6 +168,28 @@ fn loose_curves(bundle: Bundle, layout: Layout, end: Point) -> List<Curve> {
     :input => Curve.between(layout.center(anchor), end, layout.shape)
     :output => Curve.between(end, layout.center(anchor), layout.shape)
   })
+}
+
+// No box hides a lit port's center, and no other point is as near to it.
+pub proof fn lit_center_is_target(
+  target: PortId?,
+  allowed: Set<PortId>,
+  layout: Layout,
+  at: Point,
+  tolerances: Tolerances,
+  id: PortId,
+) {
+  require is_target(target, allowed, layout, at, tolerances), is_measurable(at)
+  require is_open(id, allowed, layout), layout.position(id) == at
+
+  claim target is some(chosen)
+    and is_open(chosen, allowed, layout)
+    and layout.position(chosen) == at
+
+  prove layout.shows(id, at, tolerances.port_radius)
+  prove every under: PortId {
+    if layout.is_nearest(under, at, tolerances.port_radius) { layout.position(under) == at }
+  }
 }
 
 // Either one wire is new, or each wire that's removed comes back with one of its ends in place.
