@@ -185,11 +185,6 @@ pub proof fn lit_center_is_target(
   claim target is some(chosen)
     and is_open(chosen, allowed, layout)
     and layout.position(chosen) == at
-
-  prove layout.shows(id, at, tolerances.port_radius)
-  prove every under: PortId {
-    if layout.is_nearest(under, at, tolerances.port_radius) { layout.position(under) == at }
-  }
 }
 
 // Either one wire is new, or each wire that's removed comes back with one of its ends in place.

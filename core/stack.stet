@@ -39,8 +39,6 @@ internal fn Stack.new(take rects: List<Rect>) -> Stack {
   var leaves = List.filled(rects.size, 0)
   order = leaf_order(rects, width)
   for at, layer in order {
-    invariant nodes.size == 2 * width and leaves.size == rects.size
-    invariant every node in nodes { node.top < rects.size }
     invariant every done in order[..at] {
       width <= leaves[done] < width + at
         and identical(nodes[leaves[done]], Node { bounds: rects[done], top: done })
@@ -51,7 +49,6 @@ internal fn Stack.new(take rects: List<Rect>) -> Stack {
   }
 
   for n in reverse 1..width {
-    invariant nodes.size == 2 * width and has_leaves(nodes, leaves, rects)
     invariant every child in 2 * n..nodes.size { encloses(nodes[child / 2], nodes[child]) }
 
     nodes[n] = join(nodes[2 * n], nodes[2 * n + 1])
@@ -78,7 +75,6 @@ internal fn Stack.place(edit self, layer: Int, rect: Rect) {
   var n = @leaves[layer]
   @nodes[n].bounds = rect
   while n > 1 {
-    invariant 1 <= n < @nodes.size and has_leaves(@nodes, @leaves, @rects)
     invariant every child in 2..@nodes.size {
       child == n or encloses(@nodes[child / 2], @nodes[child])
     }
@@ -98,12 +94,15 @@ internal fn Stack.top_above(self, floor: Size, at: Point) -> Int? {
     decreases pending.sum(each => count_below(each, @nodes.size))
     invariant every depth, each in pending { depth < each < @nodes.size }
     invariant best == floor or (floor < best < @rects.size and @rects[best].contains(at))
+
+    // Any better rectangle is still to be reached.
     invariant every layer in best + 1..@rects.size {
       if @rects[layer].contains(at) {
         any each in pending { is_below(@leaves[layer], each) }
       }
     }
 
+    // A node that's skipped has no rectangle below it that could beat `best`.
     prove every layer in 0..@rects.size {
       if is_below(@leaves[layer], n) { encloses(@nodes[n], @nodes[@leaves[layer]]) }
     } by {
@@ -143,11 +142,7 @@ fn leaf_order(rects: [Rect], width: Int) -> List<Int> {
 
   var order = List.filled_by(rects.size, layer => layer), span = width
   while span > 2 {
-    invariant has_each_layer(order, rects.size)
-
     for start in 0..rects.size by span {
-      invariant has_each_layer(order, rects.size)
-
       sort_group(edit order, start, min(start + span, rects.size), rects)
     }
 

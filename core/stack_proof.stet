@@ -64,8 +64,4 @@ proof fn reordering_keeps_items(before: [Int], after: [Int], start: Int, end: In
   require is_permutation(after[start..end], before[start..end])
 
   claim every item: Int { after.has(item) == before.has(item) }
-
-  prove before == before[..start] + before[start..end] + before[end..]
-  prove after == after[..start] + after[start..end] + after[end..]
-  prove every item: Int { after[start..end].has(item) == before[start..end].has(item) }
 }
