@@ -4,8 +4,8 @@
 None.
 
 ## Rules that must always hold
-1. A port lights up exactly when dropping there would be accepted. A drop on a lit port's center is
-   accepted, by it or another lit port at that point, however the boxes overlap.
+1. In every drop mode, a port lights up exactly when dropping there would be accepted. A drop on a lit
+   port's center is accepted, by it or another lit port at that point, however the boxes overlap.
 2. No gesture breaks a type rule or a connection limit, or makes a forbidden loop.
 3. A splice replaces one wire with two, or changes nothing.
 4. An abandoned or refused rewire leaves the original, and a bundle moves whole or not at all.
@@ -15,25 +15,42 @@ None.
 8. A gesture moves only the box that was pressed, and an abandoned drag puts it back.
 9. A call that fails changes nothing, and no call panics.
 10. No drop plugs a wire into a dark port, and a covered port is always dark.
+11. A replace displaces only the target's oldest wires, and no more than it must.
+12. A swap loses no wire, and happens whole or not at all.
 
 ## Other rules that a user would notice
 - A pair in the table of types works in one direction, and pairs don't chain.
 - Two ports share at most one wire. A wire from a box to itself is a loop.
 - Every loop is forbidden, except one that passes through a box that's marked `allows_loops`.
-- A drop on a full port is refused, and never replaces the wire that's there.
+- The drop mode is plug until the caller changes it, and affects only drops of wires. If it changes in
+  mid-pull, the lights, reasons and preview follow at once.
+- In plug mode, a drop on a port without room is refused. In replace mode, the port loses its oldest
+  wires to make room, unless the wires in hand alone exceed its limit.
+- In swap mode, picked-up wires trade places with all of the target's, which go to the home port, the
+  one that the wires in hand came from. The target is dark if its wires would break a rule there, or
+  that port is covered. A new wire acts as in plug mode.
+- A drop on the home port displaces nothing. Any other port that's already wired to a fixed end of the
+  wires in hand is dark in every mode, even if that wire would have been displaced.
+- Types, limits and loops are judged on the patch as the whole drop would leave it.
+- Of several reasons, a rule that the wires in hand would break comes first, then one that the displaced
+  wires would, then that the target is covered, then that the home port is.
+- For each of those sets of wires, a type comes before a doubled wire, then a limit, then a loop. A loop's
+  reason names the box that they'd be plugged into.
+- A batch and a preview list the wires in hand and then the displaced ones, each oldest first. Displaced
+  wires are dimmed only while their port is the lit target.
 - A picked-up wire that's let go over nothing goes back. Cutting is the way to delete one.
 - A press lands on a port before a box, and on a box before a wire. A box hides the ports under it,
   so neither a press nor a drop is on one of those.
 - A port is covered when its center is on a higher box, edges included, whatever the tolerances. It
   draws no wire toward it and takes no drop, even of wires that came from it.
-- A covered port's reason names the highest box over it, unless the wires would break another rule there.
+- A covered port's reason names the highest box over it.
 - If the caller moves a box while wires are in hand, the lights, reasons and preview follow at once.
 - Covering only affects drops. A covered port keeps its wires, and can be pressed where it sticks out,
   spliced, or wired by `apply`.
 - A drop right on a dark port is refused, even within reach of a lit one, and even on the part of a
   covered port that sticks out. Where no port shows, the wire goes to the nearest lit port in reach.
-- Of lit ports at the very same point, a drop goes to the one that the wires came from, or else to the
-  top one.
+- Of lit ports at the very same point, a drop goes to the home port, or else to the top one that
+  displaces nothing, or else to the top one.
 - Of ports that are equally near the pointer, the top one counts. That's the one on the later box, or
   later in its box's list. Of wires that are equally near, the newer counts.
 - A press that's equally near both ends of a wire picks up its input end.
