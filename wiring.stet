@@ -11,6 +11,7 @@ import ./core/geometry
 import ./core/gesture as gestures { Gesture }
 import ./core/layout as layouts { Layout }
 import ./core/outcome as outcomes
+import ./core/pull as pulls
 import ./core/pulling { is_target, loses_no_wire }
 import ./core/removal_proof { removal_breaks_no_rule }
 import ./core/rules as rule_checks { are_distinct }
@@ -26,6 +27,7 @@ pub type Wire = wire_types.Wire
 pub type Point = geometry.Point
 pub type WireShape = geometry.WireShape
 pub type Tool = gestures.Tool
+pub type DropMode = pulls.DropMode
 pub type Tolerances = layouts.Tolerances
 
 // What it's told.
@@ -58,12 +60,14 @@ pub type Editor {
   circuit: Circuit,
   layout: Layout,
   gesture: Gesture? = none,
+  pub readonly drop_mode: DropMode = :plug,
   // These may be changed at any time, as when the view is zoomed.
   pub tolerances: Tolerances = Tolerances {},
 }
   claim if @gesture is some(gesture) {
     gesture.is_right_for(@circuit)
       and gesture.is_shown_in(@layout)
+      and gesture.is_in_mode(@drop_mode)
       and geometry.is_measurable(gesture.pointer)
   }
   // The rules that are enforced are those of the boxes that are shown.
@@ -142,6 +146,7 @@ pub fn Editor.handle(edit self, event: Event) -> Outcome fails BadPoint {
   claim if succeeds {
     match result {
       :connected(batch) => @wires() == changed((old self).wires(), batch) and loses_no_wire(batch)
+      :replaced(batch) => @wires() == changed((old self).wires(), batch)
       :spliced(move, batch) =>
         @wires() == changed((old self).wires(), batch) and is_splice(batch, move.box)
       :cut(batch) => @wires() == changed((old self).wires(), batch) and batch.added.is_empty()
@@ -151,7 +156,7 @@ pub fn Editor.handle(edit self, event: Event) -> Outcome fails BadPoint {
   }
 
   // No drop plugs a wire in where the user can't see, wherever the pointer was before the release.
-  claim if succeeds and result is :connected(batch) {
+  claim if succeeds and result is :connected(batch) | :replaced(batch) {
     (old @gesture)?.action is some(:pulling(hand)) and every wire in batch.added {
       not @layout.is_covered(if hand.pull.bundle.side == :input { wire.to } else { wire.from })
     }
@@ -208,7 +213,7 @@ pub fn Editor.handle(edit self, event: Event) -> Outcome fails BadPoint {
   match event {
     :press(at, tool) => {
       outcome = @abandon()
-      @gesture = Gesture.begin(@circuit, @layout, at, tool, @tolerances)
+      @gesture = Gesture.begin(@circuit, @layout, at, tool, @drop_mode, @tolerances)
       outcome
     }
     :move(at) => {
@@ -223,6 +228,14 @@ pub fn Editor.handle(edit self, event: Event) -> Outcome fails BadPoint {
   }
 }
 
+// Chooses what drops do from now on. A pull carries on, and its lights, reasons and preview follow
+// at once. Setting the mode that it has already costs nothing, so this can be called on every
+// frame.
+pub fn Editor.set_drop_mode(edit self, mode: DropMode) {
+  if edit @gesture is some(gesture) { gesture.set_mode(@circuit, mode) }
+  @drop_mode = mode
+}
+
 // What to draw for the gesture that's going on.
 pub fn Editor.preview(self) -> Preview {
   claim @circuit.accepts(result.outcome.batch())
@@ -235,6 +248,7 @@ pub fn Editor.preview(self) -> Preview {
   claim if result.target is some(id) {
     @gesture?.pull() is some(pull) and match result.outcome {
       :connected(batch) => batch == pull.bundle.batch_to(id)
+      :replaced(batch) => batch == pull.batch_to(id)
       :put_back => pull.bundle.batch_to(id).added == pull.bundle.lifted
       :refused(reason) => @refusal_at(id) == reason
       else => false
@@ -244,13 +258,16 @@ pub fn Editor.preview(self) -> Preview {
   }
 
   // The wires that will go are the ones that are dimmed.
-  claim if result.outcome is :connected(batch) | :spliced(_, batch) | :cut(batch) {
+  claim if result.outcome is :connected(batch)
+      | :replaced(batch)
+      | :spliced(_, batch)
+      | :cut(batch) {
     result.lifted == batch.removed
   }
 
   // Wires that have snapped to a port are drawn as they will be, even when they're being put back.
   claim if result.target is some(id) and @is_lit(id) and @gesture?.pull() is some(pull) {
-    @layout.draws(pull.bundle.batch_to(id).added, result.loose)
+    @layout.draws(pull.batch_to(id).added, result.loose)
   }
 
   // So are the halves of a splice, and only a wire that's under the box is spliced.
@@ -316,9 +333,7 @@ pub fn Editor.preview(self) -> Preview {
 // under a higher box.
 pub fn Editor.is_lit(self, id: PortId) -> Bool {
   claim result
-    == (@gesture?.pull() is some(pull)
-      and @circuit.accepts(pull.bundle.batch_to(id))
-      and not @layout.is_covered(id))
+    == (@gesture?.pull() is some(pull) and pull.fits(@circuit, id) and not @layout.is_covered(id))
 
   @gesture?.hand() is some(hand) and hand.is_lit(@layout, id)
 }
@@ -328,9 +343,7 @@ pub fn Editor.refusal_at(self, id: PortId) -> Refusal? {
   claim (result is none) == (@is_lit(id) or @gesture?.pull() is none)
 
   // If being covered is all that's wrong, it names the highest box that's in the way.
-  claim if result is some(reason)
-      and @gesture?.pull() is some(pull)
-      and @circuit.accepts(pull.bundle.batch_to(id)) {
+  claim if result is some(reason) and @gesture?.pull() is some(pull) and pull.fits(@circuit, id) {
     reason is :covered(named, box) and named == id and @layout.is_top_over(box, id)
   }
 
@@ -464,7 +477,12 @@ fn Editor.rebuilt(self, take layout: Layout, take wires: List<Wire>) -> Editor
   claim if (old layout).allows(@circuit.rules.compatible, old wires) { succeeds }
 
   rules = box_specs.rules_of(layout.boxes.values(), @circuit.rules.compatible.keys())
-  Editor { circuit: Circuit.new(rules, wires), layout, tolerances: @tolerances }
+  Editor {
+    circuit: Circuit.new(rules, wires),
+    layout,
+    drop_mode: @drop_mode,
+    tolerances: @tolerances,
+  }
 }
 
 fn Editor.move_to(edit self, at: Point) {

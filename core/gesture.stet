@@ -5,7 +5,7 @@ import ./hand { Hand }
 import ./knife { Stroke }
 import ./layout { Hit, Layout, Tolerances }
 import ./outcome { Move, Preview }
-import ./pull { Pull }
+import ./pull { DropMode, Pull }
 import ./pulling
 import ./splice
 import ./wires { Wire }
@@ -38,12 +38,13 @@ pub fn Gesture.begin(
   layout: Layout,
   at: Point,
   tool: Tool,
+  mode: DropMode,
   tolerances: Tolerances,
 ) -> Gesture? {
   proved require layout.has_ports_of(circuit.rules)
 
   claim if result is some(gesture) {
-    gesture.is_right_for(circuit) and gesture.is_shown_in(layout)
+    gesture.is_right_for(circuit) and gesture.is_shown_in(layout) and gesture.is_in_mode(mode)
   }
 
   spec hit = layout.hit(circuit.wires, at, tolerances)
@@ -57,9 +58,9 @@ pub fn Gesture.begin(
 
   action: Action = match try layout.hit(circuit.wires, at, tolerances) {
     :socket(id) if tool == :bundle =>
-      :pulling(Hand.new(circuit, layout, pulling.grab_bundle(circuit, id)))
-    :socket(id) => :pulling(Hand.new(circuit, layout, pulling.grab_port(circuit, id)))
-    :wire(wire) => :pulling(Hand.new(circuit, layout, pulling.grab_wire(layout, wire, at)))
+      :pulling(Hand.new(circuit, layout, pulling.grab_bundle(circuit, id), mode))
+    :socket(id) => :pulling(Hand.new(circuit, layout, pulling.grab_port(circuit, id), mode))
+    :wire(wire) => :pulling(Hand.new(circuit, layout, pulling.grab_wire(layout, wire, at), mode))
     :box(box) => {
       corner = layout.boxes[box].corner
       :carrying(Move { box, from: corner, to: corner })
@@ -101,6 +102,12 @@ pub fn Gesture.follow(edit self, layout: Layout, box: Str) {
   if edit @action is :pulling(hand) { hand.follow(layout, box) }
 }
 
+pub fn Gesture.set_mode(edit self, circuit: Circuit, mode: DropMode) {
+  proved require @is_right_for(circuit)
+
+  if edit @action is :pulling(hand) { hand.set_mode(circuit, mode) }
+}
+
 // Undoes what the gesture has done to the layout.
 pub fn Gesture.abandon(self, edit layout: Layout) {
   proved require @is_shown_in(layout)
@@ -140,6 +147,10 @@ pub spec fn Gesture.is_right_for(self, circuit: Circuit) -> Bool {
     :pulling(hand) => hand.pull.is_right_for(circuit)
     :carrying(_) | :cutting(_) => true
   }
+}
+
+pub spec fn Gesture.is_in_mode(self, mode: DropMode) -> Bool {
+  if @action is :pulling(hand) { hand.pull.mode == mode } else { true }
 }
 
 // Whether the boxes are where the gesture has them. A click leaves a box where it was.

@@ -1,23 +1,30 @@
 // Says which ports are lit for the wires in the user's hand.
 import ./circuit { Circuit }
 import ./layout { Layout }
-import ./pull { Bundle, Pull }
+import ./pull { Bundle, DropMode, Pull }
 import ./stack { Stack }
 import ./wires { PortId, Refusal }
 
-// The wiring rules are judged once, since nothing can change them during a gesture. Boxes can move,
-// so whether a port is covered is looked up each time that it's asked.
+// The wiring rules are judged again only if the mode changes, since the wires can't during a
+// gesture. Boxes can move, so whether a port is covered is looked up each time that it's asked.
 pub type Hand { pub readonly pull: Pull, stack: Stack }
 
-pub fn Hand.new(circuit: Circuit, layout: Layout, bundle: Bundle) -> Hand {
+pub fn Hand.new(circuit: Circuit, layout: Layout, bundle: Bundle, mode: DropMode) -> Hand {
   proved require bundle.is_from(circuit)
 
   claim result.pull.bundle == bundle and result.pull.is_right_for(circuit) and result.knows(layout)
+  claim result.pull.mode == mode
 
   Hand {
-    pull: Pull.new(circuit, bundle),
+    pull: Pull.new(circuit, bundle, mode),
     stack: Stack.new(layout.boxes.map((_, box) => box.rect())),
   }
+}
+
+pub fn Hand.set_mode(edit self, circuit: Circuit, mode: DropMode) {
+  proved require @pull.is_right_for(circuit)
+
+  if mode != @pull.mode { @pull = Pull.new(circuit, @pull.bundle, mode) }
 }
 
 // Takes in a box's new place.

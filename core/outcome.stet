@@ -12,8 +12,10 @@ pub type Outcome =
   | abandoned
   // The wires in hand were dropped on a port that can't take them, so nothing changed.
   | refused(Refusal)
-  // The wires in hand were dropped on a port that was lit.
+  // The wires in hand were dropped on a port that was lit, and displaced nothing.
   | connected(Batch)
+  // The wires in hand took the place of a port's oldest wires, which the batch removes after them.
+  | replaced(Batch)
   // The wires in hand were dropped on the port that they came from, and it was lit.
   | put_back
   // A box was dragged, and wasn't offered to any wire.
@@ -29,7 +31,7 @@ pub type Outcome =
 // The changes to the wires, which the editor has already made. It's empty if there were none.
 pub fn Outcome.batch(self) -> Batch {
   match self {
-    :connected(batch) | :spliced(_, batch) | :cut(batch) => batch
+    :connected(batch) | :replaced(batch) | :spliced(_, batch) | :cut(batch) => batch
     :nothing | :abandoned | :refused(_) | :put_back | :moved(_) | :not_spliced(_, _) => Batch {}
   }
 }
@@ -48,7 +50,9 @@ pub data Preview {
   stroke: List<Point> = [],
 }
 
-pub spec fn Outcome.is_accepted_drop(self) -> Bool { self is :connected(_) | :put_back }
+pub spec fn Outcome.is_accepted_drop(self) -> Bool {
+  self is :connected(_) | :replaced(_) | :put_back
+}
 
 pub spec fn Outcome.move(self) -> Move? {
   if self is :moved(move) | :spliced(move, _) | :not_spliced(move, _) { move } else { none }

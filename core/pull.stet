@@ -1,8 +1,8 @@
-// Judges every port for the wires in the user's hand, once, when they're picked up.
+// Judges every port for the wires in the user's hand, when they're picked up or the mode changes.
 //
 // Asking the circuit about each port in turn would go over all of the wires once per port. This
 // goes over them once in all, and is proved to reach the same verdicts.
-part pull_proof
+part displacing, pull_proof
 
 import ./circuit { Circuit, kept, without }
 import ./loops { feeds, has_loop, is_loop, Walk }
@@ -41,7 +41,7 @@ pub fn Bundle.lift(wires: [Wire], side: Side) -> Bundle {
 // The port that the wires were picked up from, or none for a new wire.
 pub fn Bundle.home(self) -> PortId? { (try @lifted.first()).end(@side) }
 
-// Returns the changes that dropping the bundle on a port asks for.
+// Returns the changes that take the bundle to a port, and displace nothing.
 pub fn Bundle.batch_to(self, id: PortId) -> Batch {
   claim result.removed == @lifted and result.added == fan(@side, id, @anchors)
 
@@ -50,15 +50,17 @@ pub fn Bundle.batch_to(self, id: PortId) -> Batch {
 
 pub type Pull {
   pub readonly bundle: Bundle,
-  // The ports where the bundle would keep the wiring rules, whether or not they're covered.
+  pub readonly mode: DropMode,
+  // The ports where a drop would keep the wiring rules, whether or not they're covered.
   pub readonly allowed: Set<PortId>,
   refusals: Map<PortId, Refusal>,
+  displaced: Map<PortId, List<Wire>>,
 }
 
-pub fn Pull.new(circuit: Circuit, bundle: Bundle) -> Pull {
+pub fn Pull.new(circuit: Circuit, bundle: Bundle, mode: DropMode) -> Pull {
   proved require bundle.is_from(circuit)
 
-  claim result.bundle == bundle and result.is_right_for(circuit)
+  claim result.bundle == bundle and result.mode == mode and result.is_right_for(circuit)
 
   rest = without(circuit.wires, bundle.lifted)
   proof fewer_wires_are_allowed(circuit.rules, circuit.wires, bundle.lifted)
@@ -71,6 +73,7 @@ pub fn Pull.new(circuit: Circuit, bundle: Bundle) -> Pull {
     doubled: wires_to_anchors(rest, bundle),
     full_anchor,
     loads,
+    displaced: displaced_by_port(circuit.rules, rest, bundle, mode),
     looping: looping_boxes(rest, circuit.rules.exempt, bundle.side, bundle.anchors),
   }
 
@@ -96,15 +99,25 @@ pub fn Pull.new(circuit: Circuit, bundle: Bundle) -> Pull {
   }
 
   proof home_is_allowed(circuit, bundle)
-  Pull { bundle, allowed, refusals }
+  Pull { bundle, mode, allowed, refusals, displaced: survey.displaced }
 }
 
-// Says which wiring rule the bundle would break at a port.
+// Says which wiring rule a drop would break at a port.
 pub fn Pull.refusal(self, id: PortId) -> Refusal? {
   claim (result is none) == @allowed.has(id)
 
   if @allowed.has(id) { return none }
   @refusals.get(id) else :no_such_port(id)
+}
+
+// The wires that a drop on a port would take out of it, from the oldest to the newest.
+pub fn Pull.displaced_at(self, id: PortId) -> [Wire] { @displaced.get(id) else [] }
+
+// Returns all of the changes that a drop on a port asks for.
+pub fn Pull.batch_to(self, id: PortId) -> Batch {
+  var batch = @bundle.batch_to(id)
+  batch.removed.extend(@displaced_at(id))
+  batch
 }
 
 // What's known about the anchors and the wires that stay where they are. It lets a port be judged
@@ -116,6 +129,7 @@ type Survey {
   doubled: Map<PortId, Wire>,
   full_anchor: PortId?,
   loads: Map<PortId, Int>,
+  displaced: Map<PortId, List<Wire>>,
   looping: Set<Text>,
 }
   claim every id: PortId { 0 <= (@loads.get(id) else 0) <= Size.max_items() }
@@ -140,12 +154,17 @@ fn Survey.refusal(
 
   if @doubled.get(id) is some(wire) { return :already_wired(wire) }
   if @full_anchor is some(anchor) { return :over_limit(anchor) }
-  if not rules.can_hold(id, @load(id) + bundle.anchors.size) { return :over_limit(id) }
+  staying = @load(id) - @displaced_at(id).size
+  if not rules.can_hold(id, staying + bundle.anchors.size) { return :over_limit(id) }
+
+  // Displacing wires never opens a loop, since no loop needs two wires on one side of a box.
   if @looping.has(id.box) { return :makes_loop(id.box) }
   none
 }
 
 fn Survey.load(self, id: PortId) -> Int { @loads.get(id) else 0 }
+
+fn Survey.displaced_at(self, id: PortId) -> [Wire] { @displaced.get(id) else [] }
 
 fn one_of_each_type(rules: Rules, anchors: [PortId]) -> List<PortId> {
   proved require every anchor in anchors { rules.ports.has(anchor) }
@@ -196,11 +215,23 @@ pub spec fn Bundle.was_plugged_into(self, id: PortId) -> Bool {
   any wire in @lifted { wire.end(@side) == id }
 }
 
-// A port is allowed exactly when the circuit would accept the bundle there, as it does at its home.
+// Whether a wire that isn't in hand joins a port to one of the fixed ends.
+pub spec fn Bundle.is_wired_to(self, circuit: Circuit, id: PortId) -> Bool {
+  is_wired_to_anchor(kept(circuit.wires, @lifted), self, id)
+}
+
+// Whether the circuit would accept the whole drop, and it wouldn't put in a wire that's there now.
+pub spec fn Pull.fits(self, circuit: Circuit, id: PortId) -> Bool {
+  circuit.accepts(@batch_to(id)) and not @bundle.is_wired_to(circuit, id)
+}
+
+// A port is allowed exactly when the drop fits there, as it does at the bundle's home.
 pub spec fn Pull.is_right_for(self, circuit: Circuit) -> Bool {
-  @bundle.is_from(circuit)
-    and @can_go_home()
-    and every id: PortId { @allowed.has(id) == circuit.accepts(@bundle.batch_to(id)) }
+  @bundle.is_from(circuit) and @can_go_home() and every id: PortId {
+    @allowed.has(id) == @fits(circuit, id)
+      and @displaced_at(id)
+        == @bundle.displaces(circuit.rules, kept(circuit.wires, @bundle.lifted), @mode, id)
+  }
 }
 
 pub spec fn Pull.can_go_home(self) -> Bool {

@@ -7,7 +7,7 @@ fn chain() -> Circuit {
 }
 
 test "each port that stays dark has a reason" {
-  pull = Pull.new(chain(), Bundle.new_wire(id("b.out"), :input))
+  pull = Pull.new(chain(), Bundle.new_wire(id("b.out"), :input), :plug)
   expect allowed_names(pull) == ["c.in", "delay.in", "delay.mix"]
   expect pull.refusal(id("c.in")) is none
   expect pull.refusal(id("c.out")) == :not_an_input(id("c.out"))
@@ -19,13 +19,13 @@ test "each port that stays dark has a reason" {
 }
 
 test "a wire that's picked up no longer fills its port" {
-  pull = Pull.new(chain(), Bundle.lift([wire("a.out", "b.in")], :input))
+  pull = Pull.new(chain(), Bundle.lift([wire("a.out", "b.in")], :input), :plug)
   expect pull.allowed.has(id("b.in"))
 }
 
 test "a bundle needs room for all of its wires" {
   wires = [wire("a.out", "c.mix"), wire("b.out", "c.mix")]
-  pull = Pull.new(Circuit.new(sample_rules(), wires), Bundle.lift(wires, :input))
+  pull = Pull.new(Circuit.new(sample_rules(), wires), Bundle.lift(wires, :input), :plug)
   expect allowed_names(pull) == ["c.mix", "delay.mix"]
   expect pull.refusal(id("delay.in")) == :over_limit(id("delay.in"))
 }

@@ -75,15 +75,20 @@ pub fn preview(hand: Hand, layout: Layout, pointer: Point, tolerances: Tolerance
 
   // Wires that have snapped to a port are drawn as they will be once they're dropped there.
   claim if result.target is some(id) and is_open(id, hand.pull.allowed, layout) {
-    layout.draws(hand.pull.bundle.batch_to(id).added, result.loose)
+    layout.draws(hand.pull.batch_to(id).added, result.loose)
   }
 
   target = find_target(hand, layout, pointer, tolerances)
-  end = if target is some(id) and hand.is_lit(layout, id) { layout.center(id) } else { pointer }
+  var end = pointer, lifted = hand.pull.bundle.lifted
+  if target is some(id) and hand.is_lit(layout, id) {
+    end = layout.center(id)
+    lifted.extend(hand.pull.displaced_at(id))
+  }
+
   Preview {
     outcome: if target is some(id) { drop_on(hand, layout, id) } else { :abandoned },
     loose: loose_curves(hand.pull.bundle, layout, end),
-    lifted: hand.pull.bundle.lifted,
+    lifted,
     target,
   }
 }
@@ -92,7 +97,8 @@ fn drop_on(hand: Hand, layout: Layout, id: PortId) -> Outcome {
   proved require hand.knows(layout)
 
   if hand.refusal(layout, id) is some(reason) { return :refused(reason) }
-  batch = hand.pull.bundle.batch_to(id)
+  batch = hand.pull.batch_to(id)
+  if not hand.pull.displaced_at(id).is_empty() { return :replaced(batch) }
   if batch.added == batch.removed { :put_back } else { :connected(batch) }
 }
 
