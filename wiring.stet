@@ -9,6 +9,7 @@ import ./core/boxes as box_specs { placed }
 import ./core/circuit { Circuit, changed, without }
 import ./core/geometry
 import ./core/gesture as gestures { Gesture }
+import ./core/hand { swaps_under_cover }
 import ./core/layout as layouts { Layout }
 import ./core/outcome as outcomes
 import ./core/pull as pulls
@@ -146,7 +147,7 @@ pub fn Editor.handle(edit self, event: Event) -> Outcome fails BadPoint {
   claim if succeeds {
     match result {
       :connected(batch) => @wires() == changed((old self).wires(), batch) and loses_no_wire(batch)
-      :replaced(batch) => @wires() == changed((old self).wires(), batch)
+      :replaced(batch) | :swapped(batch) => @wires() == changed((old self).wires(), batch)
       :spliced(move, batch) =>
         @wires() == changed((old self).wires(), batch) and is_splice(batch, move.box)
       :cut(batch) => @wires() == changed((old self).wires(), batch) and batch.added.is_empty()
@@ -232,7 +233,7 @@ pub fn Editor.handle(edit self, event: Event) -> Outcome fails BadPoint {
 // at once. Setting the mode that it has already costs nothing, so this can be called on every
 // frame.
 pub fn Editor.set_drop_mode(edit self, mode: DropMode) {
-  if edit @gesture is some(gesture) { gesture.set_mode(@circuit, mode) }
+  if edit @gesture is some(gesture) { gesture.set_mode(@circuit, @layout, mode) }
   @drop_mode = mode
 }
 
@@ -241,14 +242,14 @@ pub fn Editor.preview(self) -> Preview {
   claim @circuit.accepts(result.outcome.batch())
   claim if result.target is some(id) { @is_lit(id) == result.outcome.is_accepted_drop() }
   claim if @gesture is some(gesture) and gesture.pull() is some(pull) {
-    is_target(result.target, pull.allowed, @layout, gesture.pointer, @tolerances)
+    is_target(result.target, pull, @layout, gesture.pointer, @tolerances)
   }
 
   // A drop takes all of the wires in hand to the target, or gives that port's reason.
   claim if result.target is some(id) {
     @gesture?.pull() is some(pull) and match result.outcome {
       :connected(batch) => batch == pull.bundle.batch_to(id)
-      :replaced(batch) => batch == pull.batch_to(id)
+      :replaced(batch) | :swapped(batch) => batch == pull.batch_to(id)
       :put_back => pull.bundle.batch_to(id).added == pull.bundle.lifted
       :refused(reason) => @refusal_at(id) == reason
       else => false
@@ -260,6 +261,7 @@ pub fn Editor.preview(self) -> Preview {
   // The wires that will go are the ones that are dimmed.
   claim if result.outcome is :connected(batch)
       | :replaced(batch)
+      | :swapped(batch)
       | :spliced(_, batch)
       | :cut(batch) {
     result.lifted == batch.removed
@@ -310,9 +312,7 @@ pub fn Editor.preview(self) -> Preview {
     }
   } by {
     if @gesture is some(gesture) and gesture.pull() is some(pull) {
-      pulling.lit_center_is_target(
-        result.target, pull.allowed, @layout, gesture.pointer, @tolerances, id,
-      )
+      pulling.lit_center_is_target(result.target, pull, @layout, gesture.pointer, @tolerances, id)
     }
   }
 
@@ -330,10 +330,13 @@ pub fn Editor.preview(self) -> Preview {
 }
 
 // Whether the wires in the user's hand would be accepted at a port. They never are if its center is
-// under a higher box.
+// under a higher box, or if a swap would send its wires to a port whose center is.
 pub fn Editor.is_lit(self, id: PortId) -> Bool {
   claim result
-    == (@gesture?.pull() is some(pull) and pull.fits(@circuit, id) and not @layout.is_covered(id))
+    == (@gesture?.pull() is some(pull)
+      and pull.fits(@circuit, id)
+      and not @layout.is_covered(id)
+      and not swaps_under_cover(id, pull, @layout))
 
   @gesture?.hand() is some(hand) and hand.is_lit(@layout, id)
 }
@@ -344,7 +347,9 @@ pub fn Editor.refusal_at(self, id: PortId) -> Refusal? {
 
   // If being covered is all that's wrong, it names the highest box that's in the way.
   claim if result is some(reason) and @gesture?.pull() is some(pull) and pull.fits(@circuit, id) {
-    reason is :covered(named, box) and named == id and @layout.is_top_over(box, id)
+    reason is :covered(named, box)
+      and @layout.is_top_over(box, named)
+      and if @layout.is_covered(id) { named == id } else { pull.bundle.home() == named }
   }
 
   (try @gesture?.hand()).refusal(@layout, id)

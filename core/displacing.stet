@@ -7,6 +7,8 @@ pub type DropMode =
   | plug
   // The oldest are removed, just enough to make room.
   | replace
+  // They all go to the port that the wires in hand came from. A new wire acts as in plug mode.
+  | swap
 
 // `rest` is the wires that aren't in hand.
 fn displaced_by_port(
@@ -19,7 +21,7 @@ fn displaced_by_port(
     (result.get(id) else []) == bundle.displaces(rules, rest, mode, id)
   }
 
-  if mode == :plug { return Map() }
+  if mode == :plug or (mode == :swap and bundle.lifted.is_empty()) { return Map() }
   var displaced = rest.group_by(wire => copy wire.end(bundle.side))
   for id, edit wires in displaced {
     wires.truncate(bundle.displaced_count(rules, mode, id, wires.size))
@@ -36,6 +38,7 @@ fn Bundle.displaced_count(self, rules: Rules, mode: DropMode, id: PortId, plugge
       limit = rules.ports.get(id)?.limit else return 0
       max(plugged + @anchors.size - limit, 0)
     }
+    :swap => if @home() is some(home) and home != id { plugged } else { 0 }
   }
 }
 
@@ -56,6 +59,7 @@ pub spec fn Bundle.displaces(
       staying = max(limit - @anchors.size, 0)
       plugged[..max(plugged.size - staying, 0)]
     }
+    :swap => if @lifted.is_empty() or @was_plugged_into(id) { [] } else { plugged }
   }
 }
 

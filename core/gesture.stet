@@ -102,10 +102,10 @@ pub fn Gesture.follow(edit self, layout: Layout, box: Str) {
   if edit @action is :pulling(hand) { hand.follow(layout, box) }
 }
 
-pub fn Gesture.set_mode(edit self, circuit: Circuit, mode: DropMode) {
-  proved require @is_right_for(circuit)
+pub fn Gesture.set_mode(edit self, circuit: Circuit, layout: Layout, mode: DropMode) {
+  proved require @is_right_for(circuit) and @is_shown_in(layout)
 
-  if edit @action is :pulling(hand) { hand.set_mode(circuit, mode) }
+  if edit @action is :pulling(hand) { hand.set_mode(circuit, layout, mode) }
 }
 
 // Undoes what the gesture has done to the layout.

@@ -16,6 +16,8 @@ pub type Outcome =
   | connected(Batch)
   // The wires in hand took the place of a port's oldest wires, which the batch removes after them.
   | replaced(Batch)
+  // The wires in hand traded places with all of a port's wires, which the batch lists after them.
+  | swapped(Batch)
   // The wires in hand were dropped on the port that they came from, and it was lit.
   | put_back
   // A box was dragged, and wasn't offered to any wire.
@@ -31,7 +33,8 @@ pub type Outcome =
 // The changes to the wires, which the editor has already made. It's empty if there were none.
 pub fn Outcome.batch(self) -> Batch {
   match self {
-    :connected(batch) | :replaced(batch) | :spliced(_, batch) | :cut(batch) => batch
+    :connected(batch) | :replaced(batch) | :swapped(batch) | :spliced(_, batch) | :cut(batch) =>
+      batch
     :nothing | :abandoned | :refused(_) | :put_back | :moved(_) | :not_spliced(_, _) => Batch {}
   }
 }
@@ -51,7 +54,7 @@ pub data Preview {
 }
 
 pub spec fn Outcome.is_accepted_drop(self) -> Bool {
-  self is :connected(_) | :replaced(_) | :put_back
+  self is :connected(_) | :replaced(_) | :swapped(_) | :put_back
 }
 
 pub spec fn Outcome.move(self) -> Move? {

@@ -2,7 +2,7 @@
 //
 // Asking the circuit about each port in turn would go over all of the wires once per port. This
 // goes over them once in all, and is proved to reach the same verdicts.
-part displacing, pull_proof
+part displacing, pull_proof, swapping
 
 import ./circuit { Circuit, kept, without }
 import ./loops { feeds, has_loop, is_loop, Walk }
@@ -75,6 +75,11 @@ pub fn Pull.new(circuit: Circuit, bundle: Bundle, mode: DropMode) -> Pull {
     loads,
     displaced: displaced_by_port(circuit.rules, rest, bundle, mode),
     looping: looping_boxes(rest, circuit.rules.exempt, bundle.side, bundle.anchors),
+    home: if mode == :swap and bundle.home() is some(id) {
+      Home.new(circuit.rules, rest, bundle.side, id)
+    } else {
+      none
+    },
   }
 
   prove every id: PortId {
@@ -113,10 +118,18 @@ pub fn Pull.refusal(self, id: PortId) -> Refusal? {
 // The wires that a drop on a port would take out of it, from the oldest to the newest.
 pub fn Pull.displaced_at(self, id: PortId) -> [Wire] { @displaced.get(id) else [] }
 
+// The same wires as they'd be after a swap. Other drops send none to the home port.
+pub fn Pull.sent_home(self, id: PortId) -> List<Wire> {
+  if @mode != :swap { return [] }
+  home = @bundle.home() else return []
+  @displaced_at(id).map(wire => wire.moved_to(@bundle.side, home))
+}
+
 // Returns all of the changes that a drop on a port asks for.
 pub fn Pull.batch_to(self, id: PortId) -> Batch {
   var batch = @bundle.batch_to(id)
   batch.removed.extend(@displaced_at(id))
+  batch.added.append(@sent_home(id))
   batch
 }
 
@@ -131,6 +144,8 @@ type Survey {
   loads: Map<PortId, Int>,
   displaced: Map<PortId, List<Wire>>,
   looping: Set<Text>,
+  // Where displaced wires go, if they're swapped.
+  home: Home?,
 }
   claim every id: PortId { 0 <= (@loads.get(id) else 0) <= Size.max_items() }
 
@@ -154,12 +169,13 @@ fn Survey.refusal(
 
   if @doubled.get(id) is some(wire) { return :already_wired(wire) }
   if @full_anchor is some(anchor) { return :over_limit(anchor) }
-  staying = @load(id) - @displaced_at(id).size
+  displaced = @displaced_at(id)
+  staying = @load(id) - displaced.size
   if not rules.can_hold(id, staying + bundle.anchors.size) { return :over_limit(id) }
 
   // Displacing wires never opens a loop, since no loop needs two wires on one side of a box.
   if @looping.has(id.box) { return :makes_loop(id.box) }
-  none
+  (try @home).refusal(rules, displaced)
 }
 
 fn Survey.load(self, id: PortId) -> Int { @loads.get(id) else 0 }

@@ -4,7 +4,7 @@ import ./geometry { Curve, Point, distance, equal_points_are_as_far, is_measurab
 import ./hand { Hand, is_open }
 import ./layout { Layout, Tolerances }
 import ./outcome { Outcome, Preview }
-import ./pull { Bundle }
+import ./pull { Bundle, Pull }
 import ./wires { Batch, PortId, Side, Wire }
 
 // A press on a port starts a new wire. If the port has no room for one, it picks up the newest.
@@ -60,10 +60,10 @@ pub fn preview(hand: Hand, layout: Layout, pointer: Point, tolerances: Tolerance
     loses_no_wire(batch) and result.target is some(id) and batch == hand.pull.bundle.batch_to(id)
   }
 
-  claim is_target(result.target, hand.pull.allowed, layout, pointer, tolerances)
+  claim is_target(result.target, hand.pull, layout, pointer, tolerances)
 
   claim if result.target is some(id) {
-    result.outcome.is_accepted_drop() == is_open(id, hand.pull.allowed, layout)
+    result.outcome.is_accepted_drop() == is_open(id, hand.pull, layout)
   }
 
   claim if result.target is some(id)
@@ -74,20 +74,21 @@ pub fn preview(hand: Hand, layout: Layout, pointer: Point, tolerances: Tolerance
   }
 
   // Wires that have snapped to a port are drawn as they will be once they're dropped there.
-  claim if result.target is some(id) and is_open(id, hand.pull.allowed, layout) {
+  claim if result.target is some(id) and is_open(id, hand.pull, layout) {
     layout.draws(hand.pull.batch_to(id).added, result.loose)
   }
 
   target = find_target(hand, layout, pointer, tolerances)
-  var end = pointer, lifted = hand.pull.bundle.lifted
+  var end = pointer, lifted = hand.pull.bundle.lifted, sent_home = List<Wire>()
   if target is some(id) and hand.is_lit(layout, id) {
     end = layout.center(id)
     lifted.extend(hand.pull.displaced_at(id))
+    sent_home = hand.pull.sent_home(id)
   }
 
   Preview {
     outcome: if target is some(id) { drop_on(hand, layout, id) } else { :abandoned },
-    loose: loose_curves(hand.pull.bundle, layout, end),
+    loose: loose_curves(hand.pull.bundle, layout, end) + layout.curves(sent_home),
     lifted,
     target,
   }
@@ -98,7 +99,10 @@ fn drop_on(hand: Hand, layout: Layout, id: PortId) -> Outcome {
 
   if hand.refusal(layout, id) is some(reason) { return :refused(reason) }
   batch = hand.pull.batch_to(id)
-  if not hand.pull.displaced_at(id).is_empty() { return :replaced(batch) }
+  if not hand.pull.displaced_at(id).is_empty() {
+    return if hand.pull.mode == :swap { :swapped(batch) } else { :replaced(batch) }
+  }
+
   if batch.added == batch.removed { :put_back } else { :connected(batch) }
 }
 
@@ -108,7 +112,7 @@ fn find_target(hand: Hand, layout: Layout, pointer: Point, tolerances: Tolerance
   proved require layout.has_unique_ports() and hand.pull.can_go_home() and hand.knows(layout)
 
   claim if result is some(id) { layout.has_port(id) }
-  claim is_target(result, hand.pull.allowed, layout, pointer, tolerances)
+  claim is_target(result, hand.pull, layout, pointer, tolerances)
   claim if result is some(id)
       and hand.pull.bundle.home() is some(home)
       and layout.share_spot(home, id)
@@ -135,15 +139,15 @@ fn choose_at_spot(hand: Hand, layout: Layout, near: PortId, pointer: Point, reac
   }
 
   claim every id: PortId {
-    if is_open(id, hand.pull.allowed, layout)
+    if is_open(id, hand.pull, layout)
         and layout.is_within(id, pointer, reach)
         and layout.share_spot(id, result) {
-      is_open(result, hand.pull.allowed, layout)
+      is_open(result, hand.pull, layout)
     }
   }
 
   claim if hand.pull.bundle.home() is some(home)
-      and is_open(home, hand.pull.allowed, layout)
+      and is_open(home, hand.pull, layout)
       and layout.share_spot(home, result) {
     result == home
   }
@@ -179,18 +183,16 @@ fn loose_curves(bundle: Bundle, layout: Layout, end: Point) -> List<Curve> {
 // No box hides a lit port's center, and no other point is as near to it.
 pub proof fn lit_center_is_target(
   target: PortId?,
-  allowed: Set<PortId>,
+  pull: Pull,
   layout: Layout,
   at: Point,
   tolerances: Tolerances,
   id: PortId,
 ) {
-  require is_target(target, allowed, layout, at, tolerances), is_measurable(at)
-  require is_open(id, allowed, layout), layout.position(id) == at
+  require is_target(target, pull, layout, at, tolerances), is_measurable(at)
+  require is_open(id, pull, layout), layout.position(id) == at
 
-  claim target is some(chosen)
-    and is_open(chosen, allowed, layout)
-    and layout.position(chosen) == at
+  claim target is some(chosen) and is_open(chosen, pull, layout) and layout.position(chosen) == at
 }
 
 // Either one wire is new, or each wire that's removed comes back with one of its ends in place.
@@ -205,7 +207,7 @@ pub spec fn loses_no_wire(batch: Batch) -> Bool {
 // Where no port shows, it's the nearest lit one in reach.
 pub spec fn is_target(
   target: PortId?,
-  allowed: Set<PortId>,
+  pull: Pull,
   layout: Layout,
   at: Point,
   tolerances: Tolerances,
@@ -214,13 +216,13 @@ pub spec fn is_target(
   reach = max(tolerances.snap_radius, on_port)
   if every id: PortId { not layout.shows(id, at, on_port) } {
     chosen = target else return every id: PortId {
-      if is_open(id, allowed, layout) { not layout.is_within(id, at, reach) }
+      if is_open(id, pull, layout) { not layout.is_within(id, at, reach) }
     }
 
-    return is_open(chosen, allowed, layout)
+    return is_open(chosen, pull, layout)
       and layout.is_within(chosen, at, reach)
       and every id: PortId {
-        if is_open(id, allowed, layout) and layout.is_within(id, at, reach) {
+        if is_open(id, pull, layout) and layout.is_within(id, at, reach) {
           not layout.is_nearer(id, chosen, at)
         }
       }
@@ -231,10 +233,10 @@ pub spec fn is_target(
     layout.is_nearest(under, at, on_port) and layout.share_spot(under, chosen)
   })
     and every id: PortId {
-      if is_open(id, allowed, layout)
+      if is_open(id, pull, layout)
           and layout.is_within(id, at, on_port)
           and layout.share_spot(id, chosen) {
-        is_open(chosen, allowed, layout)
+        is_open(chosen, pull, layout)
       }
     }
 }

@@ -40,6 +40,11 @@ internal fn Wire.end(self, side: Side) -> read PortId {
   if side == :input { @to } else { @from }
 }
 
+// Returns the wire with its end on the given side at `id`, and its other end where it was.
+internal fn Wire.moved_to(self, side: Side, id: PortId) -> Wire {
+  Wire.between(side, id, @end(side.opposite()))
+}
+
 pub fn Wire.touches(self, id: PortId) -> Bool { @from == id or @to == id }
 
 pub fn Wire.touches_box(self, box: Str) -> Bool { @from.box == box or @to.box == box }

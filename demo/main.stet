@@ -46,6 +46,7 @@ fn describe(outcome: Outcome) -> Text {
     :refused(reason) => "refused: {reason}"
     :connected(batch) => "connected {listed(batch.added)}"
     :replaced(batch) => "replaced {listed(batch.removed)} with {listed(batch.added)}"
+    :swapped(batch) => "swapped {listed(batch.removed)} for {listed(batch.added)}"
     :moved(move) => "moved {move.box}"
     :spliced(move, batch) => "spliced {move.box} into {listed(batch.removed)}"
     :not_spliced(move, reason) => "moved {move.box}, but {reason}"
