@@ -175,6 +175,30 @@ pub fn Layout.nearest_port(self, at: Point, radius: F64, is_wanted: fn(PortId) -
   nearest
 }
 
+// Of the wanted ports at a spot, returns the top one that's preferred, or else the top one.
+pub fn Layout.top_port_at(
+  self,
+  spot: Point,
+  is_wanted: fn(PortId) -> Bool,
+  is_preferred: fn(PortId) -> Bool,
+) -> PortId? {
+  var top: PortId? = none
+  for layer in reverse 0..@boxes.size {
+    box = @boxes.value_at(layer)
+    for socket in reverse box.ports {
+      if box.corner + socket.offset != spot { continue }
+      id = PortId { box: box.id, name: socket.name }
+      if is_preferred(id) {
+        if is_wanted(id) { return id }
+      } else if top is none and is_wanted(id) {
+        top = id
+      }
+    }
+  }
+
+  top
+}
+
 // Of two wires that are as near as each other, this returns the newer.
 pub fn Layout.nearest_wire(self, wires: [Wire], at: Point, radius: F64) -> Wire? {
   proved require @has_ends_of(wires)

@@ -127,7 +127,7 @@ fn find_target(hand: Hand, layout: Layout, pointer: Point, tolerances: Tolerance
 }
 
 // Where ports are drawn on top of each other, as on a folded box, the wires go back to their own if
-// that's lit, or else to another lit one.
+// that's lit, or else to the top lit one that displaces nothing, or else to the top lit one.
 fn choose_at_spot(hand: Hand, layout: Layout, near: PortId, pointer: Point, reach: F64) -> PortId {
   proved require layout.has_unique_ports() and hand.knows(layout)
   proved require layout.is_within(near, pointer, reach)
@@ -152,7 +152,7 @@ fn choose_at_spot(hand: Hand, layout: Layout, near: PortId, pointer: Point, reac
     result == home
   }
 
-  spot = layout.position(near)
+  spot = layout.center(near)
   prove every id: PortId {
     if layout.position(id) == spot {
       distance(pointer, layout.center(id)) == distance(pointer, layout.center(near))
@@ -167,8 +167,11 @@ fn choose_at_spot(hand: Hand, layout: Layout, near: PortId, pointer: Point, reac
     return home
   }
 
-  layout.nearest_port(pointer, reach, id => layout.position(id) == spot and hand.is_lit(layout, id))
-    else near
+  layout.top_port_at(
+    spot,
+    id => hand.is_lit(layout, id),
+    id => hand.pull.displaced_at(id).is_empty(),
+  ) else near
 }
 
 fn loose_curves(bundle: Bundle, layout: Layout, end: Point) -> List<Curve> {
