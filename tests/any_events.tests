@@ -1,5 +1,5 @@
 // Sends events in any order, among the caller's own changes, and keeps a copy from the outcomes.
-import wiring { Batch, Editor, Event, Point, Tool, point }
+import wiring { Batch, DropMode, Editor, Event, Point, Tool, point }
 import ./patch { boxes, editor_with, effect, wire }
 
 // On this grid, most points are on or near a port, a box or a wire.
@@ -20,6 +20,7 @@ type Step =
   | remove_e
   | put_e(Spot)
   | move_b(Spot)
+  | set_mode(DropMode)
 
 test "a caller that follows the outcomes always has the same wires and boxes" (steps: List<Step>) {
   var editor = editor_with([wire("a.out", "b.in"), wire("a.out", "e.mix"), wire("b.out", "c.in")])
@@ -48,6 +49,7 @@ test "a caller that follows the outcomes always has the same wires and boxes" (s
         editor.move_box("b", spot.point())
         corners["b"] = spot.point()
       }
+      :set_mode(mode) => editor.set_drop_mode(mode)
     }
 
     if step is :release(_) { history.push(batch) }

@@ -2,20 +2,39 @@
 // number is whole, so ports often coincide or tie, and the model's distances are exact.
 import random
 import wiring {
-  Batch, BoxSpec, Editor, Hit, Outcome, Point, PortId, PortSpec, Wire, WireShape, point,
+  Batch, BoxSpec, DropMode, Editor, Hit, Outcome, Point, PortId, PortSpec, Wire, WireShape, point,
 }
 import ./patch { effect, hold, id, wire }
 
-data Socket { id: PortId, layer: Int, center: Point, fits: Bool, cover: Text? }
+data Socket {
+  id: PortId,
+  layer: Int,
+  center: Point,
+  fits: Bool,
+  cover: Text?,
+  has_room: Bool,
+  displaced: List<Wire>,
+  home_reason: Text? = none,
+}
 
-fn Socket.is_lit(self) -> Bool { @fits and @cover is none }
+fn Socket.is_lit(self) -> Bool {
+  @fits and @has_room and @cover is none and @home_reason is none
+}
 
 fn Socket.reason(self) -> Text? {
   if not @fits { return "audio can't be connected to text" }
-  "{@id} is covered by {try @cover}"
+  if not @has_room { return "{@id} can't take that many wires" }
+  cover = @cover else return @home_reason
+  "{@id} is covered by {cover}"
 }
 
-type Pile { boxes: List<BoxSpec>, editor: Editor, lifted: List<Wire> = [] }
+type Pile {
+  boxes: List<BoxSpec>,
+  editor: Editor,
+  lifted: List<Wire> = [],
+  others: List<Wire> = [],
+  mode: DropMode = :plug,
+}
 
 fn is_on(box: BoxSpec, at: Point) -> Bool {
   0.0 <= at.x - box.corner.x <= box.size.x and 0.0 <= at.y - box.corner.y <= box.size.y
@@ -54,7 +73,30 @@ fn Pile.sockets(self) -> List<Socket> {
       name = PortId { box: box.id, name: socket.name }
       center = box.corner + socket.offset
       cover = copy @boxes[layer + 1..].last_where(higher => is_on(higher, center))?.id
-      all.push(Socket { id: name, layer, center, fits: socket.kind == "audio", cover })
+      plugged = @others.filter(each => each.to == name)
+      excess = max(plugged.size + max(@lifted.size, 1) - 2, 0)
+      count = match @mode {
+        :replace => excess
+        :swap if not @lifted.is_empty() => plugged.size
+        else => 0
+      }
+
+      all.push(Socket {
+        id: name,
+        layer,
+        center,
+        fits: socket.kind == "audio",
+        cover,
+        has_room: count >= excess,
+        displaced: copy plugged[..count],
+      })
+    }
+  }
+
+  if @mode == :swap and all.first_where(socket => socket.id == @lifted.first()?.to) is some(home) {
+    reason = home.reason()
+    for edit socket in all {
+      if not socket.displaced.is_empty() { socket.home_reason = reason }
     }
   }
 
@@ -86,7 +128,10 @@ fn Pile.target(self, at: Point) -> Socket? {
   }
 
   at_spot = lit.filter(socket => socket.center == near.center)
-  at_spot.first_where(socket => socket.id == @lifted.first()?.to) else at_spot.last() else near
+  at_spot.first_where(socket => socket.id == @lifted.first()?.to)
+    else at_spot.last_where(socket => socket.displaced.is_empty())
+    else at_spot.last()
+    else near
 }
 
 fn grid() -> List<Point> {
@@ -111,13 +156,47 @@ test "so does a drop of wires that were picked up, after the caller has moved bo
   home =
     rng.choice(pile.sockets().filter(socket => socket.fits and socket.id.name == "p2")) else return
   pile.pick_up(home.id, ["far.out", "far.level"][..1 + rng.below(2)])
-  for _ in 0..rng.below(4) {
-    edit box = pile.boxes[1 + rng.below(4)]
-    box.corner = whole_point(edit rng, 3)
-    pile.editor.move_box(box.id, box.corner)
+  pile.move_boxes(edit rng)
+  pile.expect_drops()
+}
+
+test "so does a drop in any mode, where the ports have wires" (seed: u32, mode: DropMode) {
+  set_time_limit(120s)
+  var pile = Pile.new(seed), rng = random.new(seed +% 1)
+  home = rng.choice(pile.sockets().filter(socket => socket.fits and socket.id.name == "p2"))?.id
+  pile.plug_others(home, edit rng)
+  if home is some(own) and rng.below(4) > 0 {
+    pile.pick_up(own, ["far.out", "far.level"][..1 + rng.below(2)])
+  } else {
+    hold(edit pile.editor, point(-400.0, -480.0), point(-200.0, -200.0))
   }
 
+  pile.mode = mode
+  pile.editor.set_drop_mode(mode)
+  pile.move_boxes(edit rng)
   pile.expect_drops()
+}
+
+fn Pile.move_boxes(edit self, edit rng: random.Rng) {
+  for _ in 0..rng.below(4) {
+    edit box = @boxes[1 + rng.below(4)]
+    box.corner = whole_point(edit rng, 3)
+    @editor.move_box(box.id, box.corner)
+  }
+}
+
+// Gives the ports other than `home` up to two wires each, from new outputs of the far box.
+fn Pile.plug_others(edit self, home: PortId?, edit rng: random.Rng) {
+  inputs = @sockets().filter(socket => socket.fits and socket.id != home)
+  for name in ["left", "right"] {
+    @boxes[0].ports.push(PortSpec.output(name, "audio", point(50.0, 100.0)))
+    for input in inputs {
+      if rng.below(3) > 0 { @others.push(Wire { from: id("far.{name}"), to: input.id }) }
+    }
+  }
+
+  @editor.put_box(@boxes[0])
+  @editor.apply(Batch { added: @others })
 }
 
 // Plugs wires into a box's top port, and picks them up while that box is clear of the pile.
@@ -138,7 +217,9 @@ fn Pile.expect_drops(self) {
 
     var trial = copy editor
     if socket.is_lit() {
-      expect trial.handle(:release(socket.center)) is :connected(_) | :put_back
+      expect @target(socket.center) is some(taker)
+        and taker.is_lit()
+        and trial.handle(:release(socket.center)) == @accepted_by(taker)
     }
   }
 
@@ -150,7 +231,8 @@ fn Pile.expect_drops(self) {
     var trial = copy editor
     outcome = trial.handle(:release(at))
     if target is some(socket) and socket.is_lit() {
-      expect outcome == @accepted_by(socket.id)
+      expect outcome == @accepted_by(socket)
+      expect editor.preview().lifted == @lifted + socket.displaced
       expect editor.preview().loose[0].end == socket.center
     } else {
       if target is some(socket) {
@@ -159,18 +241,29 @@ fn Pile.expect_drops(self) {
         expect outcome == :abandoned
       }
 
-      expect editor.preview().loose[0].end == at and trial.wires() == @lifted
+      expect editor.preview().loose[0].end == at and trial.wires() == @others + @lifted
+      expect editor.preview().lifted == @lifted
     }
   }
 }
 
-fn Pile.accepted_by(self, to: PortId) -> Outcome {
-  if @lifted.is_empty() {
-    return :connected(Batch { added: [Wire { from: id("far.out"), to }] })
+fn Pile.accepted_by(self, socket: Socket) -> Outcome {
+  if @lifted.first()?.to == socket.id { return :put_back }
+  sources: List<PortId> = if @lifted.is_empty() {
+    [id("far.out")]
+  } else {
+    @lifted.map(each => each.from)
   }
 
-  if @lifted[0].to == to { return :put_back }
-  :connected(Batch { removed: @lifted, added: @lifted.map(each => Wire { ..each, to }) })
+  var batch = Batch {
+    removed: @lifted + socket.displaced,
+    added: sources.map(from => Wire { from, to: socket.id }),
+  }
+
+  if socket.displaced.is_empty() { return :connected(batch) }
+  if @mode == :replace { return :replaced(batch) }
+  for each in socket.displaced { batch.added.push(Wire { ..each, to: @lifted[0].to }) }
+  :swapped(batch)
 }
 
 test "a lit port wins over the dark one on top of it when another lit port is just as near" {

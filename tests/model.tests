@@ -2,14 +2,19 @@
 // the package's logic. Wires are straight here, and core/geometry.tests covers curves.
 import random
 import wiring {
-  Batch, BoxSpec, Editor, Outcome, Point, PortId, PortSpec, Refusal, Side, Wire, point,
+  Batch, BoxSpec, DropMode, Editor, Outcome, Point, PortId, PortSpec, Refusal, Side, Wire, point,
 }
 import ./patch { hold }
 
 const kinds: List<Text> = ["red", "green", "blue"]
 const limits: List<Size?> = [0, 1, 1, 2, 3, none, none, none]
 
-data Model { boxes: List<BoxSpec>, compatible: List<(Text, Text)>, wires: List<Wire> = [] }
+data Model {
+  boxes: List<BoxSpec>,
+  compatible: List<(Text, Text)>,
+  wires: List<Wire> = [],
+  mode: DropMode = :plug,
+}
 
 // Every port, with where it is.
 fn Model.ports(self) -> List<(PortId, PortSpec, Point)> {
@@ -45,6 +50,39 @@ fn Model.accepts(self, batch: Batch) -> Bool {
   }
 
   not @boxes.any(box => @comes_back(wires, [box.id]))
+}
+
+// Adds what the mode displaces to `plain`, which only takes the wires in hand from `start` to `id`.
+fn Model.whole_drop(self, plain: Batch, start: PortId, id: PortId) -> Batch {
+  var batch = plain
+  if id == start { return batch }
+  socket = @find(id).0
+  var staying = @wires.count(wire => wire.from == id or wire.to == id)
+  for wire in @wires {
+    if wire.from != id and wire.to != id { continue }
+    if @mode == :replace and socket.limit is some(limit) and staying + plain.added.size > limit {
+      batch.removed.push(wire)
+      staying -= 1
+    } else if @mode == :swap and not plain.removed.is_empty() {
+      batch.removed.push(wire)
+      batch.added.push(
+        if socket.side == :input {
+          Wire { ..wire, to: start }
+        } else {
+          Wire { ..wire, from: start }
+        }
+      )
+    }
+  }
+
+  batch
+}
+
+// The first stage of a drop that breaks a rule, if any does. A refusal has to be true of that one.
+fn Model.fault(self, plain: Batch, whole: Batch) -> Batch? {
+  if plain.added.any(wire => @wires.has(wire) and not plain.removed.has(wire)) { return plain }
+  in_hand = Batch { removed: whole.removed, added: plain.added }
+  [in_hand, whole].first_where(batch => not @accepts(batch))
 }
 
 // Whether a reason names something that really would be wrong after a batch.
@@ -98,7 +136,13 @@ fn Model.crosses(self, wire: Wire, a: Point, b: Point) -> Bool {
   0.0 <= along_wire <= 1.0 and 0.0 <= along_line <= 1.0
 }
 
-type Session { rng: random.Rng, model: Model, editor: Editor, seen: Set<Text> = Set() }
+type Session {
+  rng: random.Rng,
+  model: Model,
+  editor: Editor,
+  modes: List<DropMode> = [],
+  seen: Set<Text> = Set(),
+}
 
 // The boxes start in a row, with their ports close enough to compete for a loose wire.
 fn Session.new(seed: u32) -> Session {
@@ -131,8 +175,23 @@ fn Session.new(seed: u32) -> Session {
   Session { rng, model, editor }
 }
 
+// The same, but with every mode, and with many wires to displace from the start.
+fn Session.crowded(seed: u32) -> Session {
+  var session = Session.new(seed)
+  session.modes = copy DropMode.all[..]
+  ids = session.model.ports().map(each => each.0)
+  for _ in 0..150 {
+    wire = Wire { from: ids[session.rng.below(ids.size)], to: ids[session.rng.below(ids.size)] }
+    if session.model.accepts(Batch { added: [wire] }) { session.model.wires.push(wire) }
+  }
+
+  session.editor.apply(Batch { added: session.model.wires })
+  session
+}
+
 fn Session.play(edit self) {
   for _ in 0..25 {
+    @change_mode()
     match @rng.below(9) {
       0 => @cut()
       1 | 2 => @drop_box()
@@ -161,34 +220,58 @@ fn Session.pull(edit self) {
   }
 
   hold(edit @editor, at, point(-500.0, -500.0), if is_bundle { :bundle } else { :grab })
+  @change_mode()
   expect @editor.preview().lifted == lifted
 
-  var accepted = List<(Point, Batch)>()
+  var accepted = List<(Point, Outcome)>()
   for (id, _, position) in ports {
-    batch = Batch { removed: lifted, added: wires_to(id, start, socket.side, lifted) }
-    expect @editor.is_lit(id) == @model.accepts(batch)
+    plain = Batch { removed: lifted, added: wires_to(id, start, socket.side, lifted) }
+    batch = @model.whole_drop(plain, start, id)
+    fault = @model.fault(plain, batch)
+    expect @editor.is_lit(id) == (fault is none)
 
     var trial = copy @editor
+    _ = trial.handle(:move(position))
+    preview = trial.preview()
     outcome = trial.handle(:release(position))
-    if @model.accepts(batch) {
-      expect @editor.refusal_at(id) is none
-      expect outcome == if id == start { Outcome.put_back } else { Outcome.connected(batch) }
-      if id != start { accepted.push((position, batch)) }
-    } else {
+    if fault is some(broken) {
       expect outcome is :refused(reason) and @editor.refusal_at(id) == reason
-      expect trial.wires() == @model.wires
-      if outcome is :refused(given) { expect @model.is_true(given, batch) }
-      if outcome is :refused(:makes_loop(_)) { @seen.add("loop") }
+      expect trial.wires() == @model.wires and preview.lifted == lifted
+      if outcome is :refused(given) { expect @model.is_true(given, broken) }
+      if outcome is :refused(:makes_loop(_)) {
+        @seen.add(if broken.added == plain.added { "loop" } else { "loop at home" })
+      }
+    } else {
+      expect @editor.refusal_at(id) is none
+      expect outcome == if id == start { Outcome.put_back } else { ending(plain, batch) }
+      expect preview.lifted == batch.removed
+      expect preview.loose.map(curve => (curve.start, curve.end))
+        == batch.added.map(wire => (@model.find(wire.from).1, @model.find(wire.to).1))
+      if id != start { accepted.push((position, outcome)) }
     }
   }
 
-  if @rng.below(6) > 0 and @rng.choice(accepted) is some((position, batch)) {
-    expect @editor.handle(:release(position)) == :connected(batch)
-    @model.wires = @model.after(batch)
+  if @rng.below(6) > 0 and @rng.choice(accepted) is some((position, outcome)) {
+    expect @editor.handle(:release(position)) == outcome
+    @model.wires = @model.after(outcome.batch())
+    if outcome is :replaced(_) { @seen.add("replaced") }
+    if outcome is :swapped(_) { @seen.add("swapped") }
     @seen.add("lifted {min(lifted.size, 2)}")
   } else {
     expect @editor.handle(:cancel) == :abandoned
   }
+}
+
+// Now and then, the caller chooses one of the session's modes.
+fn Session.change_mode(edit self) {
+  if @modes.is_empty() or @rng.below(3) > 0 { return }
+  @model.mode = @modes[@rng.below(@modes.size)]
+  @editor.set_drop_mode(@model.mode)
+}
+
+fn ending(plain: Batch, whole: Batch) -> Outcome {
+  if whole == plain { return :connected(whole) }
+  if whole.added == plain.added { :replaced(whole) } else { :swapped(whole) }
 }
 
 fn wires_to(id: PortId, start: PortId, side: Side, lifted: [Wire]) -> List<Wire> {
@@ -283,4 +366,21 @@ test "the sessions reach every kind of ending" {
     "changed", "cut", "lifted 0", "lifted 1", "lifted 2", "loop", "not changed", "not spliced",
     "spliced",
   ]
+}
+
+test "every gesture agrees with the model as the drop mode changes" (seed: u32) {
+  set_time_limit(120s)
+  var session = Session.crowded(seed)
+  session.play()
+}
+
+test "those sessions replace and swap wires, and try swaps that would make a loop" {
+  var seen = Set<Text>()
+  for seed in 0..40 {
+    var session = Session.crowded(u32(seed))
+    session.play()
+    seen.add_all(session.seen)
+  }
+
+  for kind in ["replaced", "swapped", "loop at home"] { expect seen.has(kind) }
 }
