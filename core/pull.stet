@@ -104,7 +104,7 @@ pub fn Pull.new(circuit: Circuit, bundle: Bundle, mode: DropMode) -> Pull {
   }
 
   proof home_is_allowed(circuit, bundle)
-  Pull { bundle, mode, allowed, refusals, displaced: survey.displaced }
+  Pull { bundle: copy bundle, mode, allowed, refusals, displaced: survey.displaced }
 }
 
 // Says which wiring rule a drop would break at a port.

@@ -1,5 +1,5 @@
 // Checks that no call takes much longer than loading the patch, where one port has 10,000 wires.
-import wiring { BoxSpec, Editor, PortId, PortSpec, Tool, Wire, point }
+import wiring { BoxSpec, DropMode, Editor, PortId, PortSpec, Tool, Wire, point }
 
 const spoke_count = 10_000
 
@@ -36,6 +36,18 @@ fn load() -> Editor {
   Editor.new(boxes, [], wires)
 }
 
+// Makes the clock's output full, and has the spare box feed as many new boxes.
+fn add_rival(edit editor: Editor) {
+  var boxes = editor.boxes().values(), wires = copy editor.wires()
+  boxes[0].ports[1].limit = spoke_count
+  for n in 0..spoke_count {
+    boxes.push(box("extra{n}", 1500.0, F64(n) * 50.0))
+    wires.push(wire("spare", "extra{n}"))
+  }
+
+  editor = Editor.new(boxes, [], wires)
+}
+
 // A call gets three tries, so that a pause of the machine doesn't count.
 fn check_time<E>(name: Str, call: fn(edit Editor) -> Bool fails E) {
   for _ in 0..3 {
@@ -68,6 +80,17 @@ fn main() {
         outcome is not :nothing | :abandoned
       })
     }
+  }
+
+  for mode in [DropMode.replace, DropMode.swap] {
+    check_time("a {mode} of all of the clock's wires, and its undo", editor => {
+      add_rival(edit editor)
+      editor.set_drop_mode(mode)
+      _ = editor.handle(:press(point(600.0, -480.0), :bundle))
+      batch = editor.handle(:release(point(100.0, 20.0))).batch()
+      editor.apply(batch.inverse())
+      batch.removed.size == 2 * spoke_count
+    })
   }
 
   check_time("replacing and removing the bus", editor => {
