@@ -46,7 +46,7 @@ fn describe(outcome: Outcome) -> Text {
     :refused(reason) => "refused: {reason}"
     :connected(batch) => "connected {listed(batch.added)}"
     :replaced(batch) => "replaced {listed(batch.removed)} with {listed(batch.added)}"
-    :swapped(batch) => "swapped {listed(batch.removed)} for {listed(batch.added)}"
+    :swapped(batch) => "swapped to get {listed(batch.added)}"
     :moved(move) => "moved {move.box}"
     :spliced(move, batch) => "spliced {move.box} into {listed(batch.removed)}"
     :not_spliced(move, reason) => "moved {move.box}, but {reason}"
@@ -91,4 +91,10 @@ fn main() {
 
   editor.apply(cut.batch().inverse())
   Console.print("Undo the cut\n  wires: {listed(editor.wires())}")
+
+  // A real editor would set the mode as a modifier key goes down or up, even in mid-pull.
+  editor.set_drop_mode(:replace)
+  _ = drag(edit editor, "Replace the scope's wire", :grab, tone, point(600.0, 220.0))
+  editor.set_drop_mode(:swap)
+  _ = drag(edit editor, "Swap the tone's wire with the noise's two", :bundle, tone, noise)
 }

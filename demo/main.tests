@@ -38,5 +38,17 @@ test "the demo tells its story" {
       cut noise.out -> speaker.in, filter.out -> scope.in
     Undo the cut
       wires: noise.out -> filter.in, noise.out -> speaker.in, filter.out -> scope.in
+    Replace the scope's wire
+      lit: filter.in, speaker.in, scope.in
+      dimmed: filter.out -> scope.in
+      loose: (100, 20) to (600, 220)
+      replaced filter.out -> scope.in with tone.out -> scope.in
+    Swap the tone's wire with the noise's two
+      lit: tone.out, noise.out, filter.out
+      dimmed: tone.out -> scope.in, noise.out -> filter.in, noise.out -> speaker.in
+      loose: (100, 220) to (600, 220)
+      loose: (100, 20) to (350, 220)
+      loose: (100, 20) to (600, 20)
+      swapped to get noise.out -> scope.in, tone.out -> filter.in, tone.out -> speaker.in
     """
 }
