@@ -22,7 +22,7 @@ pub fn looping_boxes(wires: [Wire], exempt: Set<Text>, side: Side, anchors: [Por
   prove every anchor in anchors { exempt.has(anchor.box) or found.has(anchor.box) }
 
   // and all that they lead to,
-  prove is_closed(wires, exempt, side, found)
+  prove is_closed(wires, exempt, side, box => found.has(box))
 
   // and nothing else.
   prove is_search(wires, exempt, side, anchors, found.keys())
@@ -33,7 +33,7 @@ pub fn looping_boxes(wires: [Wire], exempt: Set<Text>, side: Side, anchors: [Por
       found_is_reached(wires, exempt, side, anchors, found.keys(), at)
       reached_closes_loop(wires, exempt, side, anchors, id)
     } else {
-      others_close_none(wires, exempt, side, anchors, found, id)
+      others_close_none(wires, exempt, side, anchors, box => found.has(box), id)
     }
   }
 
