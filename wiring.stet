@@ -13,7 +13,7 @@ import ./core/hand { swaps_under_cover }
 import ./core/layout as layouts { Layout }
 import ./core/outcome as outcomes
 import ./core/pull as pulls
-import ./core/pulling { is_target, loses_no_wire }
+import ./core/pulling { displaces_only_if_all_do, is_target, loses_no_wire }
 import ./core/removal_proof { removal_breaks_no_rule }
 import ./core/rules as rule_checks { are_distinct }
 import ./core/splice { is_splice, is_under }
@@ -76,6 +76,7 @@ pub type Editor {
   claim @layout.has_ports_of(@circuit.rules)
   claim every pub method { @circuit.rules.compatible == old @circuit.rules.compatible }
   claim every pub method { @layout.shape == old @layout.shape }
+  claim every pub method except [set_drop_mode] { @drop_mode == old @drop_mode }
 
 // Each pair in `compatible` lets an output of the first type feed an input of the second. A type
 // always fits itself. It fails if the wires already break a rule.
@@ -146,8 +147,9 @@ pub fn Editor.handle(edit self, event: Event) -> Outcome fails BadPoint {
   // What each outcome means for the wires.
   claim if succeeds {
     match result {
-      :connected(batch) => @wires() == changed((old self).wires(), batch) and loses_no_wire(batch)
-      :replaced(batch) | :swapped(batch) => @wires() == changed((old self).wires(), batch)
+      :connected(batch) | :swapped(batch) =>
+        @wires() == changed((old self).wires(), batch) and loses_no_wire(batch)
+      :replaced(batch) => @wires() == changed((old self).wires(), batch)
       :spliced(move, batch) =>
         @wires() == changed((old self).wires(), batch) and is_splice(batch, move.box)
       :cut(batch) => @wires() == changed((old self).wires(), batch) and batch.added.is_empty()
@@ -156,8 +158,13 @@ pub fn Editor.handle(edit self, event: Event) -> Outcome fails BadPoint {
     }
   }
 
+  // A replace takes out as few of its target's oldest wires as it can, and a swap trades them all.
+  claim if succeeds and result is :replaced(_) | :swapped(_) {
+    old @gesture is some(gesture) and gesture.displaces_rightly(old @circuit, result)
+  }
+
   // No drop plugs a wire in where the user can't see, wherever the pointer was before the release.
-  claim if succeeds and result is :connected(batch) | :replaced(batch) {
+  claim if succeeds and result is :connected(batch) | :replaced(batch) | :swapped(batch) {
     (old @gesture)?.action is some(:pulling(hand)) and every wire in batch.added {
       not @layout.is_covered(if hand.pull.bundle.side == :input { wire.to } else { wire.from })
     }
@@ -233,6 +240,14 @@ pub fn Editor.handle(edit self, event: Event) -> Outcome fails BadPoint {
 // at once. Setting the mode that it has already costs nothing, so this can be called on every
 // frame.
 pub fn Editor.set_drop_mode(edit self, mode: DropMode) {
+  claim @drop_mode == mode
+  claim identical((@circuit, @layout, @tolerances), old (@circuit, @layout, @tolerances))
+  claim if old @gesture is some(before) {
+    @gesture is some(gesture) and gesture.holds_on(before)
+  } else {
+    not @is_busy()
+  }
+
   if edit @gesture is some(gesture) { gesture.set_mode(@circuit, @layout, mode) }
   @drop_mode = mode
 }
@@ -249,7 +264,8 @@ pub fn Editor.preview(self) -> Preview {
   claim if result.target is some(id) {
     @gesture?.pull() is some(pull) and match result.outcome {
       :connected(batch) => batch == pull.bundle.batch_to(id)
-      :replaced(batch) | :swapped(batch) => batch == pull.batch_to(id)
+      :replaced(batch) | :swapped(batch) =>
+        batch.removed == pull.removes(id) and batch.added == pull.adds(id)
       :put_back => pull.bundle.batch_to(id).added == pull.bundle.lifted
       :refused(reason) => @refusal_at(id) == reason
       else => false
@@ -267,9 +283,19 @@ pub fn Editor.preview(self) -> Preview {
     result.lifted == batch.removed
   }
 
+  // Without a lit target, only the wires in hand are.
+  claim if @gesture?.pull() is some(pull) and not result.outcome.is_accepted_drop() {
+    result.lifted == pull.bundle.lifted
+  }
+
+  // A drop displaces no wire if a lit port at the same point would take it without that.
+  claim if result.target is some(id) and @gesture?.pull() is some(pull) {
+    displaces_only_if_all_do(id, pull, @layout)
+  }
+
   // Wires that have snapped to a port are drawn as they will be, even when they're being put back.
   claim if result.target is some(id) and @is_lit(id) and @gesture?.pull() is some(pull) {
-    @layout.draws(pull.batch_to(id).added, result.loose)
+    @layout.draws(pull.adds(id), result.loose)
   }
 
   // So are the halves of a splice, and only a wire that's under the box is spliced.
@@ -337,6 +363,14 @@ pub fn Editor.is_lit(self, id: PortId) -> Bool {
       and pull.fits(@circuit, id)
       and not @layout.is_covered(id)
       and not swaps_under_cover(id, pull, @layout))
+
+  // Where a drop would displace nothing, the mode makes no difference.
+  claim if @gesture?.pull() is some(pull)
+      and (@drop_mode == :plug or pull.displaced_at(id).is_empty()) {
+    result == (@circuit.accepts(pull.bundle.batch_to(id)) and not @layout.is_covered(id))
+  } by {
+    if @gesture?.pull() is some(pull) { pulls.plain_drop_fits(@circuit, pull, id) }
+  }
 
   @gesture?.hand() is some(hand) and hand.is_lit(@layout, id)
 }

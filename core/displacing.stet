@@ -23,7 +23,20 @@ fn displaced_by_port(
 
   if mode == :plug or (mode == :swap and bundle.lifted.is_empty()) { return Map() }
   var displaced = rest.group_by(wire => copy wire.end(bundle.side))
+  prove every id: PortId {
+    (displaced.get(id) else []) == wires_at(rest, bundle.side, id)
+  }
+
   for id, edit wires in displaced {
+    invariant every other: PortId {
+      (displaced.get(other) else [])
+        == if _rest.has(other) {
+          wires_at(rest, bundle.side, other)
+        } else {
+          bundle.displaces(rules, rest, mode, other)
+        }
+    }
+
     wires.truncate(bundle.displaced_count(rules, mode, id, wires.size))
   }
 
@@ -65,4 +78,44 @@ pub spec fn Bundle.displaces(
 
 pub spec fn wires_at(wires: [Wire], side: Side, id: PortId) -> [Wire] {
   wires.filter(wire => wire.end(side) == id)
+}
+
+spec fn far_ends(wires: [Wire], side: Side) -> [PortId] {
+  wires.map(wire => wire.end(side.opposite()))
+}
+
+pub spec fn Bundle.sends_home(self, mode: DropMode, displaced: [Wire]) -> [Wire] {
+  if mode == :swap and @home() is some(home) {
+    fan(@side, home, far_ends(displaced, @side))
+  } else {
+    []
+  }
+}
+
+// The bundle goes to one port, whose oldest wires are removed. It ends up full, so none of them
+// could have stayed.
+pub spec fn Bundle.is_replacement(self, circuit: Circuit, batch: Batch) -> Bool {
+  opaque
+  first = batch.added.first() else return false
+  target = first.end(@side)
+  own = circuit.wires.filter(wire => wire.touches(target))
+  count = batch.removed.size - @lifted.size
+  0 < count <= own.size
+    and batch.removed == @lifted + own[..count]
+    and batch.added == fan(@side, target, @anchors)
+    and circuit.rules.ports.get(target)?.limit is some(limit)
+    and own.size - count + batch.added.size == limit
+}
+
+// The bundle and all of one port's wires trade places, and the circuit has as many wires as before.
+pub spec fn Bundle.is_swap(self, circuit: Circuit, batch: Batch) -> Bool {
+  opaque
+  home = @home() else return false
+  first = batch.added.first() else return false
+  target = first.end(@side)
+  own = circuit.wires.filter(wire => wire.touches(target))
+  not own.is_empty()
+    and batch.removed == @lifted + own
+    and batch.added == fan(@side, target, @anchors) + fan(@side, home, far_ends(own, @side))
+    and changed(circuit.wires, batch).size == circuit.wires.size
 }

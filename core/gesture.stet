@@ -4,8 +4,8 @@ import ./geometry { Point, distance, nearest_measurable }
 import ./hand { Hand }
 import ./knife { Stroke }
 import ./layout { Hit, Layout, Tolerances }
-import ./outcome { Move, Preview }
-import ./pull { DropMode, Pull }
+import ./outcome { Move, Outcome, Preview }
+import ./pull { DropMode, Pull, drop_is_replacement_or_swap }
 import ./pulling
 import ./splice
 import ./wires { Wire }
@@ -120,6 +120,13 @@ pub fn Gesture.preview(self, circuit: Circuit, layout: Layout, tolerances: Toler
   proved require @is_right_for(circuit) and @is_shown_in(layout)
 
   claim circuit.accepts(result.outcome.batch())
+  claim @displaces_rightly(circuit, result.outcome) by {
+    if @action is :pulling(hand)
+        and result.target is some(id)
+        and result.outcome is :replaced(batch) | :swapped(batch) {
+      drop_is_replacement_or_swap(circuit, hand.pull, id, batch)
+    }
+  }
 
   if not @is_dragging { return Preview { outcome: :abandoned } }
   match @action {
@@ -171,6 +178,29 @@ pub spec fn Gesture.continues(self, before: Gesture) -> Bool {
     } else {
       identical(@action, before.action)
     }
+}
+
+// Whether this is the same gesture as before, apart from its drop mode.
+pub spec fn Gesture.holds_on(self, before: Gesture) -> Bool {
+  identical(self, Gesture { ..before, action: @action })
+    and if before.action is :pulling(was) {
+      @action is :pulling(hand) and hand.pull.bundle == was.pull.bundle
+    } else {
+      identical(@action, before.action)
+    }
+}
+
+// Only a drop in the right mode replaces or swaps wires, and it does so with the wires in hand.
+pub spec fn Gesture.displaces_rightly(self, circuit: Circuit, outcome: Outcome) -> Bool {
+  match outcome {
+    :replaced(batch) => @action is :pulling(hand)
+      and hand.pull.mode == :replace
+      and hand.pull.bundle.is_replacement(circuit, batch)
+    :swapped(batch) => @action is :pulling(hand)
+      and hand.pull.mode == :swap
+      and hand.pull.bundle.is_swap(circuit, batch)
+    else => true
+  }
 }
 
 // Whether the gesture acts on what was pressed.

@@ -32,6 +32,9 @@ pub fn Hand.new(circuit: Circuit, layout: Layout, bundle: Bundle, mode: DropMode
 pub fn Hand.set_mode(edit self, circuit: Circuit, layout: Layout, mode: DropMode) {
   proved require @pull.is_right_for(circuit) and @knows(layout)
 
+  claim @pull.is_right_for(circuit) and @knows(layout)
+  claim @pull.mode == mode and @pull.bundle == old @pull.bundle
+
   if mode == @pull.mode { return }
   @pull = Pull.new(circuit, @pull.bundle, mode)
   @look_at_home(layout)
@@ -51,6 +54,8 @@ pub fn Hand.follow(edit self, layout: Layout, box: Str) {
 fn Hand.look_at_home(edit self, layout: Layout) {
   proved require @has_boxes_of(layout)
 
+  claim @knows(layout)
+
   @home_refusal = if @pull.mode == :swap and @pull.bundle.home() is some(home) {
     @cover_refusal(layout, home)
   } else {
@@ -59,9 +64,9 @@ fn Hand.look_at_home(edit self, layout: Layout) {
 }
 
 pub fn Hand.is_lit(self, layout: Layout, id: PortId) -> Bool {
-  proved require @knows(layout)
-
-  claim result == is_open(id, @pull, layout)
+  claim if @knows(layout) { result == is_open(id, @pull, layout) }
+  claim never panics
+  claim terminates
 
   @pull.allowed.has(id) and not @needs_covered_home(id) and @cover(layout, id) is none
 }
@@ -93,10 +98,8 @@ fn Hand.cover_refusal(self, layout: Layout, id: PortId) -> Refusal? {
 
 // The layer of the highest box that covers a port, if any does.
 fn Hand.cover(self, layout: Layout, id: PortId) -> Int? {
-  proved require @has_boxes_of(layout)
-
-  claim (result is not none) == layout.is_covered(id)
-  claim if result is some(top) {
+  claim if @has_boxes_of(layout) { (result is not none) == layout.is_covered(id) }
+  claim if @has_boxes_of(layout) and result is some(top) {
     0 <= top < layout.boxes.size and layout.is_top_over(layout.boxes.key_at(top), id)
   }
 

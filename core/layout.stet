@@ -182,10 +182,33 @@ pub fn Layout.top_port_at(
   is_wanted: fn(PortId) -> Bool,
   is_preferred: fn(PortId) -> Bool,
 ) -> PortId? {
+  proved require @has_unique_ports()
+
+  claim if result is some(id) { is_wanted(id) and @position(id) == spot }
+  claim every other: PortId {
+    if is_wanted(other) and @position(other) == spot {
+      result is some(id) and (is_preferred(id) or not is_preferred(other))
+    }
+  }
+
   var top: PortId? = none
   for layer in reverse 0..@boxes.size {
+    invariant if top is some(id) { is_wanted(id) and @position(id) == spot }
+    invariant every other: PortId {
+      if is_wanted(other) and @position(other) == spot and @is_at_or_above(other, layer, 0) {
+        top is not none and not is_preferred(other)
+      }
+    }
+
     box = @boxes.value_at(layer)
-    for socket in reverse box.ports {
+    for index, socket in reverse box.ports {
+      invariant if top is some(id) { is_wanted(id) and @position(id) == spot }
+      invariant every other: PortId {
+        if is_wanted(other) and @position(other) == spot and @is_at_or_above(other, layer, index) {
+          top is not none and not is_preferred(other)
+        }
+      }
+
       if box.corner + socket.offset != spot { continue }
       id = PortId { box: box.id, name: socket.name }
       if is_preferred(id) {

@@ -2,11 +2,11 @@
 //
 // Asking the circuit about each port in turn would go over all of the wires once per port. This
 // goes over them once in all, and is proved to reach the same verdicts.
-part displacing, pull_proof, swapping
+part displacing, displacing_proof, pull_proof, swapping
 
-import ./circuit { Circuit, kept, without }
-import ./loops { feeds, has_loop, is_loop, Walk }
-import ./reach { fan, looping_boxes }
+import ./circuit { Circuit, changed, kept, without }
+import ./loops { has_loop }
+import ./reach { fan, looping_boxes, one_wire_closes_loop, still_closes_none, subset_has_no_loop }
 import ./rules { Rules, are_distinct, count_loads, load }
 import ./wires { Batch, PortId, Refusal, Side, Wire }
 
@@ -83,28 +83,33 @@ pub fn Pull.new(circuit: Circuit, bundle: Bundle, mode: DropMode) -> Pull {
   }
 
   prove every id: PortId {
-    circuit.rules.ports.has(id)
-      or not circuit.rules.allow(rest + fan(bundle.side, id, bundle.anchors))
+    circuit.rules.ports.has(id) or not bundle.fits(circuit.rules, rest, mode, id)
   } by {
-    fan_is_allowed(circuit.rules, rest, bundle, id)
+    checks_are_enough(circuit.rules, rest, bundle, mode, id)
   }
 
   var allowed = Set<PortId>(), refusals = Map<PortId, Refusal>()
   for id, _ in circuit.rules.ports {
     invariant every other: PortId {
-      allowed.has(other)
-        == (not _rest.has(other)
-          and circuit.rules.allow(rest + fan(bundle.side, other, bundle.anchors)))
+      allowed.has(other) == (not _rest.has(other) and bundle.fits(circuit.rules, rest, mode, other))
     }
 
-    match survey.refusal(circuit.rules, bundle, id, proof_only(rest)) {
+    match survey.refusal(circuit.rules, bundle, id, proof_only(mode), proof_only(rest)) {
       some(reason) => refusals[id] = reason
       none => allowed.add(id)
     }
   }
 
-  proof home_is_allowed(circuit, bundle)
-  Pull { bundle: copy bundle, mode, allowed, refusals, displaced: survey.displaced }
+  pull = Pull { bundle: copy bundle, mode, allowed, refusals, displaced: survey.displaced }
+  prove pull.can_go_home() by {
+    if bundle.home() is some(home) { home_fits(circuit, bundle, mode, home) }
+  }
+
+  prove every id: PortId { pull.allowed.has(id) == pull.fits(circuit, id) } by {
+    batch_is_as_surveyed(circuit, pull, id)
+  }
+
+  pull
 }
 
 // Says which wiring rule a drop would break at a port.
@@ -120,6 +125,8 @@ pub fn Pull.displaced_at(self, id: PortId) -> [Wire] { @displaced.get(id) else [
 
 // The same wires as they'd be after a swap. Other drops send none to the home port.
 pub fn Pull.sent_home(self, id: PortId) -> List<Wire> {
+  claim result == @bundle.sends_home(@mode, @displaced_at(id))
+
   if @mode != :swap { return [] }
   home = @bundle.home() else return []
   @displaced_at(id).map(wire => wire.moved_to(@bundle.side, home))
@@ -127,6 +134,8 @@ pub fn Pull.sent_home(self, id: PortId) -> List<Wire> {
 
 // Returns all of the changes that a drop on a port asks for.
 pub fn Pull.batch_to(self, id: PortId) -> Batch {
+  claim result.removed == @removes(id) and result.added == @adds(id)
+
   var batch = @bundle.batch_to(id)
   batch.removed.extend(@displaced_at(id))
   batch.added.append(@sent_home(id))
@@ -154,13 +163,16 @@ fn Survey.refusal(
   rules: Rules,
   bundle: Bundle,
   id: PortId,
+  mode: ProofOnly<DropMode>,
   rest: ProofOnly<List<Wire>>,
 ) -> Refusal? {
-  proved require rules.allow(rest) and @describes(rules, bundle, rest)
+  proved require rules.allow(rest)
+    and @describes(rules, bundle, mode, rest)
+    and bundle.has_home_in(rules)
   proved require not bundle.anchors.is_empty() and are_distinct(bundle.anchors)
 
-  claim (result is none) == rules.allow(rest + fan(bundle.side, id, bundle.anchors)) by {
-    fan_is_allowed(rules, rest, bundle, id)
+  claim (result is none) == bundle.fits(rules, rest, mode, id) by {
+    checks_are_enough(rules, rest, bundle, mode, id)
   }
 
   for anchor in @samples {
@@ -175,7 +187,7 @@ fn Survey.refusal(
 
   // Displacing wires never opens a loop, since no loop needs two wires on one side of a box.
   if @looping.has(id.box) { return :makes_loop(id.box) }
-  (try @home).refusal(rules, displaced)
+  (try @home).refusal(rules, displaced, rest)
 }
 
 fn Survey.load(self, id: PortId) -> Int { @loads.get(id) else 0 }
@@ -236,9 +248,17 @@ pub spec fn Bundle.is_wired_to(self, circuit: Circuit, id: PortId) -> Bool {
   is_wired_to_anchor(kept(circuit.wires, @lifted), self, id)
 }
 
+pub spec fn Pull.removes(self, id: PortId) -> [Wire] { @bundle.lifted + @displaced_at(id) }
+
+pub spec fn Pull.adds(self, id: PortId) -> [Wire] {
+  fan(@bundle.side, id, @bundle.anchors) + @bundle.sends_home(@mode, @displaced_at(id))
+}
+
 // Whether the circuit would accept the whole drop, and it wouldn't put in a wire that's there now.
 pub spec fn Pull.fits(self, circuit: Circuit, id: PortId) -> Bool {
-  circuit.accepts(@batch_to(id)) and not @bundle.is_wired_to(circuit, id)
+  (every wire in @removes(id) { circuit.wires.has(wire) })
+    and circuit.rules.allow(kept(circuit.wires, @removes(id)) + @adds(id))
+    and not @bundle.is_wired_to(circuit, id)
 }
 
 // A port is allowed exactly when the drop fits there, as it does at the bundle's home.
@@ -251,5 +271,5 @@ pub spec fn Pull.is_right_for(self, circuit: Circuit) -> Bool {
 }
 
 pub spec fn Pull.can_go_home(self) -> Bool {
-  if @bundle.home() is some(id) { @allowed.has(id) } else { true }
+  if @bundle.home() is some(id) { @allowed.has(id) and @displaced_at(id).is_empty() } else { true }
 }

@@ -1,12 +1,19 @@
 // Why the checks at one port are enough to judge the whole circuit.
 part of pull
 
-spec fn Survey.describes(self, rules: Rules, bundle: Bundle, rest: [Wire]) -> Bool {
+spec fn Survey.describes(self, rules: Rules, bundle: Bundle, mode: DropMode, rest: [Wire]) -> Bool {
   are_samples(rules, @samples, bundle.anchors)
+    and @home?.id == (if mode == :swap { bundle.home() } else { none })
+    and (if @home is some(home) {
+      home.side == bundle.side and home.describes(rules, rest)
+    } else {
+      true
+    })
     and (@full_anchor is none)
       == (every anchor in bundle.anchors { has_room(rules, anchor, load(rest, anchor) + 1) })
     and every id: PortId {
       @load(id) == load(rest, id)
+        and @displaced_at(id) == bundle.displaces(rules, rest, mode, id)
         and @doubled.has(id) == is_wired_to_anchor(rest, bundle, id)
         and @looping.has(id.box)
           == has_loop(rest + fan(bundle.side, id, bundle.anchors), rules.exempt)
@@ -54,16 +61,62 @@ pub proof fn subset_is_allowed(rules: Rules, wires: [Wire], subset: [Wire]) {
   claim rules.allow(subset)
 
   prove every id: PortId { load(subset, id) <= load(wires, id) } by {
-    pigeonhole(
-      subset.filter(wire => wire.from == id or wire.to == id),
-      wire => wire,
-      wires.filter(wire => wire.from == id or wire.to == id),
-    )
+    subset_load(wires, subset, id)
   }
 
-  prove every walk: Walk {
-    if is_loop(subset, rules.exempt, walk) { is_loop(wires, rules.exempt, walk) }
-  }
+  subset_has_no_loop(wires, rules.exempt, subset)
+}
+
+proof fn subset_load(wires: [Wire], subset: [Wire], id: PortId) {
+  require are_distinct(subset), every wire in subset { wires.has(wire) }
+
+  claim load(subset, id) <= load(wires, id)
+
+  pigeonhole(
+    subset.filter(wire => wire.from == id or wire.to == id),
+    wire => wire,
+    wires.filter(wire => wire.from == id or wire.to == id),
+  )
+}
+
+proof fn home_fits(circuit: Circuit, bundle: Bundle, mode: DropMode, home: PortId) {
+  require bundle.is_from(circuit), bundle.home() == home
+
+  spec rest = kept(circuit.wires, bundle.lifted)
+
+  claim bundle.displaces(circuit.rules, rest, mode, home).is_empty()
+  claim bundle.fits(circuit.rules, rest, mode, home)
+
+  home_is_allowed(circuit, bundle)
+  fewer_wires_are_allowed(circuit.rules, circuit.wires, bundle.lifted)
+  fan_is_allowed(circuit.rules, rest, bundle.side, bundle.anchors, home)
+  load_is_on_one_side(circuit.rules, rest, bundle.side, home)
+  displaced = bundle.displaces(circuit.rules, rest, mode, home)
+  prove displaced.is_empty()
+  prove bundle.plugged(rest, home, displaced) + bundle.sends_home(mode, displaced)
+    == rest + fan(bundle.side, home, bundle.anchors)
+}
+
+// The survey leaves out the wires in hand first, and a batch removes them with the displaced ones.
+proof fn batch_is_as_surveyed(circuit: Circuit, pull: Pull, id: PortId) {
+  require pull.bundle.is_from(circuit)
+  require pull.displaced_at(id)
+    == pull.bundle.displaces(circuit.rules, kept(circuit.wires, pull.bundle.lifted), pull.mode, id)
+
+  spec bundle = pull.bundle
+  spec rest = kept(circuit.wires, bundle.lifted)
+
+  claim pull.fits(circuit, id) == bundle.fits(circuit.rules, rest, pull.mode, id)
+
+  displaced = pull.displaced_at(id)
+  displaced_are_plugged_in(circuit.rules, rest, bundle, pull.mode, id)
+  kept_twice(circuit.wires, bundle.lifted, displaced)
+  prove kept(circuit.wires, pull.removes(id)) + pull.adds(id)
+    == bundle.plugged(rest, id, displaced) + bundle.sends_home(pull.mode, displaced)
+}
+
+proof fn kept_twice(wires: [Wire], first: [Wire], second: [Wire]) {
+  claim kept(wires, first + second) == kept(kept(wires, first), second)
 }
 
 proof fn home_is_allowed(circuit: Circuit, bundle: Bundle) {
@@ -80,22 +133,21 @@ proof fn home_is_allowed(circuit: Circuit, bundle: Bundle) {
   )
 }
 
-proof fn fan_is_allowed(rules: Rules, rest: [Wire], bundle: Bundle, id: PortId) {
-  require rules.allow(rest), are_distinct(bundle.anchors)
+proof fn fan_is_allowed(rules: Rules, rest: [Wire], side: Side, anchors: [PortId], id: PortId) {
+  require rules.allow(rest), are_distinct(anchors)
 
-  spec added = fan(bundle.side, id, bundle.anchors)
+  spec added = fan(side, id, anchors)
 
   claim rules.allow(rest + added)
-    == ((every anchor in bundle.anchors { takes_wire(rules, rest, bundle.side, id, anchor) })
-      and has_room(rules, id, load(rest, id) + bundle.anchors.size)
+    == ((every anchor in anchors { takes_wire(rules, rest, side, id, anchor) })
+      and has_room(rules, id, load(rest, id) + anchors.size)
       and not has_loop(rest + added, rules.exempt))
 
   prove every other: PortId {
     load(rest + added, other)
-      == load(rest, other)
-        + if other == id { bundle.anchors.size } else { Int(bundle.anchors.has(other)) }
+      == load(rest, other) + if other == id { anchors.size } else { Int(anchors.has(other)) }
   } by {
-    fan_load(bundle.side, id, bundle.anchors, other)
+    fan_load(side, id, anchors, other)
   }
 
   prove are_distinct(rest + added) == every wire in added { not rest.has(wire) }

@@ -55,15 +55,41 @@ fn side_of(circuit: Circuit, id: PortId) -> Side {
 pub fn preview(hand: Hand, layout: Layout, pointer: Point, tolerances: Tolerances) -> Preview {
   proved require layout.has_unique_ports() and hand.pull.can_go_home() and hand.knows(layout)
   proved require every anchor in hand.pull.bundle.anchors { layout.has_port(anchor) }
+  proved require every id in hand.pull.allowed { layout.has_ends_of(hand.pull.adds(id)) }
+
+  claim if result.outcome is :swapped(batch) and not hand.pull.bundle.lifted.is_empty() {
+    loses_no_wire(batch)
+  }
 
   claim if result.outcome is :connected(batch) {
     loses_no_wire(batch) and result.target is some(id) and batch == hand.pull.bundle.batch_to(id)
   }
 
   claim is_target(result.target, hand.pull, layout, pointer, tolerances)
+  claim if layout.port_at(pointer, tolerances.port_radius) is some(under) {
+    result.target is some(id) and layout.share_spot(under, id)
+  }
 
   claim if result.target is some(id) {
     result.outcome.is_accepted_drop() == is_open(id, hand.pull, layout)
+      and displaces_only_if_all_do(id, hand.pull, layout)
+  }
+
+  claim if result.outcome is :refused(reason) {
+    result.target is some(id) and hand.refusal(layout, id) == reason
+  }
+
+  claim if result.outcome.is_accepted_drop() {
+    result.target is some(id)
+      and is_drop_on(hand.pull, id, result.outcome)
+      and result.lifted == hand.pull.removes(id)
+  } else {
+    result.lifted == hand.pull.bundle.lifted
+      and if result.target is none {
+        result.outcome is :abandoned
+      } else {
+        result.outcome is :refused(_)
+      }
   }
 
   claim if result.target is some(id)
@@ -75,32 +101,44 @@ pub fn preview(hand: Hand, layout: Layout, pointer: Point, tolerances: Tolerance
 
   // Wires that have snapped to a port are drawn as they will be once they're dropped there.
   claim if result.target is some(id) and is_open(id, hand.pull, layout) {
-    layout.draws(hand.pull.batch_to(id).added, result.loose)
+    layout.draws(hand.pull.adds(id), result.loose)
   }
 
   target = find_target(hand, layout, pointer, tolerances)
-  var end = pointer, lifted = hand.pull.bundle.lifted, sent_home = List<Wire>()
-  if target is some(id) and hand.is_lit(layout, id) {
-    end = layout.center(id)
-    lifted.extend(hand.pull.displaced_at(id))
-    sent_home = hand.pull.sent_home(id)
+  var outcome = Outcome.abandoned
+  if target is some(id) {
+    reason = hand.refusal(layout, id) else return snapped_to(hand.pull, layout, id)
+    outcome = :refused(reason)
   }
 
+  bundle = hand.pull.bundle
+  Preview { outcome, loose: loose_curves(bundle, layout, pointer), lifted: bundle.lifted, target }
+}
+
+// The preview of a drop on a lit port.
+fn snapped_to(pull: Pull, layout: Layout, id: PortId) -> Preview {
+  proved require layout.has_port(id) and layout.has_ends_of(pull.adds(id))
+  proved require every anchor in pull.bundle.anchors { layout.has_port(anchor) }
+
+  claim layout.draws(pull.adds(id), result.loose)
+
+  sent_home = pull.sent_home(id)
+  prove every at, wire in sent_home { pull.adds(id)[pull.bundle.anchors.size + at] == wire }
   Preview {
-    outcome: if target is some(id) { drop_on(hand, layout, id) } else { :abandoned },
-    loose: loose_curves(hand.pull.bundle, layout, end) + layout.curves(sent_home),
-    lifted,
-    target,
+    outcome: drop_on(pull, id),
+    loose: loose_curves(pull.bundle, layout, layout.center(id)) + layout.curves(sent_home),
+    lifted: pull.bundle.lifted + pull.displaced_at(id),
+    target: id,
   }
 }
 
-fn drop_on(hand: Hand, layout: Layout, id: PortId) -> Outcome {
-  proved require hand.knows(layout)
+fn drop_on(pull: Pull, id: PortId) -> Outcome {
+  claim is_drop_on(pull, id, result)
+  claim if result is :swapped(batch) and not pull.bundle.lifted.is_empty() { loses_no_wire(batch) }
 
-  if hand.refusal(layout, id) is some(reason) { return :refused(reason) }
-  batch = hand.pull.batch_to(id)
-  if not hand.pull.displaced_at(id).is_empty() {
-    return if hand.pull.mode == :swap { :swapped(batch) } else { :replaced(batch) }
+  batch = pull.batch_to(id)
+  if not pull.displaced_at(id).is_empty() {
+    return if pull.mode == :swap { :swapped(batch) } else { :replaced(batch) }
   }
 
   if batch.added == batch.removed { :put_back } else { :connected(batch) }
@@ -113,12 +151,18 @@ fn find_target(hand: Hand, layout: Layout, pointer: Point, tolerances: Tolerance
 
   claim if result is some(id) { layout.has_port(id) }
   claim is_target(result, hand.pull, layout, pointer, tolerances)
+  claim if layout.port_at(pointer, tolerances.port_radius) is some(under) {
+    result is some(id) and layout.share_spot(under, id)
+  }
+
   claim if result is some(id)
       and hand.pull.bundle.home() is some(home)
       and layout.share_spot(home, id)
       and not layout.is_covered(home) {
     id == home
   }
+
+  claim if result is some(id) { displaces_only_if_all_do(id, hand.pull, layout) }
 
   reach = max(tolerances.snap_radius, tolerances.port_radius)
   near = try (layout.port_at(pointer, tolerances.port_radius)
@@ -129,7 +173,7 @@ fn find_target(hand: Hand, layout: Layout, pointer: Point, tolerances: Tolerance
 // Where ports are drawn on top of each other, as on a folded box, the wires go back to their own if
 // that's lit, or else to the top lit one that displaces nothing, or else to the top lit one.
 fn choose_at_spot(hand: Hand, layout: Layout, near: PortId, pointer: Point, reach: F64) -> PortId {
-  proved require layout.has_unique_ports() and hand.knows(layout)
+  proved require layout.has_unique_ports() and hand.pull.can_go_home() and hand.knows(layout)
   proved require layout.is_within(near, pointer, reach)
 
   claim layout.has_port(result) and layout.share_spot(near, result)
@@ -151,6 +195,8 @@ fn choose_at_spot(hand: Hand, layout: Layout, near: PortId, pointer: Point, reac
       and layout.share_spot(home, result) {
     result == home
   }
+
+  claim displaces_only_if_all_do(result, hand.pull, layout)
 
   spot = layout.center(near)
   prove every id: PortId {
@@ -198,11 +244,35 @@ pub proof fn lit_center_is_target(
   claim target is some(chosen) and is_open(chosen, pull, layout) and layout.position(chosen) == at
 }
 
+// Whether an outcome has the right name and changes for an accepted drop on a port.
+pub spec fn is_drop_on(pull: Pull, id: PortId, outcome: Outcome) -> Bool {
+  displaces = not pull.displaced_at(id).is_empty()
+  match outcome {
+    :put_back => not displaces and pull.bundle.batch_to(id).added == pull.bundle.lifted
+    :connected(batch) | :replaced(batch) | :swapped(batch) => batch.removed == pull.removes(id)
+      and batch.added == pull.adds(id)
+      and (outcome is :connected(_)) == not displaces
+      and (outcome is :swapped(_)) == (displaces and pull.mode == :swap)
+    else => false
+  }
+}
+
 // Either one wire is new, or each wire that's removed comes back with one of its ends in place.
 pub spec fn loses_no_wire(batch: Batch) -> Bool {
   if batch.removed.is_empty() { return batch.added.size == 1 }
   batch.added.size == batch.removed.size and every at, wire in batch.removed {
     batch.added[at].from == wire.from or batch.added[at].to == wire.to
+  }
+}
+
+// Whether the target displaces nothing, if that's true of any lit port at its spot.
+pub spec fn displaces_only_if_all_do(target: PortId, pull: Pull, layout: Layout) -> Bool {
+  every id: PortId {
+    if is_open(id, pull, layout)
+        and layout.share_spot(id, target)
+        and pull.displaced_at(id).is_empty() {
+      pull.displaced_at(target).is_empty()
+    }
   }
 }
 

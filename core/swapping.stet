@@ -14,6 +14,8 @@ type Home {
 fn Home.new(rules: Rules, rest: [Wire], side: Side, id: PortId) -> Home {
   proved require rules.allow(rest)
 
+  claim result.id == id and result.side == side and result.describes(rules, rest)
+
   Home {
     id,
     side,
@@ -22,7 +24,11 @@ fn Home.new(rules: Rules, rest: [Wire], side: Side, id: PortId) -> Home {
   }
 }
 
-fn Home.refusal(self, rules: Rules, displaced: [Wire]) -> Refusal? {
+fn Home.refusal(self, rules: Rules, displaced: [Wire], rest: ProofOnly<List<Wire>>) -> Refusal? {
+  proved require @describes(rules, rest)
+
+  claim (result is none) == takes_displaced(rules, rest, @side, @id, displaced)
+
   arriving = displaced.map(wire => wire.moved_to(@side, @id))
   for wire in arriving {
     if rules.type_refusal(wire) is some(reason) { return reason }
