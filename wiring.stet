@@ -368,8 +368,6 @@ pub fn Editor.is_lit(self, id: PortId) -> Bool {
   claim if @gesture?.pull() is some(pull)
       and (@drop_mode == :plug or pull.displaced_at(id).is_empty()) {
     result == (@circuit.accepts(pull.bundle.batch_to(id)) and not @layout.is_covered(id))
-  } by {
-    if @gesture?.pull() is some(pull) { pulls.plain_drop_fits(@circuit, pull, id) }
   }
 
   @gesture?.hand() is some(hand) and hand.is_lit(@layout, id)

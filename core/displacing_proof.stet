@@ -64,6 +64,8 @@ spec fn Bundle.has_home_in(self, rules: Rules) -> Bool {
   if @home() is some(home) { rules.ports.get(home)?.side == @side } else { true }
 }
 
+// A swap is judged as two drops: the bundle on the target, and then the displaced wires on the
+// home.
 proof fn checks_are_enough(rules: Rules, rest: [Wire], bundle: Bundle, mode: DropMode, id: PortId) {
   require rules.allow(rest), are_distinct(bundle.anchors), bundle.has_home_in(rules)
 
@@ -77,32 +79,13 @@ proof fn checks_are_enough(rules: Rules, rest: [Wire], bundle: Bundle, mode: Dro
         true
       })
 
-  displaced_are_plugged_in(rules, rest, bundle, mode, id)
   plugged = bundle.plugged(rest, id, displaced)
-  sent = bundle.sends_home(mode, displaced)
-  prove bundle.fits(rules, rest, mode, id)
-    == (not is_wired_to_anchor(rest, bundle, id) and rules.allow(plugged + sent))
-  if is_wired_to_anchor(rest, bundle, id) {
-    prove not takes_bundle(rules, rest, bundle, id, displaced)
-  } else {
+  if not is_wired_to_anchor(rest, bundle, id) {
     target_is_judged(rules, rest, bundle, id, displaced)
-    if rules.allow(plugged + sent) { prefix_is_allowed(rules, plugged, sent) }
     if mode == :swap and bundle.home() is some(home) {
       if rules.allow(plugged) { home_is_judged(rules, rest, bundle, id, displaced, home) }
-    } else {
-      prove plugged + sent == plugged
     }
   }
-}
-
-proof fn prefix_is_allowed(rules: Rules, first: [Wire], second: [Wire]) {
-  require rules.allow(first + second)
-
-  claim rules.allow(first)
-
-  prove every at, wire in first { (first + second)[at] == wire }
-
-  subset_is_allowed(rules, first + second, first)
 }
 
 proof fn displaced_are_plugged_in(
@@ -137,7 +120,7 @@ proof fn target_is_judged(
     displacing_opens_no_loop(rest, rules.exempt, bundle, id, displaced)
   }
 
-  prove load(left, id) == load(rest, id) - displaced.size by { kept_load(rest, displaced, id) }
+  prove load(left, id) == load(rest, id) - displaced.size
   prove every anchor in bundle.anchors {
     takes_wire(rules, left, bundle.side, id, anchor)
       == takes_wire(rules, rest, bundle.side, id, anchor)
@@ -204,6 +187,7 @@ proof fn home_is_judged(
       }
     }
 
+    // Each far end has just lost a wire, so it has room for the one that it gets.
     prove every at, wire in displaced {
       takes_wire(rules, plugged, side, home, ends[at])
         == (rules.is_well_typed(wire.moved_to(side, home))
@@ -222,6 +206,8 @@ proof fn home_is_judged(
   }
 }
 
+// Whether the displaced wires close a loop at the home port doesn't depend on the swap's other
+// half.
 proof fn halves_loop_apart(
   rest: [Wire],
   exempt: Set<Text>,
@@ -242,6 +228,7 @@ proof fn halves_loop_apart(
   if not has_loop(plugged + sent, exempt) {
     still_closes_none(plugged, rest, exempt, bundle.side, ends, home)
   } else if not has_loop(rest + sent, exempt) {
+    // A search from the far ends never finds the target, or the displaced wires would be on a loop.
     prove fan(bundle.side, id, ends) == displaced
     subset_has_no_loop(rest, exempt, rest + fan(bundle.side, id, ends))
     still_closes_none(rest, plugged, exempt, bundle.side, ends, home)
@@ -252,8 +239,6 @@ proof fn load_is_on_one_side(rules: Rules, wires: [Wire], side: Side, id: PortId
   require rules.ports.get(id)?.side == side, every wire in wires { rules.is_well_typed(wire) }
 
   claim load(wires, id) == wires_at(wires, side, id).size
-
-  count_same(wires, wire => wire.from == id or wire.to == id, wire => wire.end(side) == id)
 }
 
 proof fn kept_load(wires: [Wire], removed: [Wire], id: PortId) {
@@ -262,7 +247,6 @@ proof fn kept_load(wires: [Wire], removed: [Wire], id: PortId) {
   claim load(kept(wires, removed), id) == load(wires, id) - load(removed, id)
 
   parts = kept(wires, removed) + removed
-  prove are_distinct(parts)
   subset_load(wires, parts, id)
   subset_load(parts, wires, id)
 }
@@ -285,11 +269,8 @@ pub proof fn drop_is_replacement_or_swap(circuit: Circuit, pull: Pull, id: PortI
   prove batch.added[0].end(bundle.side) == id
   prove circuit.rules.is_well_typed(displaced[0])
     and circuit.rules.ports.get(id)?.side == bundle.side
-  prove every wire in bundle.lifted { wire.end(bundle.side) != id }
   own_wires_stay(circuit.wires, bundle.lifted, bundle.side, id)
   if pull.mode == :swap {
-    prove are_distinct(bundle.lifted)
-    prove are_distinct(batch.removed)
     kept_size(circuit.wires, batch.removed)
   } else {
     prove batch.added == fan(bundle.side, id, bundle.anchors)
@@ -313,17 +294,6 @@ proof fn kept_size(wires: [Wire], removed: [Wire]) {
   claim kept(wires, removed).size == wires.size - removed.size
 
   parts = kept(wires, removed) + removed
-  prove are_distinct(parts)
   pigeonhole(parts, wire => wire, wires)
   pigeonhole(wires, wire => wire, parts)
-}
-
-// Where nothing is displaced, the circuit itself refuses a port that's wired to a fixed end.
-pub proof fn plain_drop_fits(circuit: Circuit, pull: Pull, id: PortId) {
-  claim if pull.displaced_at(id).is_empty() {
-    pull.fits(circuit, id) == circuit.accepts(pull.bundle.batch_to(id))
-  } by {
-    prove pull.removes(id) == pull.bundle.lifted
-    prove pull.adds(id) == fan(pull.bundle.side, id, pull.bundle.anchors)
-  }
 }

@@ -88,7 +88,6 @@ proof fn home_fits(circuit: Circuit, bundle: Bundle, mode: DropMode, home: PortI
   claim bundle.fits(circuit.rules, rest, mode, home)
 
   home_is_allowed(circuit, bundle)
-  fewer_wires_are_allowed(circuit.rules, circuit.wires, bundle.lifted)
   fan_is_allowed(circuit.rules, rest, bundle.side, bundle.anchors, home)
   load_is_on_one_side(circuit.rules, rest, bundle.side, home)
   displaced = bundle.displaces(circuit.rules, rest, mode, home)
@@ -109,10 +108,7 @@ proof fn batch_is_as_surveyed(circuit: Circuit, pull: Pull, id: PortId) {
   claim pull.fits(circuit, id) == bundle.fits(circuit.rules, rest, pull.mode, id)
 
   displaced = pull.displaced_at(id)
-  displaced_are_plugged_in(circuit.rules, rest, bundle, pull.mode, id)
   kept_twice(circuit.wires, bundle.lifted, displaced)
-  prove kept(circuit.wires, pull.removes(id)) + pull.adds(id)
-    == bundle.plugged(rest, id, displaced) + bundle.sends_home(pull.mode, displaced)
 }
 
 proof fn kept_twice(wires: [Wire], first: [Wire], second: [Wire]) {
@@ -146,11 +142,7 @@ proof fn fan_is_allowed(rules: Rules, rest: [Wire], side: Side, anchors: [PortId
   prove every other: PortId {
     load(rest + added, other)
       == load(rest, other) + if other == id { anchors.size } else { Int(anchors.has(other)) }
-  } by {
-    fan_load(side, id, anchors, other)
   }
-
-  prove are_distinct(rest + added) == every wire in added { not rest.has(wire) }
 }
 
 proof fn fan_load(side: Side, id: PortId, anchors: [PortId], other: PortId) {

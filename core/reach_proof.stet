@@ -189,10 +189,6 @@ pub proof fn subset_has_no_loop(wires: [Wire], exempt: Set<Text>, subset: [Wire]
   require every wire in subset { wires.has(wire) }
 
   claim has_loop(wires, exempt) or not has_loop(subset, exempt)
-
-  prove every walk: Walk {
-    if is_loop(subset, exempt, walk) { is_loop(wires, exempt, walk) }
-  }
 }
 
 // A new wire takes the search no further if it leads to an anchor, or from a box that wasn't found.
@@ -257,28 +253,9 @@ pub proof fn one_wire_closes_loop(
   claim has_loop(wires + fan(side, id, anchors), exempt)
     == any anchor in anchors { has_loop(wires + fan(side.opposite(), anchor, [id]), exempt) }
 
-  prove every anchor in anchors {
-    if has_loop(wires + fan(side.opposite(), anchor, [id]), exempt) {
-      has_loop(wires + fan(side, id, anchors), exempt)
-    }
-  } by {
-    subset_has_no_loop(
-      wires + fan(side, id, anchors),
-      exempt,
-      wires + fan(side.opposite(), anchor, [id]),
-    )
-  }
-
   if anchors.first_where(each => is_reached(wires, exempt, side, [each], id.box)) is some(anchor) {
     reached_closes_loop(wires, exempt, side, [anchor], id)
-    prove fan(side, id, [anchor]) == fan(side.opposite(), anchor, [id])
   } else {
-    prove every walk: Walk {
-      if is_route(wires, exempt, side, anchors, id.box, walk) {
-        any anchor in anchors { is_route(wires, exempt, side, [anchor], id.box, walk) }
-      }
-    }
-
     reach_is_closed(wires, exempt, side, anchors)
     others_close_none(
       wires,
