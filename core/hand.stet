@@ -64,9 +64,9 @@ fn Hand.look_at_home(edit self, layout: Layout) {
 }
 
 pub fn Hand.is_lit(self, layout: Layout, id: PortId) -> Bool {
+  proved require @has_boxes_of(layout)
+
   claim if @knows(layout) { result == is_open(id, @pull, layout) }
-  claim never panics
-  claim terminates
 
   @pull.allowed.has(id) and not @needs_covered_home(id) and @cover(layout, id) is none
 }
@@ -98,8 +98,10 @@ fn Hand.cover_refusal(self, layout: Layout, id: PortId) -> Refusal? {
 
 // The layer of the highest box that covers a port, if any does.
 fn Hand.cover(self, layout: Layout, id: PortId) -> Int? {
-  claim if @has_boxes_of(layout) { (result is not none) == layout.is_covered(id) }
-  claim if @has_boxes_of(layout) and result is some(top) {
+  proved require @has_boxes_of(layout)
+
+  claim (result is not none) == layout.is_covered(id)
+  claim if result is some(top) {
     0 <= top < layout.boxes.size and layout.is_top_over(layout.boxes.key_at(top), id)
   }
 
