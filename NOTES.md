@@ -1,12 +1,15 @@
 # Notes
 
 ## Open questions
-None.
+- What should a dissolve do if a wire that it adds would break a type rule or the source's limit, or make
+  a forbidden loop? The ticket doesn't say. Rule 2 has to hold, so for now the whole dissolve is refused
+  with the reason, and the caller can still use `remove_box`. It could instead join just the inputs that
+  fit, but the user would lose the other wires without being told.
 
 ## Rules that must always hold
 1. In every drop mode, a port lights up exactly when dropping there would be accepted. A drop on a lit
    port's center is accepted, by it or another lit port at that point, however the boxes overlap.
-2. No gesture breaks a type rule or a connection limit, or makes a forbidden loop.
+2. No gesture or other change breaks a type rule or a connection limit, or makes a forbidden loop.
 3. A splice replaces one wire with two, or changes nothing.
 4. An abandoned or refused rewire leaves the original, and a bundle moves whole or not at all.
 5. A stroke cuts the wires that it crosses, and no others.
@@ -17,6 +20,8 @@ None.
 10. No drop plugs a wire into a dark port, and a covered port is always dark.
 11. A replace displaces only the target's oldest wires, and no more than it must.
 12. A swap loses no wire, and happens whole or not at all.
+13. A dissolve removes only that box and its wires, and adds only wires from its source to inputs that it fed.
+14. Splicing in a box that has no wires, and then dissolving it, gives back the wire that was there.
 
 ## Other rules that a user would notice
 - A pair in the table of types works in one direction, and pairs don't chain.
@@ -56,8 +61,14 @@ None.
 - A press that's equally near both ends of a wire picks up its input end.
 - Nothing lights up or moves until the pointer has gone further than `drag_distance` from the press.
   A release counts as a move to its point first, so it may connect to a port that wasn't yet lit.
-- A press during a gesture abandons it, and so does a successful `apply`, `put_box` or `remove_box`.
-  `move_box` abandons only a drag of the same box.
+- A press during a gesture abandons it, and so does a successful `apply`, `put_box`, `remove_box` or
+  `dissolve_box`. `move_box` abandons only a drag of the same box.
+- A dissolved box's source is the output at the far end of the oldest wire of its first wired input, in
+  the order of its ports. Its wires to itself don't count.
+- A dissolve doubles no wire. An input that the box fed more than once gets one wire, in the place of the
+  oldest of those. One that the source feeds already gets none, and its wire keeps its age.
+- A dissolve is judged on the patch as it would leave it, so the box's wires no longer count toward a
+  limit, and the box no longer allows a loop. One that's refused leaves any gesture going.
 - A box is offered only to the wire that's nearest its center, of those that touch it and aren't its
   own. If that wire can't take it, the others aren't tried. It may have wires already.
 - A box whose splice is refused stays where it was dropped.
