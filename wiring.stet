@@ -7,6 +7,7 @@ must not panic
 
 import ./core/boxes as box_specs { placed }
 import ./core/circuit { Circuit, changed, without }
+import ./core/dissolve
 import ./core/geometry
 import ./core/gesture as gestures { Gesture }
 import ./core/hand { swaps_under_cover }
@@ -466,6 +467,19 @@ pub fn Editor.remove_box(edit self, id: Str) -> Batch fails BoxError {
   self = @rebuilt(layout, without(@circuit.wires, removed)) catch _ { never }
 
   Batch { removed }
+}
+
+// Removes a box and its wires, and wires its source to the inputs that it fed. The source is at the
+// far end of the oldest wire of its first wired input. If the new wires would break a rule, it
+// fails and changes nothing. To undo it, put the box back and apply the batch's inverse.
+pub fn Editor.dissolve_box(edit self, id: Str) -> Batch fails BoxError | Refusal {
+  box = @boxes().get(id) else fail BoxError.no_such_box(id)
+  batch = dissolve.plan(@circuit.wires, box)
+  var layout = @layout_at_rest()
+  layout.remove(id)
+  self = @rebuilt(layout, without(@circuit.wires, batch.removed) + batch.added)
+
+  batch
 }
 
 // Moves a box's corner, and splices nothing. A gesture carries on, unless it's a drag of that box.

@@ -1,4 +1,4 @@
-// Six plain boxes, for the tests of the drop modes.
+// Six plain boxes, for the tests of the drop modes and of dissolving.
 import wiring { Batch, BoxSpec, DropMode, Editor, Outcome, Point, PortSpec, Tool, Wire, point }
 import ./patch { hold, id, wire }
 
@@ -9,17 +9,21 @@ pub data Rack { boxes: List<BoxSpec> }
 //   c   z
 pub fn Rack.new() -> Rack {
   names = ["a", "b", "c", "x", "y", "z"]
-  boxes = List.filled_by(names.size, n => BoxSpec {
-    id: names[n],
-    corner: point(F64(n / 3) * 300.0, F64(n % 3) * 100.0),
+  boxes =
+    List.filled_by(names.size, n => plain_box(names[n], F64(n / 3) * 300.0, F64(n % 3) * 100.0))
+  Rack { boxes }
+}
+
+pub fn plain_box(name: Str, x: F64, y: F64) -> BoxSpec {
+  BoxSpec {
+    id: name,
+    corner: point(x, y),
     size: point(100.0, 40.0),
     ports: [
       PortSpec.input("in", "mono", point(0.0, 20.0)),
       PortSpec.output("out", "mono", point(100.0, 20.0)),
     ],
-  })
-
-  Rack { boxes }
+  }
 }
 
 fn Rack.socket(self, name: Str) -> edit PortSpec {
