@@ -1,5 +1,5 @@
 // Sends events in any order, among the caller's own changes, and keeps a copy from the outcomes.
-import wiring { Batch, DropMode, Editor, Event, Point, Tool, point }
+import wiring { Batch, DropMode, Editor, Event, Point, Refusal, Tool, point }
 import ./patch { boxes, editor_with, effect, wire }
 
 // On this grid, most points are on or near a port, a box or a wire.
@@ -18,6 +18,7 @@ type Step =
   | cancel
   | undo
   | remove_e
+  | dissolve_e
   | put_e(Spot)
   | move_b(Spot)
   | set_mode(DropMode)
@@ -39,6 +40,11 @@ test "a caller that follows the outcomes always has the same wires and boxes" (s
       }
       :remove_e => if corners.swap_remove("e") is not none {
         batch = editor.remove_box("e")
+        history.clear()
+      }
+      :dissolve_e => if corners.has("e") and dissolved(edit editor, "e") is some(changes) {
+        batch = changes
+        _ = corners.swap_remove("e")
         history.clear()
       }
       :put_e(spot) => {
@@ -63,6 +69,11 @@ test "a caller that follows the outcomes always has the same wires and boxes" (s
     // Whatever the user has made can be saved and loaded again.
     _ = Editor.new(editor.boxes().values(), [("number", "audio")], editor.wires())
   }
+}
+
+// Returns none if the dissolve is refused.
+fn dissolved(edit editor: Editor, id: Str) -> Batch? {
+  editor.dissolve_box(id) catch Refusal(_) { return none }
 }
 
 fn send(edit editor: Editor, edit corners: Map<Text, Point>, event: Event) -> Batch {

@@ -85,6 +85,24 @@ fn Model.fault(self, plain: Batch, whole: Batch) -> Batch? {
   [in_hand, whole].first_where(batch => not @accepts(batch))
 }
 
+// What a dissolve asks for, if the rules allow it.
+fn Model.dissolved(self, box: BoxSpec) -> Batch {
+  removed = @wires.filter(wire => wire.from.box == box.id or wire.to.box == box.id)
+  others = removed.filter(wire => wire.from.box != wire.to.box)
+  incoming = box.ports.flat_map(socket => {
+    others.filter(wire => wire.to == PortId { box: box.id, name: socket.name })
+  })
+
+  var batch = Batch { removed }
+  first = incoming.first() else return batch
+  for outgoing in others.filter(wire => wire.from.box == box.id) {
+    wire = Wire { from: first.from, to: outgoing.to }
+    if not @after(batch).has(wire) { batch.added.push(wire) }
+  }
+
+  batch
+}
+
 // Whether a reason names something that really would be wrong after a batch.
 fn Model.is_true(self, reason: Refusal, batch: Batch) -> Bool {
   wires = @after(batch)
@@ -333,6 +351,25 @@ fn Session.change_box(edit self) {
   }
 }
 
+// Tries to dissolve each box in turn, so the later ones have wires that the earlier ones left.
+fn Session.dissolve_all(edit self) {
+  for box in copy @model.boxes {
+    @change_mode()
+    batch = @model.dissolved(box)
+    if @model.accepts(batch) {
+      expect @editor.dissolve_box(box.id) == batch
+      @model.wires = @model.after(batch)
+      @model.boxes.retain(other => other.id != box.id)
+      @seen.add("joined {min(batch.added.size, 2)}")
+    } else {
+      expect @editor.dissolve_box(box.id) fails Refusal(reason) and @model.is_true(reason, batch)
+      @seen.add("not dissolved")
+    }
+
+    expect @editor.wires() == @model.wires and @editor.boxes().values() == @model.boxes
+  }
+}
+
 fn Session.cut(edit self) {
   points = List.filled_by(3, _ => point(@rng.float() * 900.0, @rng.float() * 400.0))
   _ = @editor.handle(:press(points[0], :knife))
@@ -383,4 +420,20 @@ test "those sessions replace and swap wires, and try swaps that would make a loo
   }
 
   for kind in ["replaced", "swapped", "loop at home"] { expect seen.has(kind) }
+}
+
+test "every dissolve agrees with the model" (seed: u32) {
+  var session = Session.crowded(seed)
+  session.dissolve_all()
+}
+
+test "those dissolves join no wire, one or several, or are refused" {
+  var seen = Set<Text>()
+  for seed in 0..40 {
+    var session = Session.crowded(u32(seed))
+    session.dissolve_all()
+    seen.add_all(session.seen)
+  }
+
+  expect seen.keys().sorted() == ["joined 0", "joined 1", "joined 2", "not dissolved"]
 }
