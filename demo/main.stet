@@ -66,6 +66,16 @@ fn drag(edit editor: Editor, title: Str, tool: Tool, from: Point, to: Point) -> 
   outcome
 }
 
+fn dissolve_and_undo(edit editor: Editor, id: Str) {
+  saved = editor.boxes()[id]
+  batch = editor.dissolve_box(id)
+  Console.print("Dissolve the {id}\n  replaced {listed(batch.removed)} with {listed(batch.added)}")
+
+  editor.put_box(saved)
+  editor.apply(batch.inverse())
+  Console.print("Undo the dissolve\n  wires: {listed(editor.wires())}")
+}
+
 fn main() {
   var editor = synthesizer()
   (tone, noise) = (point(100.0, 20.0), point(100.0, 220.0))
@@ -97,4 +107,7 @@ fn main() {
   _ = drag(edit editor, "Replace the scope's wire", :grab, tone, point(600.0, 220.0))
   editor.set_drop_mode(:swap)
   _ = drag(edit editor, "Swap the tone's wire with the noise's two", :bundle, tone, noise)
+
+  _ = drag(edit editor, "Feed the scope from the filter", :bundle, noise, point(450.0, 220.0))
+  dissolve_and_undo(edit editor, "filter")
 }

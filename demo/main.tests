@@ -50,5 +50,14 @@ test "the demo tells its story" {
       loose: (100, 20) to (350, 220)
       loose: (100, 20) to (600, 20)
       swapped to get noise.out -> scope.in, tone.out -> filter.in, tone.out -> speaker.in
+    Feed the scope from the filter
+      lit: tone.out, noise.out, filter.out
+      dimmed: noise.out -> scope.in
+      loose: (450, 220) to (600, 220)
+      connected filter.out -> scope.in
+    Dissolve the filter
+      replaced tone.out -> filter.in, filter.out -> scope.in with tone.out -> scope.in
+    Undo the dissolve
+      wires: tone.out -> speaker.in, tone.out -> filter.in, filter.out -> scope.in
     """
 }
