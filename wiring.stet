@@ -6,8 +6,8 @@ pub module
 must not panic
 
 import ./core/boxes as box_specs { placed }
-import ./core/circuit { Circuit, changed, without }
-import ./core/dissolve
+import ./core/circuit { Circuit, changed, kept, without }
+import ./core/dissolve { is_fed_by, joins_of, leaves_no_hole, wires_of }
 import ./core/geometry
 import ./core/gesture as gestures { Gesture }
 import ./core/hand { swaps_under_cover }
@@ -15,7 +15,7 @@ import ./core/layout as layouts { Layout }
 import ./core/outcome as outcomes
 import ./core/pull as pulls
 import ./core/pulling { displaces_only_if_all_do, is_target, loses_no_wire }
-import ./core/removal_proof { removal_breaks_no_rule }
+import ./core/removal_proof { other_rules_stay, removal_breaks_no_rule }
 import ./core/rules as rule_checks { are_distinct }
 import ./core/splice { is_splice, is_under }
 import ./core/wires as wire_types
@@ -473,11 +473,49 @@ pub fn Editor.remove_box(edit self, id: Str) -> Batch fails BoxError {
 // far end of the oldest wire of its first wired input. If the new wires would break a rule, it
 // fails and changes nothing. To undo it, put the box back and apply the batch's inverse.
 pub fn Editor.dissolve_box(edit self, id: Str) -> Batch fails BoxError | Refusal {
+  spec before = (old self).wires()
+  spec found = (old self).boxes().get(id)
+
+  // It's refused only if the wires that it would leave break a rule.
+  claim succeeds
+    == (found is some(box)
+      and (old @circuit.rules).allow(kept(before, wires_of(before, id)) + joins_of(before, box)))
+  claim if succeeds { @wires() == changed(before, result) } else { identical(self, old self) }
+  claim if succeeds {
+    found is some(box)
+      and result.removed == wires_of(before, id)
+      and result.added == joins_of(before, box)
+  }
+
+  // No other wire is lost, and no input gets a signal that didn't reach it through the box.
+  claim every wire in before {
+    wire.from.box == id or wire.to.box == id or @wires().has(wire)
+  }
+
+  claim if succeeds {
+    every wire in result.added {
+      is_fed_by(before, wire.to, id)
+        and any feeder in before { feeder.from == wire.from and feeder.to.box == id }
+    }
+  }
+
+  claim if succeeds and found is some(box) { leaves_no_hole(before, box, @wires()) }
+
+  claim if succeeds {
+    @boxes().keys() == (old self).boxes().keys().filter(other => other != id)
+  }
+
+  claim if succeeds { not @is_busy() and @keeps_all_but(id, old self) }
+
   box = @boxes().get(id) else fail BoxError.no_such_box(id)
   batch = dissolve.plan(@circuit.wires, box)
+  wires = without(@circuit.wires, batch.removed) + batch.added
   var layout = @layout_at_rest()
+  spec whole = layout
   layout.remove(id)
-  self = @rebuilt(layout, without(@circuit.wires, batch.removed) + batch.added)
+  proof other_rules_stay(@circuit.rules, whole, layout, id, wires)
+  self = @rebuilt(layout, wires)
+  prove (old @circuit.rules).allow(@wires())
 
   batch
 }
@@ -526,6 +564,11 @@ fn Editor.layout_at_rest(self) -> Layout {
 fn Editor.rebuilt(self, take layout: Layout, take wires: List<Wire>) -> Editor
     fails BoxError | Refusal {
   claim if (old layout).allows(@circuit.rules.compatible, old wires) { succeeds }
+  claim if succeeds {
+    every pair: (Text, Text) {
+      result.circuit.rules.compatible.has(pair) == @circuit.rules.compatible.has(pair)
+    }
+  }
 
   rules = box_specs.rules_of(layout.boxes.values(), @circuit.rules.compatible.keys())
   Editor {

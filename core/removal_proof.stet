@@ -14,40 +14,54 @@ pub proof fn removal_breaks_no_rule(
   gone: Str,
   removed: [Wire],
 ) {
-  require are_rules_of(circuit.rules, before.boxes.values())
-  require every id: Text {
-    if id == gone {
-      not after.boxes.has(id)
-    } else {
-      identical(after.boxes.get(id), before.boxes.get(id))
-    }
-  }
-
+  require are_rules_of(circuit.rules, before.boxes.values()), lacks_just(after, before, gone)
   require every wire in circuit.wires { removed.has(wire) or not wire.touches_box(gone) }
 
   claim after.allows(circuit.rules.compatible, kept(circuit.wires, removed))
 
-  rest = kept(circuit.wires, removed)
   fewer_wires_are_allowed(circuit.rules, circuit.wires, removed)
-  prove every rules: Rules {
-    if are_rules_of(rules, after.boxes.values()) and every pair: (Text, Text) {
-      rules.compatible.has(pair) == circuit.rules.compatible.has(pair)
-    } {
-      rules.allow(rest)
+  other_rules_stay(circuit.rules, before, after, gone, kept(circuit.wires, removed))
+}
+
+// Wires that don't touch a box are judged the same with it or without it.
+pub proof fn other_rules_stay(
+  whole: Rules,
+  before: Layout,
+  after: Layout,
+  gone: Str,
+  wires: [Wire],
+) {
+  require are_rules_of(whole, before.boxes.values()), lacks_just(after, before, gone)
+  require every wire in wires { not wire.touches_box(gone) }
+
+  claim every rules: Rules {
+    if are_rules_of(rules, after.boxes.values())
+        and every pair: (Text, Text) { rules.compatible.has(pair) == whole.compatible.has(pair) } {
+      rules.allow(wires) == whole.allow(wires)
     }
   } by {
-    rules_by_id(circuit.rules, before)
+    rules_by_id(whole, before)
     rules_by_id(rules, after)
     prove every id: PortId {
-      rules.ports.get(id) == if id.box == gone { none } else { circuit.rules.ports.get(id) }
+      rules.ports.get(id) == if id.box == gone { none } else { whole.ports.get(id) }
     }
 
-    prove every id: Text {
-      id == gone or rules.exempt.has(id) == circuit.rules.exempt.has(id)
-    }
+    prove every id: Text { id == gone or rules.exempt.has(id) == whole.exempt.has(id) }
 
     prove every walk: Walk {
-      if is_loop(rest, rules.exempt, walk) { is_loop(rest, circuit.rules.exempt, walk) }
+      is_loop(wires, rules.exempt, walk) == is_loop(wires, whole.exempt, walk)
+    }
+  }
+
+  claim if whole.allow(wires) { after.allows(whole.compatible, wires) }
+}
+
+spec fn lacks_just(after: Layout, before: Layout, gone: Str) -> Bool {
+  every id: Text {
+    if id == gone {
+      not after.boxes.has(id)
+    } else {
+      identical(after.boxes.get(id), before.boxes.get(id))
     }
   }
 }
