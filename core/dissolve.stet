@@ -58,7 +58,7 @@ pub spec fn wires_of(wires: [Wire], box: Str) -> [Wire] {
   wires.filter(wire => wire.from.box == box or wire.to.box == box)
 }
 
-spec fn source_of(wires: [Wire], box: BoxSpec) -> PortId? {
+pub spec fn source_of(wires: [Wire], box: BoxSpec) -> PortId? {
   claim if result is some(source) {
     source.box != box.id and any wire in wires { wire.from == source and wire.to.box == box.id }
   }
