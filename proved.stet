@@ -1,7 +1,7 @@
 // Laws about several calls. This file is only here for its proofs, and callers can't import it.
 import ./core/circuit { changed, kept }
 import ./core/dissolve { joins_of, source_of, wires_of }
-import ./core/pull { fewer_wires_are_allowed, subset_is_allowed }
+import ./core/pull { subset_is_allowed }
 import ./core/rules { Rules }
 import ./core/splice { is_splice }
 import ./wiring { Batch, BoxSpec, Editor, Event, Wire }
@@ -14,9 +14,9 @@ pub fn dissolve_undoes_splice(edit editor: Editor, event: Event) -> ProofOnly<Bo
   outcome = editor.handle(event) catch _ { return proof_only(true) }
   :spliced(move, splice) = outcome else return proof_only(true)
   spec was_bare = every wire in before { not wire.touches_box(move.box) }
-  prove editor.wires().has(splice.added[0])
+
+  // A wire ends at a real port, so the dissolve will find that input in the box's list.
   prove editor.position(splice.added[0].to) is not none
-  prove editor.boxes().has(move.box)
   prove if was_bare { restores(before, splice, editor.boxes()[move.box]) } by {
     joins_restore_wire(before, splice, editor.boxes()[move.box])
   }
@@ -49,6 +49,8 @@ proof fn joins_restore_wire(before: [Wire], splice: Batch, box: BoxSpec) {
 
   spliced = changed(before, splice)
   rest = kept(before, splice.removed)
+
+  // The box's only wires are the splice's, so one gives the source and the other the input to join.
   prove source_of(spliced, box) == splice.removed[0].from
   prove every wire: Wire {
     joins_of(spliced, box).has(wire) == (wire == splice.removed[0])
@@ -70,7 +72,6 @@ proof fn removal_undoes_addition(wires: [Wire], added: [Wire]) {
   claim kept(wires + added, added) == wires
 
   prove kept(wires, added) == wires
-  prove kept(added, added).is_empty()
 }
 
 // Making a wire the newest breaks no rule.
@@ -79,6 +80,5 @@ proof fn renewal_is_allowed(rules: Rules, wires: [Wire], renewed: [Wire]) {
 
   claim rules.allow(kept(wires, renewed) + renewed)
 
-  fewer_wires_are_allowed(rules, wires, renewed)
   subset_is_allowed(rules, wires, kept(wires, renewed) + renewed)
 }
