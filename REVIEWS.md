@@ -56,3 +56,36 @@ Each of these follows from what the ticket, README.md or NOTES.md says, but coul
 - **Some large jobs are slow.** Removing a chain of 10,000 boxes one at a time, as in "select all, delete",
   took 41 s. With three boxes in a row and 10,000 wires between each pair, each on ports of its own, `hit`
   or a cut took 1 s, and a splice took 2 s. With 1,000 wires they took at most 12 ms.
+
+## 2027-01-08, a second look, at 6070a45
+No new bug. The code hasn't changed since the review above, so its two bugs stand.
+
+That review dwelt on dissolves and curves, so this one tried the rules that README.md calls only tested:
+- 22,000 random sessions against a new model of NOTES.md in exact arithmetic, 2,000 of them on a JavaScript
+  build. They had straight wires, piled boxes, shared port spots, limits of 0, every tool and drop mode, and
+  changes of boxes, mode and tolerances in mid-gesture. It compared hits, outcomes, previews and every port's
+  reason. They differed only by rounding: once by bug 1 above, and 20 times for a press exactly `wire_radius`
+  from a wire, which missed it. Nothing says which side that edge is on, so it isn't counted as a bug.
+- Which wire a dragged box is offered to, at about 10,000 places among curved wires, leaving out near ties.
+- Times on 10,000 boxes. A preview took 0.1 s while dragging a frame over 20,000 wires. Asking about every
+  port of long, thin, crossing boxes took 0.3 s, and picking up 9,000 wires of 1,000 types took 0.7 s.
+  Dissolving a box that feeds up to 16 inputs of each of the others took 2 to 2.5 times as long as removing it.
+
+### For the owner to decide
+Each of these follows from README.md or NOTES.md, but could hurt a user. Boxes and wires are as in the
+review above.
+- **A slip of 4 on a wire can move it, and in replace mode delete another.** A picked-up end jumps to the
+  pointer, and snaps to any lit port within 24. Take `a` at (0, 0), `x` at (600, 0) and `y` at (400, 20), with
+  `a>x`. Press at (390, 20) and release at (394, 20), and the wire is `a>y`. If the patch has `b>y` too, replace
+  mode removes that. Should a wire that's picked up along its length have to go further before it snaps?
+- **A feedback wire between boxes in a row is drawn on top of the forward one.** Take `a` at (0, 0) and `d`,
+  which allows loops, at (300, 0), with `a>d`, `d>a`. The user sees one line between them. A stroke from (200, 0)
+  to (200, 40) cuts both, and a press or a dropped box there takes `d>a`. A wire from `d` to itself is hidden
+  by `d`, apart from about 8 at each end. Should a wire that runs backward bow away from the row?
+- **Nudging a wired box splices it into a wire that was already passing behind it.** Take `a` at (0, 0), `m` at
+  (200, 0) with a free second input `side`, and `x` at (400, 0), with `a>x`, `b>m`, `m>y`. Drag `m` from (250, 10)
+  to (254, 10), and `x` is now fed by `m`, so it gets `b`'s signal too. A box is also spliced into a wire that
+  another box hides there. Only `:slide` avoids these. Should a splice skip wires that the box began on?
+- **On a folded box, a refusal can give the wrong port's reason.** Put `f.in` and then `f.out` at one point,
+  and fill `f.in`. A wire from `a.out` that's dropped there is refused with "f.out isn't an input", though
+  what's wrong is that `f.in` is full. Should a port on the right side come first?
