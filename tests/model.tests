@@ -154,6 +154,31 @@ fn Model.crosses(self, wire: Wire, a: Point, b: Point) -> Bool {
   0.0 <= along_wire <= 1.0 and 0.0 <= along_line <= 1.0
 }
 
+// Whether a wire's straight line has an end on a box, or else crosses one of its sides.
+fn Model.touches(self, wire: Wire, box: BoxSpec) -> Bool {
+  (low, high, end) = (box.corner, box.corner + box.size, @find(wire.to).1)
+  corners = [low, point(high.x, low.y), high, point(low.x, high.y), low]
+  (low.x <= end.x <= high.x and low.y <= end.y <= high.y)
+    or [0, 1, 2, 3].any(n => @crosses(wire, corners[n], corners[n + 1]))
+}
+
+fn Model.distance(self, wire: Wire, at: Point) -> F64 {
+  (from, to) = (@find(wire.from).1, @find(wire.to).1)
+  if (at - from).dot(to - from) <= 0.0 { return (at - from).length() }
+  if (at - to).dot(from - to) <= 0.0 { return (at - to).length() }
+  (to - from).cross(at - from).abs() / (to - from).length()
+}
+
+// The wire that a box is offered to, when it's dragged from its place until its center is at a
+// point.
+fn Model.offered(self, box: BoxSpec, center: Point) -> Wire? {
+  dropped = BoxSpec { ..box, corner: center - box.size.scale(0.5) }
+  others = @wires.filter(wire => wire.from.box != box.id and wire.to.box != box.id)
+  is_bare = others == @wires
+  open = others.filter(wire => @touches(wire, dropped) and (is_bare or not @touches(wire, box)))
+  copy open.reversed().min_by(wire => @distance(wire, center))
+}
+
 type Session {
   rng: random.Rng,
   model: Model,
@@ -305,12 +330,19 @@ fn wires_to(id: PortId, start: PortId, side: Side, lifted: [Wire]) -> List<Wire>
 fn Session.drop_box(edit self) {
   box = copy @model.boxes[@rng.below(@model.boxes.size)]
   others = @model.wires.filter(wire => wire.from.box != box.id and wire.to.box != box.id)
-  wire = @rng.choice(others) else return
-  (from, to) = (@model.find(wire.from).1, @model.find(wire.to).1)
+  aim = @rng.choice(others) else return
+  (from, to) = (@model.find(aim.from).1, @model.find(aim.to).1)
   grip = box.corner + point(40.0, 40.0)
   hold(edit @editor, grip, point(-500.0, -500.0))
-  outcome = @editor.handle(:release(from + (to - from).scale(0.1 + 0.8 * @rng.float())))
+  center = from + (to - from).scale(0.1 + 0.8 * @rng.float())
+  outcome = @editor.handle(:release(center))
   @editor.move_box(box.id, box.corner)
+
+  wire = @model.offered(box, center) else {
+    expect outcome is :moved(_)
+    @seen.add("passed over")
+    return
+  }
 
   ids = box.ports.map(socket => PortId { box: box.id, name: socket.name })
   splices = ids.flat_map(input => ids.map(output => Batch {
@@ -401,7 +433,7 @@ test "the sessions reach every kind of ending" {
 
   expect seen.keys().sorted() == [
     "changed", "cut", "lifted 0", "lifted 1", "lifted 2", "loop", "not changed", "not spliced",
-    "spliced",
+    "passed over", "spliced",
   ]
 }
 

@@ -1,5 +1,6 @@
 // A box that has wires isn't spliced into a wire that it began on.
-import wiring { Batch, BoxSpec, Editor, Move, Outcome, PortSpec, point }
+import random
+import wiring { Batch, BoxSpec, Editor, Move, Outcome, Point, PortSpec, Wire, WireShape, point }
 import ./patch { drag, hold, wire }
 import ./rack { batch, plain_box, wires }
 
@@ -75,4 +76,78 @@ test "what counts is where the wires were at the press, whatever the caller move
   editor.move_box("c", point(-200.0, 0.0))
   editor.move_box("z", point(600.0, 0.0))
   expect editor.handle(:release(point(254.0, 10.0))).batch() == through_side("c", "z")
+}
+
+fn anywhere(edit rng: random.Rng) -> Point { point(rng.float() * 400.0, rng.float() * 200.0) }
+
+// Boxes and wires at random, with m on top. It has spare ports, so no rule stops a splice.
+fn crowd(edit rng: random.Rng, shape: WireShape) -> Editor {
+  names = ["a", "b", "c", "x", "y", "z", "m"]
+  var boxes = List<BoxSpec>(), patch = List<Wire>()
+  for name in names {
+    var box = BoxSpec {
+      ..plain_box(name, 0.0, 0.0),
+      corner: anywhere(edit rng),
+      allows_loops: true,
+    }
+
+    box.ports[0].limit = none
+    box.ports.push(PortSpec.input("side", "mono", point(0.0, 30.0), limit: none))
+    box.ports.push(PortSpec.output("tap", "mono", point(100.0, 30.0)))
+    boxes.push(box)
+    for other in names {
+      if rng.below(6) == 0 { patch.push(wire("{name}.out", "{other}.in")) }
+    }
+  }
+
+  Editor.new(boxes, [], patch, shape)
+}
+
+fn grip(editor: Editor) -> Point { editor.boxes()["m"].corner + point(50.0, 20.0) }
+
+// Which of some wires m would be spliced into where it is now, if it had none of its own.
+fn taken_when_bare(editor: Editor, patch: [Wire], shape: WireShape) -> List<Wire> {
+  var bare = Editor.new(editor.boxes().values(), [], patch, shape)
+  hold(edit bare, grip(editor), point(-1000.0, -1000.0))
+  bare.handle(:release(grip(editor))).batch().removed
+}
+
+test "any drag treats the wires that a wired box began on as if they weren't there" (
+  seed: u32,
+  shape: WireShape,
+) {
+  set_time_limit(120s)
+  var rng = random.new(seed)
+  var editor = crowd(edit rng, shape)
+  editor.tolerances.drag_distance = 0.0
+  for _ in 0..2 {
+    others = editor.wires().filter(each => each.from.box != "m" and each.to.box != "m")
+    is_bare = others == editor.wires()
+    open = others.filter(each => is_bare or taken_when_bare(editor, [each], shape).is_empty())
+
+    start = grip(editor)
+    var at = start
+    _ = editor.handle(:press(at, :grab))
+    for _ in 0..4 {
+      if rng.below(3) == 0 {
+        editor.move_box(["a", "x"][rng.below(2)], anywhere(edit rng))
+      }
+
+      at = if rng.below(2) == 0 {
+        start + anywhere(edit rng).scale(0.05)
+      } else {
+        anywhere(edit rng)
+      }
+
+      _ = editor.handle(:move(at))
+      expect editor.preview().lifted == taken_when_bare(editor, open, shape)
+      expect editor.preview().outcome is :moved(_) | :spliced(_, _)
+    }
+
+    taken = taken_when_bare(editor, open, shape)
+    expect editor.handle(:release(at)).batch().removed == taken
+
+    // A splice may have used the spare ports.
+    if not taken.is_empty() { return }
+  }
 }
