@@ -22,6 +22,7 @@
 12. A swap loses no wire, and happens whole or not at all.
 13. A dissolve removes only that box and its wires, and adds only wires from its source to inputs that it fed.
 14. Splicing in a box that has no wires, and then dissolving it, gives back the wire that was there.
+15. A box that has wires is never spliced into a wire that it touched when its drag began.
 
 ## Other rules that a user would notice
 - A pair in the table of types works in one direction, and pairs don't chain.
@@ -69,8 +70,10 @@
   oldest of those. One that the source feeds already gets none, and its wire keeps its age.
 - A dissolve is judged on the patch as it would leave it, so the box's wires no longer count toward a
   limit, and the box no longer allows a loop. One that's refused leaves any gesture going.
-- A box is offered only to the wire that's nearest its center, of those that touch it and aren't its
-  own. If that wire can't take it, the others aren't tried. It may have wires already.
+- A box is offered only to the wire that's nearest its center, of those that touch it and aren't passed
+  over. If that wire can't take it, the others aren't tried, and with no such wire it's just moved.
+- A box's own wires are passed over. If it has any when it's pressed, even one to itself, so are the wires
+  that touch it then. That lasts for the whole drag, wherever it or they go, and the next starts afresh.
 - A box whose splice is refused stays where it was dropped.
 - On each side, a splice uses the box's first port that has room and has the same type as the port
   that it will join, or else its first that has room and is compatible.

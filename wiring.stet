@@ -610,7 +610,7 @@ fn Event.point(self) -> Point? {
 // The terms that the claims use.
 
 spec fn Editor.drag(self) -> Move? {
-  if @gesture is some(gesture) and gesture.action is :carrying(move) { move } else { none }
+  if @gesture is some(gesture) and gesture.action is :carrying(carry) { carry.move } else { none }
 }
 
 // A box as the caller was last told of it, which differs only while it's being dragged.

@@ -7,7 +7,7 @@ import ./layout { Hit, Layout, Tolerances }
 import ./outcome { Move, Outcome, Preview }
 import ./pull { DropMode, Pull, drop_is_replacement_or_swap }
 import ./pulling
-import ./splice
+import ./splice { Carry, wires_to_pass_over }
 import ./wires { Wire }
 
 // What a press is for. The caller chooses, as by a modifier key or a toolbar.
@@ -21,7 +21,7 @@ pub type Tool =
   // Cuts wires, wherever the press is.
   | knife
 
-pub type Action = pulling(Hand) | carrying(Move) | cutting(Stroke)
+pub type Action = pulling(Hand) | carrying(Carry) | cutting(Stroke)
 
 pub type Gesture {
   pub readonly action: Action,
@@ -61,9 +61,14 @@ pub fn Gesture.begin(
       :pulling(Hand.new(circuit, layout, pulling.grab_bundle(circuit, id), mode))
     :socket(id) => :pulling(Hand.new(circuit, layout, pulling.grab_port(circuit, id), mode))
     :wire(wire) => :pulling(Hand.new(circuit, layout, pulling.grab_wire(layout, wire, at), mode))
-    :box(box) => {
-      corner = layout.boxes[box].corner
-      :carrying(Move { box, from: corner, to: corner })
+    :box(id) => {
+      box = layout.boxes[id]
+      var carry = Carry { move: Move { box: id, from: box.corner, to: box.corner } }
+      if tool != :slide {
+        carry.passed_over = wires_to_pass_over(circuit.wires, layout, box)
+      }
+
+      :carrying(carry)
     }
   }
 
@@ -86,10 +91,10 @@ pub fn Gesture.move_to(
   match edit @action {
     :pulling(_) => {}
     :cutting(stroke) => stroke.extend(wires, layout, at)
-    :carrying(move) => if @is_dragging {
+    :carrying(carry) => if @is_dragging {
       // A box stops at the edge of what can be measured, so that it can always be loaded again.
-      move.to = nearest_measurable(move.from + (at - @pressed_at))
-      layout.place(move.box, move.to)
+      carry.move.to = nearest_measurable(carry.move.from + (at - @pressed_at))
+      layout.place(carry.move.box, carry.move.to)
     }
   }
 }
@@ -112,7 +117,7 @@ pub fn Gesture.set_mode(edit self, circuit: Circuit, layout: Layout, mode: DropM
 pub fn Gesture.abandon(self, edit layout: Layout) {
   proved require @is_shown_in(layout)
 
-  if @action is :carrying(move) { layout.place(move.box, move.from) }
+  if @action is :carrying(carry) { layout.place(carry.move.box, carry.move.from) }
 }
 
 pub fn Gesture.preview(self, circuit: Circuit, layout: Layout, tolerances: Tolerances) -> Preview {
@@ -131,14 +136,14 @@ pub fn Gesture.preview(self, circuit: Circuit, layout: Layout, tolerances: Toler
   if not @is_dragging { return Preview { outcome: :abandoned } }
   match @action {
     :pulling(hand) => pulling.preview(hand, layout, @pointer, tolerances)
-    :carrying(move) if @tool == :slide => Preview { outcome: :moved(move) }
-    :carrying(move) => splice.preview(circuit, layout, move)
+    :carrying(carry) if @tool == :slide => Preview { outcome: :moved(carry.move) }
+    :carrying(carry) => splice.preview(circuit, layout, carry)
     :cutting(stroke) => stroke.preview(circuit)
   }
 }
 
 pub fn Gesture.is_carrying(self, box: Str) -> Bool {
-  @action is :carrying(move) and move.box == box
+  @action is :carrying(carry) and carry.move.box == box
 }
 
 // The wires in the user's hand, if there are any.
@@ -164,7 +169,7 @@ pub spec fn Gesture.is_in_mode(self, mode: DropMode) -> Bool {
 pub spec fn Gesture.is_shown_in(self, layout: Layout) -> Bool {
   match @action {
     :pulling(hand) => hand.knows(layout)
-    :carrying(move) => identical(layout.boxes.get(move.box)?.corner, some(move.to))
+    :carrying(Carry { move, .. }) => identical(layout.boxes.get(move.box)?.corner, some(move.to))
       and (@is_dragging or identical(move.to, move.from))
     :cutting(_) => true
   }

@@ -6,8 +6,19 @@ import ./outcome { Move, Preview }
 import ./rules { Rules }
 import ./wires { Batch, PortId, Refusal, Side, Wire }
 
-pub fn preview(circuit: Circuit, layout: Layout, move: Move) -> Preview {
-  proved require layout.has_ports_of(circuit.rules) and layout.boxes.has(move.box)
+// A box that's being dragged, and the wires that it won't be offered to.
+pub data Carry { move: Move, passed_over: Set<Wire> = Set() }
+
+// Nudging a box that's wired up already shouldn't splice it into a wire that was behind it.
+pub fn wires_to_pass_over(wires: [Wire], layout: Layout, box: BoxSpec) -> Set<Wire> {
+  proved require layout.has_ends_of(wires)
+
+  if not wires.any(wire => wire.touches_box(box.id)) { return Set() }
+  Set.of(wires_under(wires, layout, box))
+}
+
+pub fn preview(circuit: Circuit, layout: Layout, carry: Carry) -> Preview {
+  proved require layout.has_ports_of(circuit.rules) and layout.boxes.has(carry.move.box)
 
   claim result.target is none and circuit.accepts(result.outcome.batch())
   claim match result.outcome {
@@ -16,14 +27,18 @@ pub fn preview(circuit: Circuit, layout: Layout, move: Move) -> Preview {
     else => false
   }
 
-  claim identical(result.outcome.move(), some(move))
+  claim identical(result.outcome.move(), some(carry.move))
 
   claim layout.draws(result.outcome.batch().added, result.loose)
 
-  claim every wire in result.outcome.batch().removed { is_under(layout, wire, move.box) }
+  claim every wire in result.outcome.batch().removed { is_under(layout, wire, carry.move.box) }
 
+  move = carry.move
   box = layout.boxes[move.box]
-  wire = wire_under(circuit.wires, layout, box) else return Preview { outcome: :moved(move) }
+  open = wires_under(circuit.wires, layout, box).filter(wire => not carry.passed_over.has(wire))
+  wire = layout.nearest_wire(open, box.rect().center(), F64.infinity())
+    else return Preview { outcome: :moved(move) }
+
   batch = plan(circuit, box, wire) catch reason {
     return Preview { outcome: :not_spliced(move, reason) }
   }
@@ -34,23 +49,19 @@ pub fn preview(circuit: Circuit, layout: Layout, move: Move) -> Preview {
   Preview { outcome: :spliced(move, batch), loose: layout.curves(batch.added), lifted: [wire] }
 }
 
-// Of the wires that touch a box and aren't its own, returns the one that's nearest to its center.
-fn wire_under(wires: [Wire], layout: Layout, box: BoxSpec) -> Wire? {
+// Returns the wires that touch a box and aren't its own, from the oldest to the newest.
+fn wires_under(wires: [Wire], layout: Layout, box: BoxSpec) -> List<Wire> {
   proved require layout.has_ends_of(wires)
 
-  claim if result is some(wire) {
-    wires.has(wire) and not wire.touches_box(box.id) and layout.curve(wire).touches(box.rect())
+  claim every wire: Wire {
+    result.has(wire)
+      == (wires.has(wire)
+        and not wire.touches_box(box.id)
+        and layout.curve(wire).touches(box.rect()))
   }
 
   rect = box.rect()
-  touching = wires.filter(wire => not wire.touches_box(box.id) and layout.curve(wire).touches(rect))
-
-  // The claim is slow to prove without this, and a caller's `stet add` would give up on it.
-  prove every wire in touching {
-    wires.has(wire) and not wire.touches_box(box.id) and layout.curve(wire).touches(rect)
-  }
-
-  layout.nearest_wire(touching, rect.center(), F64.infinity())
+  wires.filter(wire => not wire.touches_box(box.id) and layout.curve(wire).touches(rect))
 }
 
 // The two ports can be chosen separately, since a loop doesn't depend on which ones it uses.

@@ -76,6 +76,11 @@ fn main() {
   spliced = drag(edit editor, "splice", :press(grip, :grab), corner(5050) + point(200.0, 20.0))
   verify(spliced is :spliced(_, _), "a splice")
 
+  // The box now has wires, so the press has to look for others behind it.
+  grip_now = corner(5050) + point(200.0, 20.0)
+  nudged = drag(edit editor, "nudge", :press(grip_now, :grab), grip_now + point(4.0, 0.0))
+  verify(nudged is :moved(_), "a move and no splice")
+
   cut = drag(edit editor, "cut", :press(point(-500.0, -400.0), :knife), corner(spare))
   verify(cut.batch().removed.size >= columns, "a wire of each row to be cut")
 
