@@ -1,5 +1,6 @@
 import wiring { Batch, Editor, point }
 import ./patch { at, drag, editor_with, hold, wire }
+import ./rack { batch, plain_box }
 
 // These run level, at heights of 20, 80 and 320.
 fn three_wires() -> Editor {
@@ -47,4 +48,23 @@ test "a stroke that starts on a box cuts a wire under it, and leaves the box" {
   var editor = editor_with([wire("a.out", "c.in")])
   expect drag(edit editor, point(450.0, 10.0), point(450.0, 30.0), :knife) is :cut(_)
   expect editor.wires().is_empty() and editor.position(wire("a.out", "b.in").to) == at("b.in")
+}
+
+fn long_curve() -> Editor {
+  boxes = [plain_box("a", -324.1, 70.9), plain_box("x", 198.3, -121.1)]
+  Editor.new(boxes, [], [wire("a.out", "x.in")])
+}
+
+test "a stroke through a curved wire cuts it, though one of its moves is right on the wire" {
+  var editor = long_curve()
+  (right, left) = (point(-4.7, -12.0), point(-21.1, 1.8))
+  (from, to) = each((right, left), (left, right))
+  hold(edit editor, from, point(-12.9, -5.1), :knife)
+  _ = editor.handle(:move(to))
+  expect editor.handle(:release(to)) == :cut(batch("a>x", ""))
+}
+
+test "the same stroke cuts nothing if it stops short" {
+  var editor = long_curve()
+  expect drag(edit editor, point(-4.7, -12.0), point(-8.8, -8.55), :knife) == :abandoned
 }
