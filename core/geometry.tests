@@ -1,3 +1,5 @@
+import random
+
 fn segment(x1: F64, y1: F64, x2: F64, y2: F64) -> Segment {
   Segment { start: point(x1, y1), end: point(x2, y2) }
 }
@@ -129,4 +131,51 @@ fn changes_side(points: [Point], a: Point, b: Point) -> Bool {
   }
 
   false
+}
+
+// The moves in mid-stroke are on the wire as nearly as rounding allows, around a joint of its
+// pieces.
+test "a stroke from one side of a wire to the other crosses it, wherever its moves fall" (
+  seed: u32,
+  shape: WireShape,
+) {
+  set_time_limit(120s)
+  var rng = random.new(seed)
+  for unit in [1.0, 1e-9, 1e-160, 1e140] {
+    // Near the origin, the moves have the finest steps to fall on.
+    middle = point(rng.normal(), rng.normal()).scale(unit)
+    half = point(rng.float() * 800.0 - 400.0, 10.0 + rng.float() * 400.0).scale(unit)
+    curve = Curve.between(middle - half, middle + half, shape)
+    pieces = curve.pieces(_ => true)
+    for _ in 0..100 {
+      piece = pieces[if rng.chance(0.8) { 128 } else { rng.between(80, 176) }]
+      ahead = piece.end - piece.start
+      aside = point(-ahead.y, ahead.x).scale(if rng.chance(0.5) { 0.1 } else { -0.1 })
+      reach = ahead.scale(rng.normal().clamp(-3.0, 3.0)) + aside
+      spread = [1e-16, 1e-15, 1e-14, 1e-3, 0.3][rng.below(5)]
+      var path: List<Point> = [piece.start - reach]
+      for _ in 0..rng.below(4) { path.push(piece.start + ahead.scale(rng.normal() * spread)) }
+      path.push(piece.start + reach)
+      expect is_cut(curve, path)
+    }
+  }
+}
+
+fn is_cut(curve: Curve, path: [Point]) -> Bool {
+  steps = List.filled_by(path.size - 1, n => Segment { start: path[n], end: path[n + 1] })
+  steps.any(step => curve.crosses(step))
+}
+
+test "so does one that a random search once found" {
+  curve = Curve.between(
+    point(3.666298668389823e-7, -1.236176699561149e-7),
+    point(-3.815701331610177e-7, 8.918233004388511e-8),
+    :rightward,
+  )
+
+  expect is_cut(curve, [
+    point(2.5146980589566328e-8, -2.3800170424353613e-8),
+    point(-7.470133161017669e-9, -1.7217669956114892e-8),
+    point(-4.008724691160167e-8, -1.0635169487876184e-8),
+  ])
 }
