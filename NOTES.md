@@ -12,7 +12,7 @@
 2. No gesture or other change breaks a type rule or a connection limit, or makes a forbidden loop.
 3. A splice replaces one wire with two, or changes nothing.
 4. An abandoned or refused rewire leaves the original, and a bundle moves whole or not at all.
-5. A stroke cuts the wires that it crosses, and no others.
+5. A stroke cuts the wires that it passes through, wherever its moves fall, and none that it stays clear of.
 6. The wires change only by the batch that the caller is given, and that's the one the preview showed.
 7. The wire that's drawn is the one that's pressed, cut and spliced, whatever its shape.
 8. A gesture moves only the box that was pressed, and an abandoned drag puts it back.
@@ -77,8 +77,10 @@
 - A box whose splice is refused stays where it was dropped.
 - On each side, a splice uses the box's first port that has room and has the same type as the port
   that it will join, or else its first that has room and is compatible.
-- A stroke cuts a wire that it only touches, and one that's hidden under a box. A wire that it has
-  crossed stays marked if the caller then moves that wire's box.
+- A stroke that only touches a straight wire cuts it. One that only touches a curve, within the precision
+  that README.md gives, may go either way. A click isn't a stroke, and cuts nothing.
+- A stroke cuts a wire that's hidden under a box. A wire that it has crossed stays marked if the caller
+  then moves that wire's box.
 - A wire that's moved or restored by an undo counts as the newest.
 - A coordinate that's NaN or beyond 1e150 is refused, and a dragged box stops at that edge. The pointer
   can't follow a port whose offset takes it past the edge.

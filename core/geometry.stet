@@ -1,4 +1,5 @@
 // Points, rectangles and the curves that wires follow. Edges and ends count as part of a shape.
+import math
 import vectors
 
 pub type Point = vectors.Vec2<F64>
@@ -9,6 +10,9 @@ const max_coordinate = 1e150
 // A curve is measured as 2^8 straight pieces, which stray from it by less than 1/50,000 of its
 // size.
 const halvings = 8
+
+// `math.exact_dot` does round products that underflow, but six of them are out by less than this.
+const underflow_error = 1e-322
 
 pub fn point(x: F64, y: F64) -> Point { Point { x, y } }
 
@@ -67,9 +71,25 @@ fn Segment.bounds(self) -> Rect { Rect { low: @start.min(@end), high: @start.max
 
 // Whether the segment's line passes through or between the points.
 fn Segment.separates(self, points: [Point]) -> Bool {
-  along = @end - @start
-  points.any(at => along.cross(at - @start) <= 0.0)
-    and points.any(at => along.cross(at - @start) >= 0.0)
+  points.any(at => @side_of(at) <= 0.0) and points.any(at => @side_of(at) >= 0.0)
+}
+
+// Returns a number that's positive on one side of the segment's line, negative on the other, and 0
+// on it. The sign is never the wrong one, or a stroke could slip through where two segments join.
+fn Segment.side_of(self, at: Point) -> F64 {
+  (along, away) = (@end - @start, at - @start)
+  (left, right) = (along.x * away.y, along.y * away.x)
+
+  // The exact sum is slow, so it's only used where rounding could have changed the sign.
+  size = left.abs() + right.abs()
+  doubt = size * 2.0 * F64.epsilon() + F64.smallest_normal()
+  if size == 0.0 or (left - right).abs() > doubt { return left - right }
+  area = math.exact_dot(
+    [@start.x, -@start.y, @end.x, -@end.y, at.x, -at.y],
+    [@end.y, @end.x, at.y, at.x, @start.y, @start.x],
+  )
+
+  if area.abs() <= underflow_error { 0.0 } else { area }
 }
 
 fn Segment.crosses(self, other: Segment) -> Bool {

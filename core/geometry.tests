@@ -179,3 +179,19 @@ test "so does one that a random search once found" {
     point(-4.008724691160167e-8, -1.0635169487876184e-8),
   ])
 }
+
+test "so does one that's so small that its products underflow" {
+  curve = Curve.between(
+    point(-2.1244549462202778e-158, -9.171154303786463e-159),
+    point(2.1228862583571847e-158, 8.919464085362642e-159),
+    :downward,
+  )
+
+  expect is_cut(curve, [
+    point(-7.076086559945854e-161, -1.625712849756426e-160),
+    point(2.0375036700693117e-161, -1.2088040014883745e-160),
+    point(1.0157225404344982e-161, -1.2267810390572003e-160),
+    point(-2.51807854169731e-161, -1.2889541140649036e-160),
+    point(5.507398696852766e-161, -8.91189334481783e-161),
+  ])
+}
