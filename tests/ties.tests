@@ -1,6 +1,7 @@
 // Of wires that are equally near, the newest is the one that's hit, picked up and spliced.
-import wiring { Editor, point }
-import ./patch { drag, hold }
+import random
+import wiring { BoxSpec, Editor, Point, PortSpec, Wire, WireShape, point }
+import ./patch { drag, hold, wire }
 import ./rack { plain_box, wires }
 
 // The wires from a to x and to y mirror each other about a height of 120.
@@ -37,5 +38,101 @@ test "where one straight wire lies on another, the newer is hit and picked up" {
     expect editor.hit(at) == :wire(wires("a>y")[0])
     hold(edit editor, at, point(0.0, 500.0))
     expect editor.preview().lifted == wires("a>y")
+  }
+}
+
+// A point of a grid. It's whole, so that ties are exact.
+data Spot { x: Int, y: Int }
+
+fn Spot.random(edit rng: random.Rng, limit: Int) -> Spot {
+  Spot { x: rng.between(-limit, limit), y: rng.between(-limit, limit) }
+}
+
+// Where the grid is drawn. Its points are exact at any of these scales, and this far from the
+// origin.
+data Grid { unit: F64, shift: F64 }
+
+fn Grid.random(edit rng: random.Rng) -> Grid {
+  Grid {
+    unit: F64(2).powi([0, 0, -40, 400][rng.below(4)]),
+    shift: [0.0, 0.0, 1e3, -1e6][rng.below(4)],
+  }
+}
+
+fn Grid.point(self, spot: Spot) -> Point {
+  point(F64(spot.x) + @shift, F64(spot.y) + @shift).scale(@unit)
+}
+
+fn nth(n: Int) -> Wire { wire("ends.out{n}", "ends.in{n}") }
+
+// The wires' ports are all on one box that's out of the way, and so is m, which is large enough to
+// touch every wire when it's dragged onto the grid.
+fn Grid.editor(self, ends: [(Spot, Spot)], shape: WireShape) -> Editor {
+  corner = @point(Spot { x: -9000, y: 0 })
+  var holder = BoxSpec { id: "ends", corner, size: point(0.0, 0.0), ports: [], allows_loops: true }
+  for n, (from, to) in ends {
+    holder.ports.push(PortSpec.output("out{n}", "mono", @point(from) - corner))
+    holder.ports.push(PortSpec.input("in{n}", "mono", @point(to) - corner))
+  }
+
+  spare = BoxSpec {
+    ..plain_box("m", 0.0, 0.0),
+    corner: @point(Spot { x: 7000, y: -2000 }),
+    size: point(4000.0, 4000.0).scale(@unit),
+  }
+
+  var editor = Editor.new([holder, spare], [], List.filled_by(ends.size, nth), shape)
+  editor.tolerances.port_radius = 0.0
+  editor.tolerances.drag_distance = 0.0
+  editor.tolerances.wire_radius = 2000.0 * @unit
+  editor
+}
+
+fn Grid.expect_chosen(self, editor: Editor, spot: Spot, chosen: Wire) {
+  var trial = copy editor
+  (at, grip) = (@point(spot), @point(Spot { x: 9000, y: 0 }))
+  if editor.hit(at) is not some(:socket(_)) {
+    expect editor.hit(at) == :wire(chosen)
+    hold(edit trial, at, grip)
+    expect trial.preview().lifted == [chosen]
+  }
+
+  expect drag(edit trial, grip, at).batch().removed == [chosen]
+}
+
+// The square of the distance to a straight wire, as a numerator and a denominator.
+fn squared_gap(at: Spot, from: Spot, to: Spot) -> (Int, Int) {
+  (x, y, run, rise) = (at.x - from.x, at.y - from.y, to.x - from.x, to.y - from.y)
+  (along, length) = (x * run + y * rise, run * run + rise * rise)
+  if along <= 0 { return (x * x + y * y, 1) }
+  if along >= length { return ((x - run).pow(2) + (y - rise).pow(2), 1) }
+  ((x * rise - y * run).pow(2), length)
+}
+
+test "of any straight wires, the newest of those that are exactly nearest is chosen" (seed: u32) {
+  set_time_limit(120s)
+  var rng = random.new(seed)
+  grid = Grid.random(edit rng)
+  ends = List.filled_by(6, _ => (Spot.random(edit rng, 3), Spot.random(edit rng, 3)))
+  editor = grid.editor(ends, :straight)
+  for _ in 0..5 {
+    at = Spot.random(edit rng, 4)
+    gaps = ends.map(((from, to)) => squared_gap(at, from, to))
+    newest = gaps.find_last_where(gap => gaps.all(other => gap.0 * other.1 <= other.0 * gap.1))
+    grid.expect_chosen(editor, at, nth(newest else panic("some wire is nearest")))
+  }
+}
+
+test "of any two wires that mirror each other, the newer is chosen" (seed: u32, shape: WireShape) {
+  set_time_limit(120s)
+  var rng = random.new(seed)
+  grid = Grid.random(edit rng)
+  (from, to) = (Spot.random(edit rng, 500), Spot.random(edit rng, 500))
+  editor = grid.editor(
+    [(from, to), (Spot { ..from, y: 240 - from.y }, Spot { ..to, y: 240 - to.y })],
+    shape,
+  )
+  for _ in 0..5 {
+    grid.expect_chosen(editor, Spot { x: rng.between(-500, 500), y: 120 }, nth(1))
   }
 }
