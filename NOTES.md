@@ -23,6 +23,7 @@
 13. A dissolve removes only that box and its wires, and adds only wires from its source to inputs that it fed.
 14. Splicing in a box that has no wires, and then dissolving it, gives back the wire that was there.
 15. A box that has wires is never spliced into a wire that it touched when its drag began.
+16. Of wires that are equally near, the newest is chosen, for a splice, a press and `hit`.
 
 ## Other rules that a user would notice
 - A pair in the table of types works in one direction, and pairs don't chain.
@@ -58,7 +59,9 @@
 - Of lit ports at the very same point, a drop goes to the home port, or else to the top one that
   displaces nothing, or else to the top one.
 - Of ports that are equally near the pointer, the top one counts. That's the one on the later box, or
-  later in its box's list. Of wires that are equally near, the newer counts.
+  later in its box's list.
+- Wires are equally near if their distances differ only by rounding, within the margin that README.md gives.
+  Ports have no such margin.
 - A press that's equally near both ends of a wire picks up its input end.
 - Nothing lights up or moves until the pointer has gone further than `drag_distance` from the press.
   A release counts as a move to its point first, so it may connect to a port that wasn't yet lit.

@@ -11,6 +11,10 @@ const max_coordinate = 1e150
 // size.
 const halvings = 8
 
+// Rounding changes a distance by a far smaller fraction than this of the coordinates that went into
+// it.
+const tie_fraction = 1e-12
+
 // `math.exact_dot` does round products that underflow, but six of them are out by less than this.
 const underflow_error = 1e-322
 
@@ -146,6 +150,12 @@ internal fn Curve.distance_within(self, at: Point, radius: F64) -> F64? {
   distances = @pieces(area => area.distance_to(at) <= radius).map(piece => piece.distance_to(at))
   nearest = try distances.min_by(each => each)
   if nearest <= radius { nearest } else { none }
+}
+
+// Another distance that's this close to the curve's may differ from it only by rounding.
+internal fn Curve.tie_margin(self, at: Point) -> F64 {
+  largest = at.abs().max(@start.abs()).max(@end.abs())
+  max(largest.x, largest.y) * tie_fraction
 }
 
 // Returns a straight wire whole, since its pieces would be rounded off the line and miss a touch.

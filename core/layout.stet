@@ -222,21 +222,30 @@ pub fn Layout.top_port_at(
   top
 }
 
-// Of two wires that are as near as each other, this returns the newer.
+// Returns the newest of the wires that are as near as any, apart from rounding.
 pub fn Layout.nearest_wire(self, wires: [Wire], at: Point, radius: F64) -> Wire? {
   proved require @has_ends_of(wires)
 
   claim if result is some(wire) { wires.has(wire) }
 
-  var nearest: Wire? = none, least = radius
+  var chosen: Wire? = none, least = radius, nearest_margin = 0.0
   for wire in wires {
-    if @curve(wire).distance_within(at, least) is some(gap) {
-      nearest = wire
+    curve = @curve(wire)
+    margin = curve.tie_margin(at)
+
+    // A tie can straddle the radius, but a huge wire's margin mustn't bring it in from further off.
+    reach = min(least + max(margin, nearest_margin), radius + min(margin, nearest_margin))
+    gap = curve.distance_within(at, reach) else continue
+    chosen = wire
+
+    // Ties are measured from the very nearest wire, or a row of them could creep away from it.
+    if gap <= least {
       least = gap
+      nearest_margin = margin
     }
   }
 
-  nearest
+  chosen
 }
 
 // The terms that the claims use.

@@ -41,6 +41,37 @@ test "where one straight wire lies on another, the newer is hit and picked up" {
   }
 }
 
+test "a tie at the very edge of wire_radius goes to the newer too" {
+  boxes = [plain_box("a", 0.0, 0.0), plain_box("x", 400.0, 300.0), plain_box("y", 600.0, 500.0)]
+  var editor = Editor.new(boxes, [], wires("a>x a>y"), :straight)
+  editor.tolerances.wire_radius = 0.0
+  for k in 20..=280 {
+    expect editor.hit(point(100.0 + F64(k), 20.0 + F64(k))) != :wire(wires("a>x")[0])
+  }
+}
+
+// Level wires from x = 100 to `end`, at the given heights over 20.
+fn level_wires(heights: [F64], end: F64) -> Editor {
+  var boxes = List<BoxSpec>(), patch = List<Wire>()
+  for n, height in heights {
+    boxes.push(plain_box("a{n}", 0.0, height))
+    boxes.push(plain_box("x{n}", if n == 0 { 1000.0 } else { end }, height))
+    patch.append(wires("a{n}>x{n}"))
+  }
+
+  Editor.new(boxes, [], patch)
+}
+
+test "the margin is a trillionth of the largest coordinate, and is taken from the nearest wire" {
+  editor = level_wires([0.0, 0.9e-9, 1.1e-9], 1000.0)
+  expect editor.hit(point(500.0, 19.0)) == :wire(editor.wires()[1])
+}
+
+test "a wire that runs off to a huge distance takes no press that's out of its reach" {
+  editor = level_wires([0.0, 6.0], 1e150)
+  expect editor.hit(point(500.0, 20.0)) == :wire(editor.wires()[0])
+}
+
 // A point of a grid. It's whole, so that ties are exact.
 data Spot { x: Int, y: Int }
 
@@ -128,11 +159,24 @@ test "of any two wires that mirror each other, the newer is chosen" (seed: u32, 
   var rng = random.new(seed)
   grid = Grid.random(edit rng)
   (from, to) = (Spot.random(edit rng, 500), Spot.random(edit rng, 500))
-  editor = grid.editor(
-    [(from, to), (Spot { ..from, y: 240 - from.y }, Spot { ..to, y: 240 - to.y })],
-    shape,
-  )
+  editor = grid.editor([(from, to), (mirrored(from, shape), mirrored(to, shape))], shape)
   for _ in 0..5 {
-    grid.expect_chosen(editor, Spot { x: rng.between(-500, 500), y: 120 }, nth(1))
+    along = rng.between(-500, 500)
+    on_mirror = if shape == :downward {
+      Spot { x: 120, y: along }
+    } else {
+      Spot { x: along, y: 120 }
+    }
+
+    grid.expect_chosen(editor, on_mirror, nth(1))
+  }
+}
+
+// The mirror lies along the way that wires flow, so that it mirrors their curves too.
+fn mirrored(spot: Spot, shape: WireShape) -> Spot {
+  if shape == :downward {
+    Spot { ..spot, x: 240 - spot.x }
+  } else {
+    Spot { ..spot, y: 240 - spot.y }
   }
 }
