@@ -10,6 +10,7 @@ data Socket {
   id: PortId,
   layer: Int,
   center: Point,
+  is_input: Bool,
   fits: Bool,
   cover: Text?,
   has_room: Bool,
@@ -22,6 +23,7 @@ fn Socket.is_lit(self) -> Bool {
 }
 
 fn Socket.reason(self) -> Text? {
+  if not @is_input { return "{@id} isn't an input" }
   if not @fits { return "audio can't be connected to text" }
   if not @has_room { return "{@id} can't take that many wires" }
   cover = @cover else return @home_reason
@@ -44,16 +46,17 @@ fn whole_point(edit rng: random.Rng, limit: Int) -> Point {
   point(F64(rng.below(limit) * 2), F64(rng.below(limit) * 2))
 }
 
-// Wires are pulled from a box that's far from the pile, and fit only the audio ports.
+// Wires are pulled from a box that's far from the pile, and fit only the audio inputs.
 fn Pile.new(seed: u32) -> Pile {
   var rng = random.new(seed), boxes: List<BoxSpec> = [effect("far", -500.0, -500.0)]
   for edit socket in boxes[0].ports { socket.kind = "audio" }
   for layer in 0..4 {
-    ports = List.filled_by(3, n => {
+    var ports = List.filled_by(3, n => {
       kind = if rng.below(2) == 0 { "audio" } else { "text" }
       PortSpec.input("p{n}", kind, whole_point(edit rng, 3), limit: 2)
     })
 
+    ports.insert(rng.below(4), PortSpec.output("out", "audio", whole_point(edit rng, 3)))
     corner = whole_point(edit rng, 3)
     boxes.push(BoxSpec { id: "box{layer}", corner, size: whole_point(edit rng, 4), ports })
   }
@@ -85,7 +88,8 @@ fn Pile.sockets(self) -> List<Socket> {
         id: name,
         layer,
         center,
-        fits: socket.kind == "audio",
+        is_input: socket.side == :input,
+        fits: socket.side == :input and socket.kind == "audio",
         cover,
         has_room: count >= excess,
         displaced: copy plugged[..count],
@@ -131,6 +135,9 @@ fn Pile.target(self, at: Point) -> Socket? {
   at_spot.first_where(socket => socket.id == @lifted.first()?.to)
     else at_spot.last_where(socket => socket.displaced.is_empty())
     else at_spot.last()
+    else @sockets().last_where(socket => {
+      socket.layer == near.layer and socket.center == near.center and socket.is_input
+    })
     else near
 }
 
@@ -153,8 +160,7 @@ test "a drop anywhere goes to the right port, and is accepted if that's lit" (se
 test "so does a drop of wires that were picked up, after the caller has moved boxes" (seed: u32) {
   set_time_limit(120s)
   var pile = Pile.new(seed), rng = random.new(seed +% 1)
-  home =
-    rng.choice(pile.sockets().filter(socket => socket.fits and socket.id.name == "p2")) else return
+  home = rng.choice(pile.homes()) else return
   pile.pick_up(home.id, ["far.out", "far.level"][..1 + rng.below(2)])
   pile.move_boxes(edit rng)
   pile.expect_drops()
@@ -163,7 +169,7 @@ test "so does a drop of wires that were picked up, after the caller has moved bo
 test "so does a drop in any mode, where the ports have wires" (seed: u32, mode: DropMode) {
   set_time_limit(120s)
   var pile = Pile.new(seed), rng = random.new(seed +% 1)
-  home = rng.choice(pile.sockets().filter(socket => socket.fits and socket.id.name == "p2"))?.id
+  home = rng.choice(pile.homes())?.id
   pile.plug_others(home, edit rng)
   if home is some(own) and rng.below(4) > 0 {
     pile.pick_up(own, ["far.out", "far.level"][..1 + rng.below(2)])
@@ -175,6 +181,15 @@ test "so does a drop in any mode, where the ports have wires" (seed: u32, mode: 
   pile.editor.set_drop_mode(mode)
   pile.move_boxes(edit rng)
   pile.expect_drops()
+}
+
+// The ports that wires can be picked up from, since no other port of their box is on top of them.
+fn Pile.homes(self) -> List<Socket> {
+  all = @sockets()
+  all.filter(socket => {
+    top = all.last_where(other => other.layer == socket.layer and other.center == socket.center)
+    socket.fits and top?.id == socket.id
+  })
 }
 
 fn Pile.move_boxes(edit self, edit rng: random.Rng) {
