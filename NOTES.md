@@ -58,6 +58,9 @@
   covered port that sticks out. Where no port shows, the wire goes to the nearest lit port in reach.
 - Of lit ports at the very same point, a drop goes to the home port, or else to the top one that
   displaces nothing, or else to the top one.
+- If no port at that point is lit, the target and the reason are those of the box's top port there on the
+  side that the wires need, or else of its top port there. Where several boxes have ports at the point, that's
+  the top box. `refusal_at` still gives each port's own reason.
 - Of ports that are equally near the pointer, the top one counts. That's the one on the later box, or
   later in its box's list.
 - Wires are equally near if their distances differ only by rounding, within the margin that README.md gives.

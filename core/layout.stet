@@ -2,7 +2,7 @@
 import ./boxes { BoxError, BoxSpec, allow, are_rules_of, has_unique_ports, is_well_formed, placed }
 import ./geometry { Curve, Point, WireShape, distance }
 import ./rules { Rules }
-import ./wires { PortId, Wire }
+import ./wires { PortId, Side, Wire }
 
 // How near the pointer has to be, in the boxes' units. The defaults suit pixels.
 pub data Tolerances {
@@ -220,6 +220,17 @@ pub fn Layout.top_port_at(
   }
 
   top
+}
+
+// Of the ports that a port's box has at its spot, returns the top one on a side.
+pub fn Layout.top_port_on(self, side: Side, near: PortId) -> PortId? {
+  proved require @has_unique_ports() and @has_port(near)
+
+  (box, spot) = (@boxes[near.box], @center(near))
+  top = try box.ports.last_where(
+    socket => socket.side == side and box.corner + socket.offset == spot
+  )
+  PortId { box: near.box, name: top.name }
 }
 
 // Returns the newest of the wires that are as near as any, apart from rounding.

@@ -171,7 +171,8 @@ fn find_target(hand: Hand, layout: Layout, pointer: Point, tolerances: Tolerance
 }
 
 // Where ports are drawn on top of each other, as on a folded box, the wires go back to their own if
-// that's lit, or else to the top lit one that displaces nothing, or else to the top lit one.
+// that's lit, or else to the top lit one that displaces nothing, or else to the top lit one. If
+// none is lit, the reason that helps is that of the box's port on the side that the wires need.
 fn choose_at_spot(hand: Hand, layout: Layout, near: PortId, pointer: Point, reach: F64) -> PortId {
   proved require layout.has_unique_ports() and hand.pull.can_go_home() and hand.knows(layout)
   proved require layout.is_within(near, pointer, reach)
@@ -213,11 +214,13 @@ fn choose_at_spot(hand: Hand, layout: Layout, near: PortId, pointer: Point, reac
     return home
   }
 
-  layout.top_port_at(
+  lit = layout.top_port_at(
     spot,
     id => hand.is_lit(layout, id),
     id => hand.pull.displaced_at(id).is_empty(),
-  ) else near
+  )
+
+  lit else layout.top_port_on(hand.pull.bundle.side, near) else near
 }
 
 fn loose_curves(bundle: Bundle, layout: Layout, end: Point) -> List<Curve> {
