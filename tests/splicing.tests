@@ -1,5 +1,6 @@
 import wiring { Batch, BoxSpec, Editor, Move, Outcome, PortSpec, Refusal, Tool, point }
 import ./patch { boxes, drag, editor_with, effect, hold, id, wire }
+import ./rack { Rack, plain_box }
 
 // Drops e midway between a and b.
 fn drop_e(edit editor: Editor, tool: Tool = :grab) -> Outcome {
@@ -111,4 +112,51 @@ test "a box isn't spliced into its own wire, or by a slide or a click" {
   editor = editor_with([wire("a.out", "b.in")])
   expect drop_e(edit editor, :slide) == :moved(e_move())
   expect drag(edit editor, point(250.0, 50.0), point(251.0, 50.0)) == :abandoned
+}
+
+// Drops m on the wire from a to x, and returns the reason that it only moved.
+fn reason_on_a_to_x(rack: Rack, patch: Str) -> Text? {
+  var editor = rack.editor(:plug, patch)
+  before = copy editor.wires()
+  outcome = drag(edit editor, point(250.0, 120.0), point(250.0, 20.0))
+  expect editor.wires() == before and editor.boxes()["m"].corner == point(200.0, 0.0)
+  if outcome is :not_spliced(_, reason) { "{reason}" } else { none }
+}
+
+fn three_boxes() -> Rack {
+  Rack {
+    boxes: [plain_box("a", 0.0, 0.0), plain_box("x", 400.0, 0.0), plain_box("m", 200.0, 100.0)],
+  }
+}
+
+test "a port that fits and has room, but has that wire already, is named in the reason" {
+  expect reason_on_a_to_x(three_boxes().limit("m.in", none), "a>m a>x")
+    == "a.out is already wired to m.in"
+  expect reason_on_a_to_x(three_boxes().limit("x.in", 2), "m>x a>x")
+    == "m.out is already wired to x.in"
+}
+
+test "one that has no room isn't" {
+  expect reason_on_a_to_x(three_boxes(), "a>m a>x") == "m has no free input that fits"
+  expect reason_on_a_to_x(three_boxes().limit("x.in", 2).limit("m.out", 1), "m>x a>x")
+    == "m has no free output that fits"
+}
+
+test "inputs are judged before outputs, whichever reason each has" {
+  both = three_boxes().limit("x.in", 2)
+  expect reason_on_a_to_x(both, "a>m m>x a>x") == "m has no free input that fits"
+  expect reason_on_a_to_x(both.limit("m.in", 2).limit("m.out", each(1, 2)), "a>m m>x a>x")
+    == "a.out is already wired to m.in"
+}
+
+test "of several such ports the first is named, even if a later one has the wire's own type" {
+  var editor = editor_with([wire("a.level", "e.gain"), wire("a.level", "e.mix")])
+  var source = effect("a", 0.0, 0.0), target = effect("e", 400.0, 300.0)
+  source.ports[4].limit = none
+  target.ports.remove(0)
+  target.ports[1].limit = none
+  editor.put_box(source)
+  editor.put_box(target)
+  editor.apply(Batch { added: [wire("a.level", "b.gain")] })
+  expect drop_e(edit editor) == :not_spliced(e_move(), :already_wired(wire("a.level", "e.mix")))
 }
