@@ -120,18 +120,33 @@ fn Model.is_true(self, reason: Refusal, batch: Batch) -> Bool {
   }
 }
 
-// The same, for all of the ways to splice a box into one wire.
-fn Model.stops_splice(self, reason: Refusal, box: Str, splices: [Batch]) -> Bool {
-  anywhere = Model { ..self, boxes: @boxes.map(each => BoxSpec { ..each, allows_loops: true }) }
-  takes_half = [0, 1].map(half => splices.any(batch => {
-    anywhere.accepts(Batch { removed: batch.removed, added: [batch.added[half]] })
-  }))
-
-  match reason {
-    :no_input(named) => named == box and not takes_half[0]
-    :no_output(named) => named == box and not takes_half[1]
-    else => splices.any(batch => anywhere.accepts(batch) and @is_true(reason, batch))
+// Why the box's ports on a side can't take their half of a splice, or none if one of them can.
+fn Model.half_refusal(self, box: BoxSpec, wire: Wire, side: Side) -> Refusal? {
+  other = if side == :input { wire.from } else { wire.to }
+  var free = List<Wire>()
+  for socket in box.ports {
+    id = PortId { box: box.id, name: socket.name }
+    half = if side == :input { Wire { from: other, to: id } } else { Wire { from: id, to: other } }
+    (from, to) = (@find(half.from).0.kind, @find(half.to).0.kind)
+    is_full = socket.limit == @wires.count(each => each.from == id or each.to == id)
+    if socket.side == side and (from == to or @compatible.has((from, to))) and not is_full {
+      free.push(half)
+    }
   }
+
+  if free.any(half => not @wires.has(half)) { return none }
+  if free.first() is some(half) { return :already_wired(half) }
+  if side == :input { :no_input(box.id) } else { :no_output(box.id) }
+}
+
+// Whether it's the right reason that none of the ways to splice a box into a wire is allowed.
+fn Model.stops_splice(self, reason: Refusal, box: BoxSpec, wire: Wire, splices: [Batch]) -> Bool {
+  if (@half_refusal(box, wire, :input) else @half_refusal(box, wire, :output)) is some(expected) {
+    return reason == expected
+  }
+
+  anywhere = Model { ..self, boxes: @boxes.map(each => BoxSpec { ..each, allows_loops: true }) }
+  splices.any(batch => anywhere.accepts(batch) and @is_true(reason, batch))
 }
 
 // Whether a path can be continued to its first box, with no box on it that allows loops.
@@ -352,8 +367,11 @@ fn Session.drop_box(edit self) {
 
   possible = splices.filter(batch => @model.accepts(batch))
   if possible.is_empty() {
-    expect outcome is :not_spliced(_, reason) and @model.stops_splice(reason, box.id, splices)
+    expect outcome is :not_spliced(_, reason) and @model.stops_splice(reason, box, wire, splices)
     @seen.add("not spliced")
+    if outcome is :not_spliced(_, :already_wired(half)) {
+      @seen.add(if half.to.box == box.id { "input doubled" } else { "output doubled" })
+    }
   } else {
     expect outcome is :spliced(_, batch) and possible.has(batch)
     @model.wires = @model.after(outcome.batch())
@@ -443,7 +461,7 @@ test "every gesture agrees with the model as the drop mode changes" (seed: u32) 
   session.play()
 }
 
-test "those sessions replace and swap wires, and try swaps that would make a loop" {
+test "those sessions replace and swap wires, and try swaps that would loop and splices that would double" {
   var seen = Set<Text>()
   for seed in 0..40 {
     var session = Session.crowded(u32(seed))
@@ -451,7 +469,9 @@ test "those sessions replace and swap wires, and try swaps that would make a loo
     seen.add_all(session.seen)
   }
 
-  for kind in ["replaced", "swapped", "loop at home"] { expect seen.has(kind) }
+  for kind in ["replaced", "swapped", "loop at home", "input doubled", "output doubled"] {
+    expect seen.has(kind)
+  }
 }
 
 test "every dissolve agrees with the model" (seed: u32) {
