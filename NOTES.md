@@ -82,7 +82,10 @@
   that touch it then. That lasts for the whole drag, wherever it or they go, and the next starts afresh.
 - A box whose splice is refused stays where it was dropped.
 - On each side, a splice uses the box's first port that has room and has the same type as the port
-  that it will join, or else its first that has room and is compatible.
+  that it will join, or else its first that has room and is compatible. It skips any that's wired to that
+  port already.
+- If a side's only ports that fit and have room are wired to that port already, the reason is a doubled wire,
+  and names the first of them. With no such port, the box has no free one. Inputs are judged before outputs.
 - A stroke that only touches a straight wire cuts it. One that only touches a curve, within the precision
   that README.md gives, may go either way. A click isn't a stroke, and cuts nothing.
 - A stroke cuts a wire that's hidden under a box. A wire that it has crossed stays marked if the caller

@@ -71,8 +71,8 @@ fn plan(circuit: Circuit, box: BoxSpec, wire: Wire) -> Batch fails Refusal {
   }
 
   own = circuit.wires.filter(each => each.touches_box(box.id))
-  input = choose_port(circuit.rules, own, box, :input, wire.from) else fail :no_input(box.id)
-  output = choose_port(circuit.rules, own, box, :output, wire.to) else fail :no_output(box.id)
+  input = choose_port(circuit.rules, own, box, :input, wire.from)
+  output = choose_port(circuit.rules, own, box, :output, wire.to)
   batch = Batch {
     removed: [wire],
     added: [Wire { from: wire.from, to: input }, Wire { from: output, to: wire.to }],
@@ -83,20 +83,28 @@ fn plan(circuit: Circuit, box: BoxSpec, wire: Wire) -> Batch fails Refusal {
 }
 
 // Returns the box's first port that can take a wire to `other`, preferring one of the same type.
-fn choose_port(rules: Rules, own: [Wire], box: BoxSpec, side: Side, other: PortId) -> PortId? {
-  claim if result is some(id) { id.box == box.id }
+fn choose_port(rules: Rules, own: [Wire], box: BoxSpec, side: Side, other: PortId) -> PortId
+    fails Refusal {
+  claim if succeeds { result.box == box.id }
 
-  var first: PortId? = none
+  var first: PortId? = none, doubled: Wire? = none
   for socket in box.ports {
     id = PortId { box: box.id, name: socket.name }
     wire = Wire.between(side, id, other)
-    if rules.type_refusal(wire) is not none or own.has(wire) { continue }
+    if rules.type_refusal(wire) is not none { continue }
     if not rules.can_hold(id, own.count(each => each.touches(id)) + 1) { continue }
+    if own.has(wire) {
+      if doubled is none { doubled = wire }
+      continue
+    }
+
     if socket.kind == rules.ports[other].kind { return id }
     if first is none { first = id }
   }
 
-  first
+  if first is some(id) { return id }
+  if doubled is some(wire) { fail :already_wired(wire) }
+  fail if side == :input { :no_input(box.id) } else { :no_output(box.id) }
 }
 
 // One wire goes, and two take its place: from its output to the box, and from there to its input.

@@ -21,7 +21,7 @@ pub type Refusal =
   | already_wired(Wire)
   // One of the boxes that would be on the loop.
   | makes_loop(Text)
-  // The box that was to be spliced in has no port on that side that could take the wire.
+  // The box that was to be spliced in has no port on that side that fits the wire and has room.
   | no_input(Text)
   | no_output(Text)
   // The port, and the highest box that its center is under.

@@ -450,8 +450,8 @@ test "the sessions reach every kind of ending" {
   }
 
   expect seen.keys().sorted() == [
-    "changed", "cut", "lifted 0", "lifted 1", "lifted 2", "loop", "not changed", "not spliced",
-    "passed over", "spliced",
+    "changed", "cut", "input doubled", "lifted 0", "lifted 1", "lifted 2", "loop", "not changed",
+    "not spliced", "output doubled", "passed over", "spliced",
   ]
 }
 
