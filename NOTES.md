@@ -1,10 +1,7 @@
 # Notes
 
 ## Open questions
-- What should a dissolve do if a wire that it adds would break a type rule or the source's limit, or make
-  a forbidden loop? The ticket doesn't say. Rule 2 has to hold, so for now the whole dissolve is refused
-  with the reason, and the caller can still use `remove_box`. It could instead join just the inputs that
-  fit, but the user would lose the other wires without being told.
+None.
 
 ## Rules that must always hold
 1. In every drop mode, a port lights up exactly when dropping there would be accepted. A drop on a lit
@@ -75,7 +72,8 @@
 - A dissolve doubles no wire. An input that the box fed more than once gets one wire, in the place of the
   oldest of those. One that the source feeds already gets none, and its wire keeps its age.
 - A dissolve is judged on the patch as it would leave it, so the box's wires no longer count toward a
-  limit, and the box no longer allows a loop. One that's refused leaves any gesture going.
+  limit, and the box no longer allows a loop. If it would break a rule, it's refused whole, with the
+  reason, and leaves any gesture going.
 - A box is offered only to the wire that's nearest its center, of those that touch it and aren't passed
   over. If that wire can't take it, the others aren't tried, and with no such wire it's just moved.
 - A box's own wires are passed over. If it has any when it's pressed, even one to itself, so are the wires
