@@ -17,7 +17,7 @@ import ./core/pull as pulls
 import ./core/pulling { displaces_only_if_all_do, is_target, loses_no_wire }
 import ./core/removal_proof { other_rules_stay, removal_breaks_no_rule }
 import ./core/rules as rule_checks { are_distinct }
-import ./core/splice { is_splice, is_under }
+import ./core/splice { is_behind_wired, is_splice, is_under }
 import ./core/wires as wire_types
 
 // What the caller describes.
@@ -204,6 +204,22 @@ pub fn Editor.handle(edit self, event: Event) -> Outcome fails BadPoint {
     }
   }
 
+  // A box that has wires is never spliced into one that it touched when it was pressed.
+  claim if succeeds and event is :press(_, tool) and @drag() is some(move) {
+    every wire in @wires() {
+      @may_splice(wire)
+        == (tool != :slide and not is_behind_wired(@layout, @wires(), wire, move.box))
+    }
+  }
+
+  claim if event is :move(_) {
+    every wire: Wire { @may_splice(wire) == (old self).may_splice(wire) }
+  }
+
+  claim if succeeds and result is :spliced(_, batch) {
+    every wire in batch.removed { (old self).may_splice(wire) }
+  }
+
   // A press on anything begins a gesture, and takes hold of no wire but those that it points at.
   claim if succeeds and event is :press(at, tool) {
     @is_busy() == (tool == :knife or @hit(at) is not none)
@@ -302,7 +318,7 @@ pub fn Editor.preview(self) -> Preview {
   // So are the halves of a splice, and only a wire that's under the box is spliced.
   claim if result.outcome is :spliced(move, batch) {
     @layout.draws(batch.added, result.loose)
-      and every wire in batch.removed { is_under(@layout, wire, move.box) }
+      and every wire in batch.removed { is_under(@layout, wire, move.box) and @may_splice(wire) }
   }
 
   // A drop on the port that shows under the pointer is accepted if that port is lit, and never goes
@@ -611,6 +627,10 @@ fn Event.point(self) -> Point? {
 
 spec fn Editor.drag(self) -> Move? {
   if @gesture is some(gesture) and gesture.action is :carrying(carry) { carry.move } else { none }
+}
+
+spec fn Editor.may_splice(self, wire: Wire) -> Bool {
+  @gesture is some(gesture) and gesture.may_splice(wire)
 }
 
 // A box as the caller was last told of it, which differs only while it's being dragged.

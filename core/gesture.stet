@@ -7,7 +7,7 @@ import ./layout { Hit, Layout, Tolerances }
 import ./outcome { Move, Outcome, Preview }
 import ./pull { DropMode, Pull, drop_is_replacement_or_swap }
 import ./pulling
-import ./splice { Carry, wires_to_pass_over }
+import ./splice { Carry, is_behind_wired, wires_to_pass_over }
 import ./wires { Wire }
 
 // What a press is for. The caller chooses, as by a modifier key or a toolbar.
@@ -51,6 +51,12 @@ pub fn Gesture.begin(
 
   claim (result is not none) == (tool == :knife or hit is not none)
   claim if result is some(gesture) { gesture.starts_from(hit, tool) }
+  claim if result is some(gesture) and gesture.action is :carrying(carry) {
+    every wire in circuit.wires {
+      gesture.may_splice(wire)
+        == (tool != :slide and not is_behind_wired(layout, circuit.wires, wire, carry.move.box))
+    }
+  }
 
   if tool == :knife {
     return Gesture { action: :cutting(Stroke.new(at)), tool, pressed_at: at, pointer: at }
@@ -125,6 +131,10 @@ pub fn Gesture.preview(self, circuit: Circuit, layout: Layout, tolerances: Toler
   proved require @is_right_for(circuit) and @is_shown_in(layout)
 
   claim circuit.accepts(result.outcome.batch())
+  claim if result.outcome is :spliced(_, batch) {
+    every wire in batch.removed { @may_splice(wire) }
+  }
+
   claim @displaces_rightly(circuit, result.outcome) by {
     if @action is :pulling(hand)
         and result.target is some(id)
@@ -152,6 +162,11 @@ pub fn Gesture.hand(self) -> read Hand? {
 }
 
 pub spec fn Gesture.pull(self) -> Pull? { @hand()?.pull }
+
+// Whether the gesture drags a box that could be offered to a wire.
+pub spec fn Gesture.may_splice(self, wire: Wire) -> Bool {
+  @action is :carrying(carry) and @tool != :slide and not carry.passed_over.has(wire)
+}
 
 // Whether what the gesture has worked out still holds for the circuit.
 pub spec fn Gesture.is_right_for(self, circuit: Circuit) -> Bool {

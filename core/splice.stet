@@ -31,7 +31,9 @@ pub fn preview(circuit: Circuit, layout: Layout, carry: Carry) -> Preview {
 
   claim layout.draws(result.outcome.batch().added, result.loose)
 
-  claim every wire in result.outcome.batch().removed { is_under(layout, wire, carry.move.box) }
+  claim every wire in result.outcome.batch().removed {
+    is_under(layout, wire, carry.move.box) and not carry.passed_over.has(wire)
+  }
 
   move = carry.move
   box = layout.boxes[move.box]
@@ -123,4 +125,9 @@ pub spec fn is_under(layout: Layout, wire: Wire, id: Text) -> Bool {
     and layout.boxes.get(id) is some(box)
     and not wire.touches_box(id)
     and layout.curve(wire).touches(box.rect())
+}
+
+// Whether a wire is under a box that has wires of its own.
+pub spec fn is_behind_wired(layout: Layout, wires: [Wire], wire: Wire, id: Text) -> Bool {
+  is_under(layout, wire, id) and any own in wires { own.touches_box(id) }
 }
