@@ -341,9 +341,14 @@ pub fn Editor.preview(self) -> Preview {
     }
   }
 
-  // Only a port that shows can turn a drop away.
+  // Only a port that shows can turn a drop away. If its box has ports at that point on the side
+  // that the wires need, the reason is the top one's.
   claim if result.outcome is :refused(_) {
-    @loose_end() is some(at) and @hit(at) is some(:socket(_))
+    @loose_end() is some(at)
+      and @hit(at) is some(:socket(under))
+      and @gesture?.pull() is some(pull)
+      and result.target is some(id)
+      and @layout.stands_for(id, under, pull.bundle.side)
   }
 
   // A drop on a lit port's center is accepted there, however the boxes overlap.

@@ -226,6 +226,9 @@ pub fn Layout.top_port_at(
 pub fn Layout.top_port_on(self, side: Side, near: PortId) -> PortId? {
   proved require @has_unique_ports() and @has_port(near)
 
+  claim if result is some(id) { @position(id) == @position(near) }
+  claim @stands_for(result else near, near, side)
+
   (box, spot) = (@boxes[near.box], @center(near))
   top = try box.ports.last_where(
     socket => socket.side == side and box.corner + socket.offset == spot
@@ -309,6 +312,18 @@ pub spec fn Layout.is_nearest(self, id: PortId, at: Point, radius: F64) -> Bool 
 
 pub spec fn Layout.share_spot(self, id: PortId, other: PortId) -> Bool {
   id == other or @position(id) == @position(other)
+}
+
+// Whether a port is the top one on a side that `near`'s box has at that spot, or `near` if it has
+// none.
+pub spec fn Layout.stands_for(self, id: PortId, near: PortId, side: Side) -> Bool {
+  box = @boxes.get(near.box) else return false
+  top = box.ports.find_last_where(socket => {
+    socket.side == side and @position(near) == box.corner + socket.offset
+  })
+
+  id.box == near.box
+    and id.name == if top is some(index) { box.ports[index].name } else { near.name }
 }
 
 pub spec fn Layout.has_ports_of(self, rules: Rules) -> Bool {

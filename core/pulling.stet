@@ -67,7 +67,9 @@ pub fn preview(hand: Hand, layout: Layout, pointer: Point, tolerances: Tolerance
 
   claim is_target(result.target, hand.pull, layout, pointer, tolerances)
   claim if layout.port_at(pointer, tolerances.port_radius) is some(under) {
-    result.target is some(id) and layout.share_spot(under, id)
+    result.target is some(id)
+      and layout.share_spot(under, id)
+      and if result.outcome is :refused(_) { layout.stands_for(id, under, hand.pull.bundle.side) }
   }
 
   claim if result.target is some(id) {
@@ -152,7 +154,9 @@ fn find_target(hand: Hand, layout: Layout, pointer: Point, tolerances: Tolerance
   claim if result is some(id) { layout.has_port(id) }
   claim is_target(result, hand.pull, layout, pointer, tolerances)
   claim if layout.port_at(pointer, tolerances.port_radius) is some(under) {
-    result is some(id) and layout.share_spot(under, id)
+    result is some(id)
+      and layout.share_spot(under, id)
+      and (is_open(id, hand.pull, layout) or layout.stands_for(id, under, hand.pull.bundle.side))
   }
 
   claim if result is some(id)
@@ -179,6 +183,7 @@ fn choose_at_spot(hand: Hand, layout: Layout, near: PortId, pointer: Point, reac
 
   claim layout.has_port(result) and layout.share_spot(near, result)
   claim layout.is_within(result, pointer, reach)
+  claim is_open(result, hand.pull, layout) or layout.stands_for(result, near, hand.pull.bundle.side)
   claim every id: PortId {
     if layout.is_nearer(id, result, pointer) { layout.is_nearer(id, near, pointer) }
   }
