@@ -1,4 +1,5 @@
-import ./helpers { sample_rules, wire }
+import /tests/helpers { wire }
+import ./sample { sample_rules }
 
 fn chain() -> Circuit {
   Circuit.new(sample_rules(), [wire("a.out", "b.in"), wire("b.out", "c.in")])

@@ -1,4 +1,5 @@
-import ./helpers { id, sample_rules, wire }
+import /tests/helpers { id, wire }
+import ./sample { sample_rules }
 
 fn allowed_names(pull: Pull) -> List<Text> { pull.allowed.map(each => "{each}").sorted() }
 

@@ -1,4 +1,4 @@
-import ./helpers { id, wire }
+import /tests/helpers { id, wire }
 
 fn search(side: Side, anchors: [Text]) -> List<Text> {
   wires = [

@@ -1,6 +1,7 @@
 // Sends events in any order, among the caller's own changes, and keeps a copy from the outcomes.
 import wiring { Batch, DropMode, Editor, Event, Point, Refusal, Tool, point }
-import ./patch { boxes, editor_with, effect, wire }
+import ./helpers { wire }
+import ./patch { boxes, editor_with, effect }
 
 // On this grid, most points are on or near a port, a box or a wire.
 data Spot { column: u8, row: u8 }

@@ -1,10 +1,7 @@
 // Wires in hand, over boxes that overlap.
 import wiring { Batch, BoxSpec, Editor, Outcome, Point, PortId, PortSpec, point }
-import ./patch { drag, effect, hold, id, sink, tone, wire }
-
-fn lid(name: Str, x: F64, y: F64) -> BoxSpec {
-  BoxSpec { id: name, corner: point(x, y), size: point(50.0, 50.0), ports: [] }
-}
+import ./helpers { drag, hold, id, lid, reason_at, wire }
+import ./patch { effect, sink, tone }
 
 // One box is wholly under the other, with its input at (330, 40).
 fn buried() -> Editor {
@@ -21,10 +18,6 @@ fn lit(editor: Editor) -> List<Text> {
     .flat_map(box => box.ports.map(socket => PortId { box: box.id, name: socket.name }))
     .filter(each => editor.is_lit(each))
     .map(each => "{each}")
-}
-
-fn reason_at(editor: Editor, name: Str) -> Text? {
-  editor.refusal_at(id(name)).map(reason => "{reason}")
 }
 
 fn connected_to(name: Str) -> Outcome { :connected(Batch { added: [wire("tone.out", name)] }) }

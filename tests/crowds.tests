@@ -4,7 +4,8 @@ import random
 import wiring {
   Batch, BoxSpec, DropMode, Editor, Hit, Outcome, Point, PortId, PortSpec, Wire, WireShape, point,
 }
-import ./patch { effect, hold, id, wire }
+import ./helpers { hold, id, wire }
+import ./patch { effect }
 
 data Socket {
   id: PortId,

@@ -1,6 +1,7 @@
 import wiring { Batch, Editor, point }
-import ./patch { at, drag, editor_with, hold, wire }
-import ./rack { batch, plain_box }
+import ./helpers { batch, drag, hold, wire }
+import ./patch { at, editor_with }
+import ./rack { plain_box }
 
 // These run level, at heights of 20, 80 and 320.
 fn three_wires() -> Editor {

@@ -1,7 +1,7 @@
 // Removing a box, and joining the wire through it.
 import wiring { Batch, BoxError, DropMode, Editor, PortSpec, Refusal, point }
-import ./patch { drag, hold, id, wire }
-import ./rack { Rack, aim, batch, plain_box, wires }
+import ./helpers { aim, batch, drag, hold, id, wire, wires }
+import ./rack { Rack, plain_box }
 
 const side_input = PortSpec.input("side", "mono", point(0.0, 35.0))
 const aux_output = PortSpec.output("aux", "mono", point(100.0, 35.0))
@@ -39,7 +39,7 @@ fn dissolve(edit editor: Editor) -> Batch {
 }
 
 // Returns why m can't be dissolved, and checks that trying it in mid-pull changes nothing.
-fn refusal(take editor: Editor) -> Refusal? {
+fn why_not_dissolved(take editor: Editor) -> Refusal? {
   aim(edit editor, "b.out", "z.in")
   before = copy editor
   _ = editor.dissolve_box("m") catch Refusal(reason) {
@@ -151,21 +151,21 @@ test "an input that the source feeds already keeps that wire, and gets no other"
 
 test "a dissolve is refused whole if the source's type doesn't fit one of the inputs" {
   downmix = rack().stereo("a.out").stereo("m.in").stereo("x.in")
-  expect refusal(downmix.editor(:plug, "a>m m>x m>y")) == :incompatible("stereo", "mono")
-  expect refusal(downmix.editor(:plug, "a>m m>x")) is none
+  expect why_not_dissolved(downmix.editor(:plug, "a>m m>x m>y")) == :incompatible("stereo", "mono")
+  expect why_not_dissolved(downmix.editor(:plug, "a>m m>x")) is none
 }
 
 test "a dissolve is refused if the source lacks room, not counting its wire to the box" {
   (narrow, mode) = (rack().limit("a.out", 1), each(DropMode.all))
-  expect refusal(narrow.editor(mode, "a>m m>x m>y")) == :over_limit(id("a.out"))
-  expect refusal(narrow.editor(mode, "a>m m>x")) is none
+  expect why_not_dissolved(narrow.editor(mode, "a>m m>x m>y")) == :over_limit(id("a.out"))
+  expect why_not_dissolved(narrow.editor(mode, "a>m m>x")) is none
 }
 
 test "a dissolve is refused if only that box allowed the loop that it's on" {
   patch = each("a>m m>x x>a", "a>m m>a")
   var looped = rack(allows_loops: true)
-  expect refusal(looped.editor(:plug, patch)) is some(:makes_loop("a" | "x"))
+  expect why_not_dissolved(looped.editor(:plug, patch)) is some(:makes_loop("a" | "x"))
 
   looped.boxes[0].allows_loops = true
-  expect refusal(looped.editor(:plug, patch)) is none
+  expect why_not_dissolved(looped.editor(:plug, patch)) is none
 }

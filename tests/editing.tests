@@ -1,6 +1,7 @@
 // Changes that the caller makes itself.
 import wiring { Batch, BoxSpec, Event, PortSpec, point }
-import ./patch { at, boxes, drag, editor_with, effect, hold, id, wire }
+import ./helpers { drag, hold, id, wire }
+import ./patch { at, boxes, editor_with, effect }
 
 test "a gesture can be undone and redone by its batch" {
   var editor = editor_with([wire("a.out", "b.in")])

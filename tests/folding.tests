@@ -1,7 +1,7 @@
 // A drop on a folded box, whose ports share a point, is refused with the reason that matters.
 import wiring { Editor, PortSpec, point }
-import ./patch { id }
-import ./rack { aim, plain_box, pull, reason_at, refusal, wires }
+import ./helpers { aim, id, pull, reason_at, reason_for, wires }
+import ./rack { plain_box }
 
 fn input(name: Str, kind: Str = "mono") -> PortSpec { PortSpec.input(name, kind, point(0.0, 20.0)) }
 
@@ -29,7 +29,7 @@ test "the target is the port on the side that the wire needs, whichever is liste
   var editor = folded(ports, "b>f f>x")
   aim(edit editor, from, "f.in")
   expect editor.preview().target == id(target)
-  expect refusal(editor.handle(:release(point(300.0, 20.0))))
+  expect reason_for(editor.handle(:release(point(300.0, 20.0))))
     == "{target} can't take that many wires"
 }
 
@@ -37,12 +37,12 @@ test "it's the top one on that side, and each port keeps its own reason" {
   var editor = folded([input("in"), input("text", "text"), output("out")], "b>f")
   aim(edit editor, "a.out", "f.in")
   expect editor.preview().target == id("f.text")
-  expect refusal(editor.preview().outcome) == "mono can't be connected to text"
+  expect reason_for(editor.preview().outcome) == "mono can't be connected to text"
   expect reason_at(editor, "f.in") == "f.in can't take that many wires"
   expect reason_at(editor, "f.out") == "f.out isn't an input"
 }
 
 test "with no port on that side, it's the top port" {
   var editor = folded([output("out"), output("tap")], "")
-  expect refusal(pull(edit editor, "a.out", "f.out")) == "f.tap isn't an input"
+  expect reason_for(pull(edit editor, "a.out", "f.out")) == "f.tap isn't an input"
 }

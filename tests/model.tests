@@ -4,7 +4,7 @@ import random
 import wiring {
   Batch, BoxSpec, DropMode, Editor, Outcome, Point, PortId, PortSpec, Refusal, Side, Wire, point,
 }
-import ./patch { hold }
+import ./helpers { hold }
 
 const kinds: List<Text> = ["red", "green", "blue"]
 const limits: List<Size?> = [0, 1, 1, 2, 3, none, none, none]

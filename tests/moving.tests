@@ -1,5 +1,6 @@
 import wiring { BoxSpec, Editor, Move, point }
-import ./patch { at, boxes, drag, editor_with, effect, hold, id, wire }
+import ./helpers { drag, hold, id, wire }
+import ./patch { at, boxes, editor_with, effect }
 
 test "a box keeps its grip under the pointer, and its wires follow" {
   var editor = editor_with([wire("a.out", "b.in")])

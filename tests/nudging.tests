@@ -1,8 +1,8 @@
 // A box that has wires isn't spliced into a wire that it began on.
 import random
 import wiring { Batch, BoxSpec, Editor, Move, Outcome, Point, PortSpec, Wire, WireShape, point }
-import ./patch { drag, hold, wire }
-import ./rack { batch, plain_box, wires }
+import ./helpers { batch, drag, hold, wire, wires }
+import ./rack { plain_box }
 
 // A wire from a to x passes behind m, which has a spare input. One from c to z passes just below.
 //   c   a   m   x   z

@@ -1,13 +1,6 @@
-// A small sound patch for the tests, which use the package as a caller would.
-import wiring { BoxSpec, Editor, Outcome, Point, PortId, PortSpec, Tool, Wire, point }
-
-// Reads a name such as "a.out".
-pub fn id(name: Str) -> PortId {
-  (box, rest) = name.cut('.')
-  PortId { box, name: rest else panic("a port's name has a dot") }
-}
-
-pub fn wire(from: Str, to: Str) -> Wire { Wire { from: id(from), to: id(to) } }
+// Sound boxes for the tests. An effect has five ports, of different types and limits.
+import wiring { BoxSpec, Editor, Point, PortSpec, Wire, point }
+import ./helpers { center }
 
 pub fn effect(name: Str, x: F64, y: F64) -> BoxSpec {
   BoxSpec {
@@ -52,17 +45,4 @@ pub fn boxes() -> List<BoxSpec> {
 pub fn editor_with(wires: [Wire]) -> Editor { Editor.new(boxes(), [("number", "audio")], wires) }
 
 // Where a port is before any box has moved.
-pub fn at(name: Str) -> Point {
-  editor_with([]).position(id(name)) else panic("no such port")
-}
-
-// Presses at one point and moves to another, without letting go.
-pub fn hold(edit editor: Editor, from: Point, to: Point, tool: Tool = :grab) {
-  _ = editor.handle(:press(from, tool))
-  _ = editor.handle(:move(to))
-}
-
-pub fn drag(edit editor: Editor, from: Point, to: Point, tool: Tool = :grab) -> Outcome {
-  hold(edit editor, from, to, tool)
-  editor.handle(:release(to))
-}
+pub fn at(name: Str) -> Point { center(editor_with([]), name) }

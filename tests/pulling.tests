@@ -1,5 +1,6 @@
 import wiring { BadPoint, Batch, BoxSpec, Editor, PortSpec, point }
-import ./patch { at, drag, editor_with, effect, hold, id, wire }
+import ./helpers { drag, hold, id, wire }
+import ./patch { at, editor_with, effect }
 
 test "a wire can be pulled from either end" {
   var editor = editor_with([])

@@ -1,6 +1,7 @@
-// Six plain boxes, for the tests of the drop modes and of dissolving.
-import wiring { Batch, BoxSpec, DropMode, Editor, Outcome, Point, PortSpec, Tool, Wire, point }
-import ./patch { hold, id, wire }
+// Plain boxes for the tests, with one input and one output each. A rack is a list of them, which a
+// test can adjust before it makes an editor.
+import wiring { BoxSpec, DropMode, Editor, PortSpec, point }
+import ./helpers { id, lid, wires }
 
 pub data Rack { boxes: List<BoxSpec> }
 
@@ -41,9 +42,9 @@ pub fn Rack.stereo(take self, name: Str) -> Rack {
   self
 }
 
-// Adds a box with no ports on top.
+// Adds a lid on top.
 pub fn Rack.lid(take self, name: Str, x: F64, y: F64) -> Rack {
-  @boxes.push(BoxSpec { id: name, corner: point(x, y), size: point(20.0, 20.0), ports: [] })
+  @boxes.push(lid(name, x, y))
   self
 }
 
@@ -51,38 +52,4 @@ pub fn Rack.editor(self, mode: DropMode, patch: Str) -> Editor {
   var editor = Editor.new(@boxes, [("mono", "stereo")], wires(patch))
   editor.set_drop_mode(mode)
   editor
-}
-
-// Reads a list such as "a>x b>y", where a>x is the wire from a.out to x.in.
-pub fn wires(names: Str) -> List<Wire> {
-  names.words().map(name => {
-    (from, to) = name.cut('>')
-    wire("{from}.out", "{to else panic("a wire's name has a >")}.in")
-  })
-}
-
-pub fn batch(removed: Str, added: Str) -> Batch {
-  Batch { removed: wires(removed), added: wires(added) }
-}
-
-fn center(editor: Editor, name: Str) -> Point {
-  editor.position(id(name)) else panic("no such port")
-}
-
-// Presses on one port and moves to another, without letting go.
-pub fn aim(edit editor: Editor, from: Str, to: Str, tool: Tool = :grab) {
-  hold(edit editor, center(editor, from), center(editor, to), tool)
-}
-
-pub fn pull(edit editor: Editor, from: Str, to: Str, tool: Tool = :grab) -> Outcome {
-  aim(edit editor, from, to, tool)
-  editor.handle(:release(center(editor, to)))
-}
-
-pub fn refusal(outcome: Outcome) -> Text? {
-  if outcome is :refused(reason) { "{reason}" } else { none }
-}
-
-pub fn reason_at(editor: Editor, name: Str) -> Text? {
-  editor.refusal_at(id(name)).map(reason => "{reason}")
 }

@@ -1,7 +1,7 @@
 // Drops in replace mode, and changes of mode.
 import wiring { Batch, DropMode, Editor, PortSpec, point }
-import ./patch { drag, hold, id, wire }
-import ./rack { Rack, aim, batch, pull, reason_at, refusal, wires }
+import ./helpers { aim, batch, drag, hold, id, pull, reason_at, reason_for, wire, wires }
+import ./rack { Rack }
 
 test "the lights and preview follow a change of mode in mid-pull" {
   var editor = Editor.new(Rack().boxes, [], wires("a>x"))
@@ -61,7 +61,7 @@ test "so does a full output" {
 
 test "a wire doesn't replace itself" {
   var editor = Rack().limit("x.in", 2).editor(:replace, "a>x b>x")
-  expect refusal(pull(edit editor, "a.out", "x.in")) == "a.out is already wired to x.in"
+  expect reason_for(pull(edit editor, "a.out", "x.in")) == "a.out is already wired to x.in"
 }
 
 test "a port with room loses nothing" {
@@ -72,7 +72,7 @@ test "a port with room loses nothing" {
 test "a bundle replaces wires only if it fits the port by itself" {
   rack = Rack().limit("y.in", none)
   var editor = rack.editor(:replace, "a>x b>y c>y")
-  expect refusal(pull(edit editor, "y.in", "x.in", :bundle)) == "x.in can't take that many wires"
+  expect reason_for(pull(edit editor, "y.in", "x.in", :bundle)) == "x.in can't take that many wires"
 
   editor = rack.limit("x.in", 2).editor(:replace, "a>x b>y c>y")
   expect pull(edit editor, "y.in", "x.in", :bundle) == :replaced(batch("b>y c>y a>x", "b>x c>x"))
@@ -100,7 +100,7 @@ test "a full port's wire is dimmed only while that port is the lit target" {
 
 test "a replace can't make a loop" {
   var editor = Rack().editor(:replace, "a>x x>y")
-  expect refusal(pull(edit editor, "y.out", "x.in")) == "that would make a loop through x"
+  expect reason_for(pull(edit editor, "y.out", "x.in")) == "that would make a loop through x"
 }
 
 test "presses, splices and the caller's changes displace nothing" (mode: DropMode) {

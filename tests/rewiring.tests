@@ -1,5 +1,6 @@
 import wiring { Batch, Editor, Refusal, point }
-import ./patch { at, drag, editor_with, effect, hold, id, sink, tone, wire }
+import ./helpers { drag, hold, id, wire }
+import ./patch { at, editor_with, effect, sink, tone }
 
 test "a press on a full port picks up its newest wire" {
   (older, newer) = (wire("a.level", "b.gain"), wire("a.level", "c.gain"))

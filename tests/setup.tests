@@ -1,5 +1,6 @@
 import wiring { BoxSpec, Editor, PortSpec, point }
-import ./patch { editor_with, effect, id, wire }
+import ./helpers { id, wire }
+import ./patch { editor_with, effect }
 
 test "ports and wires are where their boxes put them" {
   editor = editor_with([wire("a.out", "b.mix")])

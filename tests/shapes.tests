@@ -1,6 +1,6 @@
 // The wire that the caller is told to draw is the one that's pressed, cut and spliced.
 import wiring { BoxSpec, Curve, Editor, Point, PortSpec, Wire, WireShape, point }
-import ./patch { drag, hold, wire }
+import ./helpers { drag, hold, wire }
 
 // A box so small that it hides next to nothing, with both of its ports at its corner.
 fn dot(name: Str, corner: Point) -> BoxSpec {

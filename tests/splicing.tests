@@ -1,5 +1,6 @@
 import wiring { Batch, BoxSpec, Editor, Move, Outcome, PortSpec, Refusal, Tool, point }
-import ./patch { boxes, drag, editor_with, effect, hold, id, wire }
+import ./helpers { drag, hold, id, wire }
+import ./patch { boxes, editor_with, effect }
 import ./rack { Rack, plain_box }
 
 // Drops e midway between a and b.

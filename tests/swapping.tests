@@ -1,7 +1,7 @@
 // Drops in swap mode.
 import wiring { Editor, Point, point }
-import ./patch { hold, id }
-import ./rack { Rack, aim, batch, pull, reason_at, refusal, wires }
+import ./helpers { aim, batch, hold, id, pull, reason_at, reason_for, wires }
+import ./rack { Rack }
 
 fn loose_ends(editor: Editor) -> List<(Point, Point)> {
   editor.preview().loose.map(curve => (curve.start, curve.end))
@@ -30,7 +30,7 @@ test "a port with no wires is just connected" {
 
 test "a new wire acts as in plug mode" {
   var editor = Rack().editor(:swap, "a>x b>y")
-  expect refusal(pull(edit editor, "c.out", "y.in")) == "y.in can't take that many wires"
+  expect reason_for(pull(edit editor, "c.out", "y.in")) == "y.in can't take that many wires"
   expect pull(edit editor, "z.in", "a.out") == :connected(batch("", "a>z"))
 }
 
@@ -40,7 +40,8 @@ test "outputs trade bundles, if each has room for the other's" {
   expect editor.wires() == wires("b>x b>y a>z")
 
   editor = Rack().limit("b.out", 1).editor(:swap, "a>x a>y b>z")
-  expect refusal(pull(edit editor, "b.out", "a.out", :bundle)) == "b.out can't take that many wires"
+  expect reason_for(pull(edit editor, "b.out", "a.out", :bundle))
+    == "b.out can't take that many wires"
 }
 
 test "a rule that the displaced wire would break stops a swap, but not a replace" {
@@ -52,7 +53,7 @@ test "a rule that the displaced wire would break stops a swap, but not a replace
   var editor = rack.editor(:swap, patch)
   aim(edit editor, "x.in", "y.in")
   expect editor.preview().lifted == wires("a>x") and editor.preview().loose.size == 1
-  expect refusal(editor.handle(:release(point(300.0, 120.0)))) == reason
+  expect reason_for(editor.handle(:release(point(300.0, 120.0)))) == reason
   expect editor.wires() == wires(patch)
 
   editor.set_drop_mode(:replace)
@@ -61,15 +62,15 @@ test "a rule that the displaced wire would break stops a swap, but not a replace
 
 test "the wires that stay at the home port count against the displaced ones" {
   var editor = Rack().limit("x.in", 2).editor(:swap, "b>x a>x b>y")
-  expect refusal(pull(edit editor, "x.in", "y.in")) == "b.out is already wired to x.in"
+  expect reason_for(pull(edit editor, "x.in", "y.in")) == "b.out is already wired to x.in"
 
   editor = Rack().limit("x.in", 2).limit("y.in", 2).editor(:swap, "b>x a>x c>y z>y")
-  expect refusal(pull(edit editor, "x.in", "y.in")) == "x.in can't take that many wires"
+  expect reason_for(pull(edit editor, "x.in", "y.in")) == "x.in can't take that many wires"
 }
 
 test "two wires from one output don't trade places" {
   var editor = Rack().editor(:swap, "a>x a>y")
-  expect refusal(pull(edit editor, "x.in", "y.in")) == "a.out is already wired to y.in"
+  expect reason_for(pull(edit editor, "x.in", "y.in")) == "a.out is already wired to y.in"
 }
 
 test "a covered home port stops a swap until the caller uncovers it" {
@@ -88,7 +89,7 @@ test "a home port that's moved under a box stops a swap, but not a replace" {
   var editor = Rack().lid("lid", 490.0, 10.0).editor(:swap, "a>x b>y")
   hold_over_y(edit editor)
   editor.move_box("x", point(500.0, 0.0))
-  expect refusal(editor.preview().outcome) == "x.in is covered by lid"
+  expect reason_for(editor.preview().outcome) == "x.in is covered by lid"
 
   editor.set_drop_mode(:replace)
   expect editor.preview().outcome == :replaced(batch("a>x b>y", "a>y"))

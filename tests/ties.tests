@@ -1,8 +1,8 @@
 // Of wires that are equally near, the newest is the one that's hit, picked up and spliced.
 import random
 import wiring { BoxSpec, Editor, Point, PortSpec, Wire, WireShape, point }
-import ./patch { drag, hold, wire }
-import ./rack { plain_box, wires }
+import ./helpers { drag, hold, wire, wires }
+import ./rack { plain_box }
 
 // The wires from a to x and to y mirror each other about a height of 120.
 fn fork(patch: Str) -> Editor {

@@ -1,6 +1,7 @@
 // Each tolerance is tried above and below its default, right at its edge and just past it.
 import wiring { BoxSpec, Editor, PortSpec, Preview, Tool, point }
-import ./patch { at, boxes, drag, editor_with, effect, hold, id, wire }
+import ./helpers { drag, hold, id, wire }
+import ./patch { at, boxes, editor_with, effect }
 
 test "wire_radius is how far from a wire a press picks it up" {
   var editor = editor_with([wire("a.out", "b.in")])

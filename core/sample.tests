@@ -1,14 +1,7 @@
-// Short ways to write ports, wires and rules in tests.
+// Sample rules, for the tests in this folder.
+import /tests/helpers { id }
 import ./rules { PortRule, Rules }
-import ./wires { PortId, Wire }
-
-// Reads a name such as "a.out".
-pub fn id(name: Str) -> PortId {
-  (box, rest) = name.cut('.')
-  PortId { box, name: rest else panic("a port's name has a dot") }
-}
-
-pub fn wire(from: Str, to: Str) -> Wire { Wire { from: id(from), to: id(to) } }
+import ./wires { PortId }
 
 // Each box has the same ports, and a number may be used as audio.
 pub fn sample_rules() -> Rules {
