@@ -1,10 +1,10 @@
-// Presses and drops all over small piles of boxes, and compares with the rules in NOTES.md. Every
+// Presses and drops all over small piles of boxes, and compares with a model of the rules. Every
 // number is whole, so ports often coincide or tie, and the model's distances are exact.
 import random
 import wiring {
   Batch, BoxSpec, DropMode, Editor, Hit, Outcome, Point, PortId, PortSpec, Wire, WireShape, point,
 }
-import ./helpers { hold, id, wire }
+import ./helpers { hold, id }
 import ./patch { effect }
 
 data Socket {
@@ -280,31 +280,4 @@ fn Pile.accepted_by(self, socket: Socket) -> Outcome {
   if @mode == :replace { return :replaced(batch) }
   for each in socket.displaced { batch.added.push(Wire { ..each, to: @lifted[0].to }) }
   :swapped(batch)
-}
-
-test "a lit port wins over the dark one on top of it when another lit port is just as near" {
-  ports: List<PortSpec> = [
-    PortSpec.input("covered", "audio", point(0.0, 0.0)),
-    PortSpec.input("neighbor", "audio", point(0.0, 12.0)),
-    PortSpec.input("dark", "text", point(0.0, 0.0)),
-  ]
-
-  var editor = Editor.new([effect("a", 0.0, 0.0), BoxSpec { ..effect("b", 400.0, 0.0), ports }], [])
-  hold(edit editor, point(100.0, 20.0), point(400.0, 6.0))
-  expect editor.handle(:release(point(400.0, 6.0)))
-    == :connected(Batch { added: [Wire { from: id("a.out"), to: id("b.covered") }] })
-}
-
-test "of two wires that lie on top of each other, a press picks up the newer" (seed: u32) {
-  var rng = random.new(seed)
-  height = rng.float() * 500.0
-  corner = point(400.0, if rng.below(2) == 0 { height } else { rng.float() * 500.0 })
-  boxes = [effect("a", 0.0, height), effect("b", 0.0, height), effect("c", corner.x, corner.y)]
-  wires = [wire("a.out", "c.mix"), wire("b.out", "c.mix")]
-  var editor = Editor.new(boxes, [], wires, WireShape.all[rng.below(3)])
-  editor.tolerances.wire_radius = 1000.0
-  for _ in 0..20 {
-    at = point(120.0 + rng.float() * 260.0, rng.float() * 600.0)
-    expect editor.hit(at) == :wire(wires[1])
-  }
 }

@@ -1,3 +1,4 @@
+// Cutting wires with a stroke of the knife.
 import wiring { Batch, Editor, point }
 import ./helpers { batch, drag, hold, wire }
 import ./patch { at, editor_with }

@@ -1,3 +1,4 @@
+// Dragging a box to a new place.
 import wiring { BoxSpec, Editor, Move, point }
 import ./helpers { drag, hold, id, wire }
 import ./patch { at, boxes, editor_with, effect }

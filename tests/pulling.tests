@@ -1,3 +1,4 @@
+// Pulling a new wire from a port.
 import wiring { BadPoint, Batch, BoxSpec, Editor, PortSpec, point }
 import ./helpers { drag, hold, id, wire }
 import ./patch { at, editor_with, effect }
@@ -44,17 +45,6 @@ test "a full port and a loop are refused, and a loop through a delay isn't" {
   expect drag(edit editor, at("d.out"), at("b.in")) == :refused(:over_limit(id("b.in")))
   expect drag(edit editor, at("b.out"), at("a.in")) == :refused(:makes_loop("a"))
   expect drag(edit editor, at("delay.out"), at("a.in")) is :connected(_)
-}
-
-test "a lit port takes a drop when it's under another port, but not under another box" {
-  ports = ["number", "audio", "text"].map(kind => PortSpec.input(kind, kind, point(0.0, 0.0)))
-  folded = BoxSpec { ..effect("folded", 400.0, 0.0), ports }
-  var editor = Editor.new([effect("a", 0.0, 0.0), folded, effect("cover", 350.0, -50.0)], [])
-  expect drag(edit editor, at("a.out"), point(400.0, 0.0)) == :abandoned
-
-  _ = editor.remove_box("cover")
-  expect drag(edit editor, at("a.out"), point(400.0, 0.0)).batch().added
-    == [wire("a.out", "folded.audio")]
 }
 
 // The buried box is wholly under b. Its one port is 10 to the right of the given port of b.

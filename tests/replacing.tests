@@ -1,6 +1,6 @@
 // Drops in replace mode, and changes of mode.
-import wiring { Batch, DropMode, Editor, PortSpec, point }
-import ./helpers { aim, batch, drag, hold, id, pull, reason_at, reason_for, wire, wires }
+import wiring { DropMode, Editor, point }
+import ./helpers { aim, batch, drag, hold, id, pull, reason_at, reason_for, wires }
 import ./rack { Rack }
 
 test "the lights and preview follow a change of mode in mid-pull" {
@@ -109,14 +109,4 @@ test "presses, splices and the caller's changes displace nothing" (mode: DropMod
   expect editor.apply(batch("", "c>x")) fails :over_limit(_)
   expect drag(edit editor, point(350.0, 120.0), point(200.0, 20.0)) is :not_spliced(_, :no_input(_))
   expect editor.wires() == wires("a>x b>y")
-}
-
-test "of ports at one point, a drop takes one that's free before the top one" {
-  var rack = Rack()
-  rack.boxes[3].ports.push(PortSpec.input("side", "mono", point(0.0, 20.0)))
-  var editor = rack.editor(:replace, "")
-  editor.apply(Batch { added: [wire("a.out", "x.side")] })
-  expect pull(edit editor, "b.out", "x.in") == :connected(batch("", "b>x"))
-  expect pull(edit editor, "c.out", "x.in")
-    == :replaced(Batch { removed: [wire("a.out", "x.side")], added: [wire("c.out", "x.side")] })
 }

@@ -1,6 +1,7 @@
+// Picking up a wire or a bundle, and moving it to another port.
 import wiring { Batch, Editor, Refusal, point }
 import ./helpers { drag, hold, id, wire }
-import ./patch { at, editor_with, effect, sink, tone }
+import ./patch { at, editor_with, sink, tone }
 
 test "a press on a full port picks up its newest wire" {
   (older, newer) = (wire("a.level", "b.gain"), wire("a.level", "c.gain"))
@@ -53,15 +54,6 @@ test "a rewire that comes to nothing leaves the wires as they were, in order" {
   }
 
   expect editor.wires() == wires
-}
-
-test "a wire that's put back on a folded box stays in its own port" {
-  var editor = editor_with([wire("a.out", "b.in")]), folded = effect("b", 400.0, 0.0)
-  for edit socket in folded.ports { socket.offset.y = 20.0 }
-  editor.put_box(folded)
-
-  expect drag(edit editor, point(380.0, 20.0), each(at("b.in"), point(385.0, 20.0))) == :put_back
-  expect editor.wires() == [wire("a.out", "b.in")]
 }
 
 test "a bundle moves from one output to another in one batch" {

@@ -1,3 +1,4 @@
+// Loading a patch, and finding what's at a point.
 import wiring { BoxSpec, Editor, PortSpec, point }
 import ./helpers { id, wire }
 import ./patch { editor_with, effect }

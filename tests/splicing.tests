@@ -1,3 +1,4 @@
+// Dropping a box on a wire, to splice it in.
 import wiring { Batch, BoxSpec, Editor, Move, Outcome, PortSpec, Refusal, Tool, point }
 import ./helpers { drag, hold, id, wire }
 import ./patch { boxes, editor_with, effect }

@@ -2,6 +2,7 @@
 import random
 import wiring { BoxSpec, Editor, Point, PortSpec, Wire, WireShape, point }
 import ./helpers { drag, hold, wire, wires }
+import ./patch { effect }
 import ./rack { plain_box }
 
 // The wires from a to x and to y mirror each other about a height of 120.
@@ -38,6 +39,20 @@ test "where one straight wire lies on another, the newer is hit and picked up" {
     expect editor.hit(at) == :wire(wires("a>y")[0])
     hold(edit editor, at, point(0.0, 500.0))
     expect editor.preview().lifted == wires("a>y")
+  }
+}
+
+test "of two wires that lie on top of each other, a press picks up the newer" (seed: u32) {
+  var rng = random.new(seed)
+  height = rng.float() * 500.0
+  corner = point(400.0, if rng.below(2) == 0 { height } else { rng.float() * 500.0 })
+  boxes = [effect("a", 0.0, height), effect("b", 0.0, height), effect("c", corner.x, corner.y)]
+  patch = [wire("a.out", "c.mix"), wire("b.out", "c.mix")]
+  var editor = Editor.new(boxes, [], patch, WireShape.all[rng.below(3)])
+  editor.tolerances.wire_radius = 1000.0
+  for _ in 0..20 {
+    at = point(120.0 + rng.float() * 260.0, rng.float() * 600.0)
+    expect editor.hit(at) == :wire(patch[1])
   }
 }
 

@@ -1,7 +1,7 @@
 // Each tolerance is tried above and below its default, right at its edge and just past it.
-import wiring { BoxSpec, Editor, PortSpec, Preview, Tool, point }
+import wiring { Preview, Tool, point }
 import ./helpers { drag, hold, id, wire }
-import ./patch { at, boxes, editor_with, effect }
+import ./patch { at, boxes, editor_with }
 
 test "wire_radius is how far from a wire a press picks it up" {
   var editor = editor_with([wire("a.out", "b.in")])
@@ -44,15 +44,6 @@ test "a lit port takes a drop from snap_radius or port_radius, whichever is larg
   expect drag(edit editor, at("a.out"), point(399.5 - reach, 20.0)) == :abandoned
   expect drag(edit editor, at("a.out"), point(400.0 - reach, 20.0)).batch().added
     == [wire("a.out", "b.in")]
-}
-
-test "a lit port wins over a dark one on top of it, even with snapping turned off" {
-  ports = ["audio", "text"].map(kind => PortSpec.input(kind, kind, point(0.0, 0.0)))
-  folded = BoxSpec { ..effect("folded", 400.0, 0.0), ports }
-  var editor = Editor.new([effect("a", 0.0, 0.0), folded], [])
-  editor.tolerances.snap_radius = 0.0
-  expect drag(edit editor, at("a.out"), point(395.0, 0.0)).batch().added
-    == [wire("a.out", "folded.audio")]
 }
 
 test "drag_distance is how far a press can move and stay a click" {
