@@ -1,5 +1,5 @@
 // Cutting wires with a stroke of the knife.
-import wiring { Batch, Editor, point }
+import wiring { Batch, Editor, Outcome, point }
 import ./helpers { batch, drag, hold, wire }
 import ./patch { at, editor_with }
 import ./rack { plain_box }
@@ -50,6 +50,17 @@ test "a stroke that starts on a box cuts a wire under it, and leaves the box" {
   var editor = editor_with([wire("a.out", "c.in")])
   expect drag(edit editor, point(450.0, 10.0), point(450.0, 30.0), :knife) is :cut(_)
   expect editor.wires().is_empty() and editor.position(wire("a.out", "b.in").to) == at("b.in")
+}
+
+test "a stroke cuts what it crossed at the time, wherever the caller then moves the boxes" {
+  (before, after, outcome) =
+    each((0.0, 300.0, Outcome.cut(batch("a>x", ""))), (300.0, 0.0, Outcome.abandoned))
+  boxes = [plain_box("a", 0.0, before), plain_box("x", 400.0, before)]
+  var editor = Editor.new(boxes, [], [wire("a.out", "x.in")])
+  hold(edit editor, point(250.0, 0.0), point(250.0, 40.0), :knife)
+  editor.move_box("a", point(0.0, after))
+  editor.move_box("x", point(400.0, after))
+  expect editor.handle(:release(point(250.0, 60.0))) == outcome
 }
 
 fn long_curve() -> Editor {

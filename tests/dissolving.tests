@@ -1,6 +1,6 @@
 // Removing a box, and joining the wire through it.
 import wiring { Batch, BoxError, DropMode, Editor, PortSpec, Refusal, point }
-import ./helpers { aim, batch, drag, hold, id, wire, wires }
+import ./helpers { aim, batch, drag, hold, id, reason_at, wire, wires }
 import ./rack { Rack, plain_box }
 
 const side_input = PortSpec.input("side", "mono", point(0.0, 35.0))
@@ -168,4 +168,55 @@ test "a dissolve is refused if only that box allowed the loop that it's on" {
 
   looped.boxes[0].allows_loops = true
   expect why_not_dissolved(looped.editor(:plug, patch)) is none
+}
+
+test "an undo makes a wire the newest, which can change the source" {
+  boxes = [
+    plain_box("a", 0.0, 0.0),
+    plain_box("b", 0.0, 100.0),
+    plain_box("m", 200.0, 0.0),
+    plain_box("x", 400.0, 0.0),
+  ]
+
+  var editor = Rack { boxes }.limit("m.in", 2).editor(:plug, "a>m b>m m>x")
+  var uncut = copy editor
+  expect dissolve(edit uncut).added == wires("a>x")
+
+  cut = drag(edit editor, point(120.0, 10.0), point(120.0, 30.0), :knife)
+  expect cut == :cut(batch("a>m", ""))
+  editor.apply(cut.batch().inverse())
+  expect dissolve(edit editor).added == wires("b>x")
+}
+
+test "undoing a dissolve puts the box on top, where it can cover a port" {
+  middle = plain_box("m", 200.0, 0.0)
+  var editor = Editor.new([plain_box("a", 0.0, 0.0), middle, plain_box("x", 290.0, 10.0)], [])
+  var undissolved = copy editor
+  (from, to) = (point(100.0, 20.0), point(290.0, 30.0))
+  expect drag(edit undissolved, from, to) == :connected(batch("", "a>x"))
+
+  changes = editor.dissolve_box("m")
+  editor.put_box(middle)
+  editor.apply(changes.inverse())
+  hold(edit editor, from, to)
+  expect not editor.is_lit(id("x.in")) and reason_at(editor, "x.in") == "x.in is covered by m"
+  expect editor.handle(:release(to)) == :abandoned
+}
+
+test "there's one source, so a box with left and right ports sends the left signal to both" {
+  var middle = plain_box("m", 200.0, 0.0)
+  middle.ports.push(PortSpec.input("in2", "mono", point(0.0, 35.0)))
+  middle.ports.push(PortSpec.output("out2", "mono", point(100.0, 35.0)))
+  boxes = [
+    plain_box("a", 0.0, 0.0),
+    plain_box("b", 0.0, 100.0),
+    middle,
+    plain_box("x", 400.0, 0.0),
+    plain_box("y", 400.0, 100.0),
+  ]
+
+  right = [wire("b.out", "m.in2"), wire("m.out2", "y.in")]
+  var editor = Editor.new(boxes, [], wires("a>m m>x") + right)
+  _ = dissolve(edit editor)
+  expect editor.wires() == wires("a>x a>y")
 }

@@ -1,7 +1,8 @@
 // Picking up a wire or a bundle, and moving it to another port.
-import wiring { Batch, Editor, Refusal, point }
-import ./helpers { drag, hold, id, wire }
+import wiring { Batch, Editor, Outcome, Refusal, point }
+import ./helpers { batch, drag, hold, id, wire }
 import ./patch { at, editor_with, sink, tone }
+import ./rack { plain_box }
 
 test "a press on a full port picks up its newest wire" {
   (older, newer) = (wire("a.level", "b.gain"), wire("a.level", "c.gain"))
@@ -38,6 +39,13 @@ test "a press that's equally near both ends of a wire picks up its input end" {
   hold(edit editor, point(200.0, 20.0), point(200.0, 100.0))
   expect editor.preview().loose.map(curve => (curve.start, curve.end))
     == [(point(100.0, 20.0), point(200.0, 100.0))]
+}
+
+test "a small slip on a wire near another port moves it there, unless it's only a click" {
+  boxes = [plain_box("a", 0.0, 0.0), plain_box("x", 600.0, 0.0), plain_box("y", 400.0, 20.0)]
+  var editor = Editor.new(boxes, [], [wire("a.out", "x.in")])
+  (x, outcome) = each((394.0, Outcome.connected(batch("a>x", "a>y"))), (393.0, Outcome.abandoned))
+  expect drag(edit editor, point(390.0, 20.0), point(x, 20.0)) == outcome
 }
 
 test "a rewire that comes to nothing leaves the wires as they were, in order" {

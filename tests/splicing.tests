@@ -66,6 +66,27 @@ test "of two wires under a box, the one nearer its center is spliced" {
   expect drag(edit editor, point(450.0, 350.0), point(250.0, y)).batch().removed == [spliced]
 }
 
+test "if the nearer wire can't run through the box, the other isn't tried" {
+  boxes = [
+    plain_box("a", 0.0, 0.0),
+    plain_box("x", 400.0, 0.0),
+    plain_box("c", -200.0, 25.0),
+    plain_box("z", 600.0, 25.0),
+    plain_box("m", 200.0, 200.0),
+  ]
+
+  rack = Rack { boxes }.stereo("a.out").stereo("x.in")
+  var editor = rack.editor(:plug, "a>x c>z")
+  expect drag(edit editor, point(250.0, 220.0), point(250.0, 30.0)) is :not_spliced(_, reason)
+    and "{reason}" == "m has no free input that fits"
+  expect editor.boxes()["m"].corner == point(200.0, 10.0)
+  expect editor.wires() == [wire("a.out", "x.in"), wire("c.out", "z.in")]
+
+  editor = rack.editor(:plug, "a>x c>z")
+  expect drag(edit editor, point(250.0, 220.0), point(250.0, 35.0)) is :spliced(_, _)
+  expect editor.wires() == [wire("a.out", "x.in"), wire("c.out", "m.in"), wire("m.out", "z.in")]
+}
+
 test "of several ports that only fit by the table, the first is used" {
   ports: List<PortSpec> = [
     PortSpec.input("first", "audio", point(0.0, 20.0)),

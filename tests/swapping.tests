@@ -1,7 +1,7 @@
 // Drops in swap mode.
 import wiring { Editor, Point, point }
-import ./helpers { aim, batch, hold, id, pull, reason_at, reason_for, wires }
-import ./rack { Rack }
+import ./helpers { aim, batch, drag, hold, id, pull, reason_at, reason_for, wires }
+import ./rack { Rack, plain_box }
 
 fn loose_ends(editor: Editor) -> List<(Point, Point)> {
   editor.preview().loose.map(curve => (curve.start, curve.end))
@@ -109,4 +109,23 @@ test "the reasons are the hand's rule, the displaced wires', the target's cover 
   var editor = rack.editor(:swap, patch)
   hold_over_y(edit editor)
   expect reason_at(editor, "y.in") == reason
+}
+
+test "for the displaced wires, a type comes before a doubled wire, and that before a limit" {
+  boxes = [
+    plain_box("a", 0.0, 0.0),
+    plain_box("b", 0.0, 100.0),
+    plain_box("c", 0.0, 200.0),
+    plain_box("x", 400.0, 0.0),
+    plain_box("y", 400.0, 100.0),
+  ]
+
+  mono = Rack { boxes }.limit("x.in", 2).limit("y.in", 2)
+  (rack, reason) = each(
+    (mono, "b.out is already wired to x.in"),
+    (mono.stereo("c.out").stereo("y.in"), "stereo can't be connected to mono"),
+  )
+
+  var editor = rack.editor(:swap, "b>x a>x b>y c>y")
+  expect reason_for(drag(edit editor, point(400.0, 20.0), point(400.0, 120.0))) == reason
 }

@@ -1,7 +1,7 @@
 // Of wires that are equally near, the newest is the one that's hit, picked up and spliced.
 import random
 import wiring { BoxSpec, Editor, Point, PortSpec, Wire, WireShape, point }
-import ./helpers { drag, hold, wire, wires }
+import ./helpers { batch, drag, hold, wire, wires }
 import ./patch { effect }
 import ./rack { plain_box }
 
@@ -54,6 +54,16 @@ test "of two wires that lie on top of each other, a press picks up the newer" (s
     at = point(120.0 + rng.float() * 260.0, rng.float() * 600.0)
     expect editor.hit(at) == :wire(patch[1])
   }
+}
+
+test "a feedback wire between boxes in a row lies on the forward one" {
+  delay = BoxSpec { ..plain_box("d", 300.0, 0.0), allows_loops: true }
+  var editor = Editor.new([plain_box("a", 0.0, 0.0), delay], [], wires("a>d d>a"))
+  var cut = copy editor
+  expect drag(edit cut, point(200.0, 0.0), point(200.0, 40.0), :knife) == :cut(batch("a>d d>a", ""))
+
+  hold(edit editor, point(200.0, 20.0), point(200.0, 200.0))
+  expect editor.preview().lifted == wires("d>a")
 }
 
 test "a tie at the very edge of wire_radius goes to the newer too" {
