@@ -1,5 +1,6 @@
 // Checks that dissolving one of 10,000 boxes takes at most three times as long as removing it.
-import wiring { BoxSpec, Editor, PortId, PortSpec, Refusal, Wire, point }
+import wiring { BoxSpec, Editor, PortSpec, Refusal, Wire, point }
+import ./timing { Times, check_best_times, wire }
 
 const box_count = 10_000
 
@@ -7,10 +8,6 @@ const box_count = 10_000
 const source = 0
 const middle = 1
 const other_count = box_count - 2
-
-// Each time is the best of up to this many tries, so that a pause of the machine doesn't count.
-const max_tries = 20
-const min_tries = 3
 
 // Where most wires are the middle box's, a removal leaves few to check, and so is at its quickest.
 table Patch  | joins: Int? {
@@ -26,13 +23,6 @@ table Patch  | joins: Int? {
   many_ports | other_count / 2
   // It feeds them all, and the last feeds the source, so the dissolve is refused.
   looped     | none
-}
-
-fn wire(from: Int, output: Str, to: Int, input: Str) -> Wire {
-  Wire {
-    from: PortId { box: "box{from}", name: output },
-    to: PortId { box: "box{to}", name: input },
-  }
 }
 
 fn Patch.wires_for(self, n: Int) -> List<Wire> {
@@ -89,14 +79,9 @@ fn time_dissolve(take editor: Editor, patch: Patch) -> Duration {
 
 fn main() {
   for patch in Patch.all {
-    var removing = 1h, dissolving = 1h
-    for tries in 1..=max_tries {
-      removing = min(removing, time_removal(patch.load()))
-      dissolving = min(dissolving, time_dissolve(patch.load(), patch))
-      if tries >= min_tries and dissolving <= removing * 3 { break }
-    }
-
-    Console.print("{patch}: {dissolving}, against {removing} to remove the box")
-    if dissolving > removing * 3 { panic("{patch} is too slow") }
+    check_best_times("a dissolve in {patch}", 3, () => Times {
+      baseline: time_removal(patch.load()),
+      calls: [time_dissolve(patch.load(), patch)],
+    })
   }
 }

@@ -1,6 +1,7 @@
 // Times what an editor does for each frame of a pull, on 10,000 boxes in different arrangements.
 import random
-import wiring { BoxSpec, Editor, Point, PortId, PortSpec, Wire, point }
+import wiring { BoxSpec, Editor, Point, PortSpec, Wire, point }
+import ./timing { ask_about_every_port, check_against_load, id, wire }
 
 const box_count = 10_000
 
@@ -23,7 +24,7 @@ fn Arrangement.area(self, n: Int, edit rng: random.Rng) -> (Point, Point) {
 
 // The source feeds nothing yet and fits every input, so each input is lit unless it's covered. One
 // input is clear of its own box, so that a pile doesn't cover it.
-fn load(arrangement: Arrangement) -> Editor {
+fn Arrangement.load(self) -> Editor {
   ports: List<PortSpec> = [
     PortSpec.input("in", "audio", point(0.0, 20.0)),
     PortSpec.input("mix", "audio", point(0.0, 50.0), limit: none),
@@ -38,15 +39,10 @@ fn load(arrangement: Arrangement) -> Editor {
   ]
 
   for n in 0..box_count {
-    (corner, size) = arrangement.area(n, edit rng)
+    (corner, size) = @area(n, edit rng)
     boxes.push(BoxSpec { id: "box{n}", corner, size, ports })
     if n == 0 { continue }
-    for name in ["out", "aux"] {
-      wires.push(Wire {
-        from: PortId { box: "box{n - 1}", name },
-        to: PortId { box: "box{n}", name: "mix" },
-      })
-    }
+    for name in ["out", "aux"] { wires.push(wire(n - 1, name, n, "mix")) }
   }
 
   Editor.new(boxes, [], wires)
@@ -57,50 +53,23 @@ fn start_wire(edit editor: Editor) {
   _ = editor.handle(:move(point(-300.0, -300.0)))
 }
 
-fn ask_about_every_port(editor: Editor) {
-  for _, box in editor.boxes() {
-    for socket in box.ports {
-      id = PortId { box: box.id, name: socket.name }
-      if editor.is_lit(id) != (editor.refusal_at(id) is none) { panic("{id} has two answers") }
-    }
-  }
-
-  if not editor.is_lit(PortId { box: "box{box_count - 1}", name: "in" }) {
-    panic("the top box is dark")
-  }
+fn draw_lights(editor: Editor) {
+  ask_about_every_port(editor)
+  if not editor.is_lit(id(box_count - 1, "in")) { panic("the top box is dark") }
 }
 
-// The limit is a number of loads of the patch, since that follows the machine's speed. A load takes
-// about 15 ms. A call gets three tries, so that a pause of the machine doesn't count.
-fn check_time<E>(
-  arrangement: Arrangement,
-  name: Str,
-  max_loads: Size,
-  call: fn(edit Editor) fails E,
-) {
-  for _ in 0..3 {
-    start = Clock.monotonic()
-    var editor = load(arrangement)
-    loaded = Clock.monotonic()
-    call(edit editor)
-    taken = Clock.monotonic() - loaded
-    Console.print(
-      "{arrangement}, {name}: {taken.ms()} ms, after a load of {(loaded - start).ms()} ms"
-    )
-    if taken <= (loaded - start) * max_loads { return }
-  }
-
-  panic("{arrangement}, {name} is too slow")
+fn Arrangement.check<E>(self, name: Str, max_loads: Size, call: fn(edit Editor) fails E) {
+  check_against_load("{self}, {name}", max_loads, () => @load(), call)
 }
 
 fn main() {
   for arrangement in Arrangement.all {
-    check_time(arrangement, "starting a wire and asking about every port", 5, editor => {
+    arrangement.check("starting a wire and asking about every port", 5, editor => {
       start_wire(edit editor)
-      ask_about_every_port(editor)
+      draw_lights(editor)
     })
 
-    check_time(arrangement, "starting a wire and 20 moves", 5, editor => {
+    arrangement.check("starting a wire and 20 moves", 5, editor => {
       start_wire(edit editor)
       for x in -10..10 {
         _ = editor.handle(:move(point(F64(x) * 2.0, 35.0)))
@@ -108,14 +77,14 @@ fn main() {
       }
     })
 
-    check_time(arrangement, "scattering the boxes in the middle of a pull", 30, editor => {
+    arrangement.check("scattering the boxes in the middle of a pull", 30, editor => {
       start_wire(edit editor)
       var rng = random.new(2)
       for n in 0..box_count {
         editor.move_box("box{n}", point(rng.float(), rng.float()).scale(30_000.0))
       }
 
-      ask_about_every_port(editor)
+      draw_lights(editor)
     })
   }
 }

@@ -1,5 +1,6 @@
 // Times each gesture on a patch of 10,000 boxes and 20,000 wires, and checks how it ends.
-import wiring { BoxSpec, Editor, Event, Outcome, Point, PortId, PortSpec, Wire, point }
+import wiring { BoxSpec, Editor, Event, Outcome, Point, PortSpec, Wire, point }
+import ./timing { wire }
 
 const columns = 100
 const box_count = 10_000
@@ -19,13 +20,6 @@ fn effect(n: Int) -> BoxSpec {
   ]
 
   BoxSpec { id: "box{n}", corner: corner(n), size: point(100.0, 100.0), ports }
-}
-
-fn wire(from: Int, output: Str, to: Int, input: Str) -> Wire {
-  Wire {
-    from: PortId { box: "box{from}", name: output },
-    to: PortId { box: "box{to}", name: input },
-  }
 }
 
 // One chain runs through all but the last box, so a search for loops has as far to go as it can.

@@ -1,12 +1,9 @@
 // Checks that judging every port of 10,000 boxes takes at most twice as long in the other drop
 // modes as in plug mode, whether a wire is started in that mode or the mode changes in mid-pull.
 import wiring { BoxSpec, DropMode, Editor, PortId, PortSpec, Tool, Wire, point }
+import ./timing { Times, ask_about_every_port, check_best_times, id, wire }
 
 const box_count = 10_000
-
-// Each time is the best of up to this many tries, so that a pause of the machine doesn't count.
-const max_tries = 20
-const min_tries = 3
 
 // Nearly every input is full in each of these, so plug mode has the least to do.
 type Patch =
@@ -17,20 +14,15 @@ type Patch =
   // The first box feeds all of the others, and they all feed the last.
   | hubs
 
-fn id(n: Int, name: Str) -> PortId { PortId { box: "box{n}", name } }
-
 fn Patch.wires_for(self, n: Int) -> List<Wire> {
   if self == :hubs {
-    fed = Wire { from: id(0, "out"), to: id(n, "in") }
+    fed = wire(0, "out", n, "in")
     if n == box_count - 1 { return [fed] }
-    return [fed, Wire { from: id(n, "out"), to: id(box_count - 1, "mix") }]
+    return [fed, wire(n, "out", box_count - 1, "mix")]
   }
 
   if self == :pairs and n % 2 == 0 { return [] }
-  [
-    Wire { from: id(n - 1, "out"), to: id(n, "in") },
-    Wire { from: id(n - 1, "aux"), to: id(n, "side") },
-  ]
+  [wire(n - 1, "out", n, "in"), wire(n - 1, "aux", n, "side")]
 }
 
 fn Patch.load(self) -> Editor {
@@ -52,17 +44,6 @@ fn Patch.load(self) -> Editor {
   Editor.new(boxes, [], wires)
 }
 
-fn ask_about_every_port(editor: Editor) {
-  for _, box in editor.boxes() {
-    for socket in box.ports {
-      each = PortId { box: box.id, name: socket.name }
-      if editor.is_lit(each) != (editor.refusal_at(each) is none) {
-        panic("{each} has two answers")
-      }
-    }
-  }
-}
-
 fn time_start(edit editor: Editor, mode: DropMode, from: PortId, tool: Tool) -> Duration {
   _ = editor.handle(:cancel)
   editor.set_drop_mode(mode)
@@ -81,18 +62,12 @@ fn time_change(edit editor: Editor, mode: DropMode) -> Duration {
 }
 
 fn check_times(edit editor: Editor, name: Str, mode: DropMode, from: PortId, tool: Tool) {
-  var plugging = 1h, changing = 1h, starting = 1h
-  for tries in 1..=max_tries {
-    plugging = min(plugging, time_start(edit editor, :plug, from, tool))
-    changing = min(changing, time_change(edit editor, mode))
-    starting = min(starting, time_start(edit editor, mode, from, tool))
-    if tries >= min_tries and max(starting, changing) <= plugging * 2 { break }
-  }
-
-  Console.print(
-    "{name}: {starting.ms()} ms, or {changing.ms()} ms in mid-pull, against {plugging.ms()} ms"
-  )
-  if max(starting, changing) > plugging * 2 { panic("{name} is too slow") }
+  check_best_times("{name}, at the start and in mid-pull", 2, () => {
+    plugging = time_start(edit editor, :plug, from, tool)
+    changing = time_change(edit editor, mode)
+    starting = time_start(edit editor, mode, from, tool)
+    Times { baseline: plugging, calls: [starting, changing] }
+  })
 }
 
 fn main() {
