@@ -1,9 +1,9 @@
 // Laws about several calls. This file is only here for its proofs, and callers can't import it.
 import ./core/circuit { changed, kept }
 import ./core/dissolve { joins_of, source_of, wires_of }
-import ./core/pull { subset_is_allowed }
 import ./core/rules { Rules }
 import ./core/splice { is_splice }
+import ./core/subset_proof { subset_is_allowed }
 import ./wiring { Batch, BoxSpec, Editor, Event, Wire }
 
 // If an event splices in a box that has no wires, a dissolve gives back the wire that was there.

@@ -3,7 +3,7 @@ import ./circuit { Circuit }
 import ./geometry { Point, Segment }
 import ./layout { Layout }
 import ./outcome { Preview }
-import ./pull { fewer_wires_are_allowed }
+import ./subset_proof { fewer_wires_are_allowed }
 import ./wires { Batch, Wire }
 
 pub type Stroke { points: List<Point>, crossed: Set<Wire> = Set() }

@@ -6,8 +6,11 @@ part displacing, displacing_proof, pull_proof, swapping
 
 import ./circuit { Circuit, changed, kept, without }
 import ./loops { has_loop }
-import ./reach { fan, looping_boxes, one_wire_closes_loop, still_closes_none, subset_has_no_loop }
+import ./reach { fan, looping_boxes, one_wire_closes_loop, still_closes_none }
 import ./rules { Rules, are_distinct, count_loads, load }
+import ./subset_proof {
+  fewer_wires_are_allowed, subset_has_no_loop, subset_is_allowed, subset_load,
+}
 import ./wires { Batch, PortId, Refusal, Side, Wire }
 
 // Loose wires that will all go to one port.

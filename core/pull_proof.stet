@@ -45,40 +45,6 @@ spec fn takes_wire(rules: Rules, rest: [Wire], side: Side, id: PortId, anchor: P
     and has_room(rules, anchor, load(rest, anchor) + 1)
 }
 
-// Removing wires never breaks a rule.
-pub proof fn fewer_wires_are_allowed(rules: Rules, wires: [Wire], removed: [Wire]) {
-  require rules.allow(wires)
-
-  claim rules.allow(kept(wires, removed))
-
-  subset_is_allowed(rules, wires, kept(wires, removed))
-}
-
-// Nor does putting them in another order.
-pub proof fn subset_is_allowed(rules: Rules, wires: [Wire], subset: [Wire]) {
-  require rules.allow(wires), are_distinct(subset), every wire in subset { wires.has(wire) }
-
-  claim rules.allow(subset)
-
-  prove every id: PortId { load(subset, id) <= load(wires, id) } by {
-    subset_load(wires, subset, id)
-  }
-
-  subset_has_no_loop(wires, rules.exempt, subset)
-}
-
-proof fn subset_load(wires: [Wire], subset: [Wire], id: PortId) {
-  require are_distinct(subset), every wire in subset { wires.has(wire) }
-
-  claim load(subset, id) <= load(wires, id)
-
-  pigeonhole(
-    subset.filter(wire => wire.from == id or wire.to == id),
-    wire => wire,
-    wires.filter(wire => wire.from == id or wire.to == id),
-  )
-}
-
 proof fn home_fits(circuit: Circuit, bundle: Bundle, mode: DropMode, home: PortId) {
   require bundle.is_from(circuit), bundle.home() == home
 

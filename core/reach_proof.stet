@@ -185,12 +185,6 @@ proof fn reach_is_closed(wires: [Wire], exempt: Set<Text>, side: Side, anchors: 
   }
 }
 
-pub proof fn subset_has_no_loop(wires: [Wire], exempt: Set<Text>, subset: [Wire]) {
-  require every wire in subset { wires.has(wire) }
-
-  claim has_loop(wires, exempt) or not has_loop(subset, exempt)
-}
-
 // A new wire takes the search no further if it leads to an anchor, or from a box that wasn't found.
 pub proof fn still_closes_none(
   before: [Wire],

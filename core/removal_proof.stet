@@ -3,8 +3,8 @@ import ./boxes { are_rules_of }
 import ./circuit { Circuit, kept }
 import ./layout { Layout }
 import ./loops { Walk, is_loop }
-import ./pull { fewer_wires_are_allowed }
 import ./rules { PortRule, Rules }
+import ./subset_proof { fewer_wires_are_allowed }
 import ./wires { PortId, Wire }
 
 pub proof fn removal_breaks_no_rule(

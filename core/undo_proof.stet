@@ -1,6 +1,6 @@
 // Why every change to the wires can be undone.
 import ./circuit { Circuit, changed }
-import ./pull { subset_is_allowed }
+import ./subset_proof { subset_is_allowed }
 import ./wires { Batch, Wire }
 
 pub proof fn inverse_undoes_batch(before: Circuit, batch: Batch, after: Circuit) {
