@@ -5,7 +5,9 @@ pub module
 // A panic would take the caller's editor down in the middle of a gesture.
 must not panic
 
+import ./core/aiming { displaces_only_if_all_do, is_target, loses_no_wire }
 import ./core/boxes as box_specs { placed }
+import ./core/bundle as bundles
 import ./core/circuit { Circuit, changed, kept, without }
 import ./core/dissolve { is_fed_by, joins_of, leaves_no_hole, wires_of }
 import ./core/geometry
@@ -13,8 +15,6 @@ import ./core/gesture as gestures { Gesture }
 import ./core/hand { swaps_under_cover }
 import ./core/layout as layouts { Layout }
 import ./core/outcome as outcomes
-import ./core/pull as pulls
-import ./core/pulling { displaces_only_if_all_do, is_target, loses_no_wire }
 import ./core/removal_proof { other_rules_stay, removal_breaks_no_rule }
 import ./core/rules as rule_checks { are_distinct }
 import ./core/splice { is_behind_wired, is_splice, is_under }
@@ -29,7 +29,7 @@ pub type Wire = wire_types.Wire
 pub type Point = geometry.Point
 pub type WireShape = geometry.WireShape
 pub type Tool = gestures.Tool
-pub type DropMode = pulls.DropMode
+pub type DropMode = bundles.DropMode
 pub type Tolerances = layouts.Tolerances
 
 // What it's told.
@@ -360,7 +360,7 @@ pub fn Editor.preview(self) -> Preview {
     }
   } by {
     if @gesture is some(gesture) and gesture.pull() is some(pull) {
-      pulling.lit_center_is_target(result.target, pull, @layout, gesture.pointer, @tolerances, id)
+      aiming.lit_center_is_target(result.target, pull, @layout, gesture.pointer, @tolerances, id)
     }
   }
 

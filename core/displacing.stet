@@ -1,5 +1,5 @@
 // Chooses the wires that a drop would take out of its target port.
-part of pull
+part of bundle
 
 // What a drop does with the wires that its target has already.
 pub type DropMode =
@@ -11,7 +11,7 @@ pub type DropMode =
   | swap
 
 // `rest` is the wires that aren't in hand.
-fn displaced_by_port(
+pub fn displaced_by_port(
   rules: Rules,
   rest: [Wire],
   bundle: Bundle,
@@ -80,7 +80,7 @@ pub spec fn wires_at(wires: [Wire], side: Side, id: PortId) -> [Wire] {
   wires.filter(wire => wire.end(side) == id)
 }
 
-spec fn far_ends(wires: [Wire], side: Side) -> [PortId] {
+pub spec fn far_ends(wires: [Wire], side: Side) -> [PortId] {
   wires.map(wire => wire.end(side.opposite()))
 }
 
@@ -90,6 +90,19 @@ pub spec fn Bundle.sends_home(self, mode: DropMode, displaced: [Wire]) -> [Wire]
   } else {
     []
   }
+}
+
+// The wires once the bundle has taken the place of the displaced ones.
+pub spec fn Bundle.plugged(self, rest: [Wire], id: PortId, displaced: [Wire]) -> [Wire] {
+  kept(rest, displaced) + fan(@side, id, @anchors)
+}
+
+// Whether the whole drop would keep the rules, and wouldn't put in a wire that's there now.
+pub spec fn Bundle.fits(self, rules: Rules, rest: [Wire], mode: DropMode, id: PortId) -> Bool {
+  opaque
+  displaced = @displaces(rules, rest, mode, id)
+  not is_wired_to_anchor(rest, self, id)
+    and rules.allow(@plugged(rest, id, displaced) + @sends_home(mode, displaced))
 }
 
 // The bundle goes to one port, whose oldest wires are removed. It ends up full, so none of them

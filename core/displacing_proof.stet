@@ -6,18 +6,6 @@ spec fn are_plugged_in(displaced: [Wire], rest: [Wire], side: Side, id: PortId) 
   are_distinct(displaced) and every wire in displaced { rest.has(wire) and wire.end(side) == id }
 }
 
-// The wires once the bundle has taken the place of the displaced ones.
-spec fn Bundle.plugged(self, rest: [Wire], id: PortId, displaced: [Wire]) -> [Wire] {
-  kept(rest, displaced) + fan(@side, id, @anchors)
-}
-
-spec fn Bundle.fits(self, rules: Rules, rest: [Wire], mode: DropMode, id: PortId) -> Bool {
-  opaque
-  displaced = @displaces(rules, rest, mode, id)
-  not is_wired_to_anchor(rest, self, id)
-    and rules.allow(@plugged(rest, id, displaced) + @sends_home(mode, displaced))
-}
-
 // What's checked at the target.
 spec fn takes_bundle(
   rules: Rules,
@@ -58,10 +46,6 @@ spec fn Home.describes(self, rules: Rules, rest: [Wire]) -> Bool {
     and every far: PortId {
       @looping.has(far.box) == has_loop(rest + fan(@side.opposite(), far, [@id]), rules.exempt)
     }
-}
-
-spec fn Bundle.has_home_in(self, rules: Rules) -> Bool {
-  if @home() is some(home) { rules.ports.get(home)?.side == @side } else { true }
 }
 
 // A swap is judged as two drops: the bundle on the target, and then the displaced wires on the

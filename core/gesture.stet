@@ -1,12 +1,14 @@
 // A gesture runs from a press to a release. It reads the wires, and never changes them.
+import ./aiming
+import ./bundle { DropMode }
 import ./circuit { Circuit }
 import ./geometry { Point, distance, nearest_measurable }
+import ./grabbing { grab_bundle, grab_port, grab_wire }
 import ./hand { Hand }
 import ./knife { Stroke }
 import ./layout { Hit, Layout, Tolerances }
 import ./outcome { Move, Outcome, Preview }
-import ./pull { DropMode, Pull, drop_is_replacement_or_swap }
-import ./pulling
+import ./pull { Pull, drop_is_replacement_or_swap }
 import ./splice { Carry, is_behind_wired, wires_to_pass_over }
 import ./wires { Wire }
 
@@ -64,9 +66,9 @@ pub fn Gesture.begin(
 
   action: Action = match try layout.hit(circuit.wires, at, tolerances) {
     :socket(id) if tool == :bundle =>
-      :pulling(Hand.new(circuit, layout, pulling.grab_bundle(circuit, id), mode))
-    :socket(id) => :pulling(Hand.new(circuit, layout, pulling.grab_port(circuit, id), mode))
-    :wire(wire) => :pulling(Hand.new(circuit, layout, pulling.grab_wire(layout, wire, at), mode))
+      :pulling(Hand.new(circuit, layout, grab_bundle(circuit, id), mode))
+    :socket(id) => :pulling(Hand.new(circuit, layout, grab_port(circuit, id), mode))
+    :wire(wire) => :pulling(Hand.new(circuit, layout, grab_wire(layout, wire, at), mode))
     :box(id) => {
       box = layout.boxes[id]
       var carry = Carry { move: Move { box: id, from: box.corner, to: box.corner } }
@@ -145,7 +147,7 @@ pub fn Gesture.preview(self, circuit: Circuit, layout: Layout, tolerances: Toler
 
   if not @is_dragging { return Preview { outcome: :abandoned } }
   match @action {
-    :pulling(hand) => pulling.preview(hand, layout, @pointer, tolerances)
+    :pulling(hand) => aiming.preview(hand, layout, @pointer, tolerances)
     :carrying(carry) if @tool == :slide => Preview { outcome: :moved(carry.move) }
     :carrying(carry) => splice.preview(circuit, layout, carry)
     :cutting(stroke) => stroke.preview(circuit)

@@ -1,7 +1,8 @@
 // Says which ports are lit for the wires in the user's hand.
+import ./bundle { Bundle, DropMode }
 import ./circuit { Circuit }
 import ./layout { Layout }
-import ./pull { Bundle, DropMode, Pull }
+import ./pull { Pull }
 import ./stack { Stack }
 import ./wires { PortId, Refusal }
 

@@ -2,9 +2,10 @@
 //
 // Asking the circuit about each port in turn would go over all of the wires once per port. This
 // goes over them once in all, and is proved to reach the same verdicts.
-part displacing, displacing_proof, pull_proof, swapping
+part displacing_proof, pull_proof, swapping
 
-import ./circuit { Circuit, changed, kept, without }
+import ./bundle { Bundle, DropMode, displaced_by_port, far_ends, is_wired_to_anchor, wires_at }
+import ./circuit { Circuit, kept, without }
 import ./loops { has_loop }
 import ./reach { fan, looping_boxes, one_wire_closes_loop, still_closes_none }
 import ./rules { Rules, are_distinct, count_loads, load }
@@ -12,44 +13,6 @@ import ./subset_proof {
   fewer_wires_are_allowed, subset_has_no_loop, subset_is_allowed, subset_load,
 }
 import ./wires { Batch, PortId, Refusal, Side, Wire }
-
-// Loose wires that will all go to one port.
-pub type Bundle {
-  // The side of the port that the loose ends need.
-  pub readonly side: Side,
-  // Where the fixed end of each loose wire is.
-  pub readonly anchors: List<PortId>,
-  // The wires that were picked up. They stay in the circuit until a drop is accepted.
-  pub readonly lifted: List<Wire>,
-}
-  claim if @lifted.is_empty() {
-    @anchors.size <= 1
-  } else {
-    @anchors.size == @lifted.size
-      and share_end(@lifted, @side)
-      and every at, wire in @lifted { @anchors[at] == wire.end(@side.opposite()) }
-  }
-
-pub fn Bundle.new_wire(anchor: PortId, side: Side) -> Bundle {
-  Bundle { side, anchors: [anchor], lifted: [] }
-}
-
-// Picks up wires by their ends on the given side.
-pub fn Bundle.lift(wires: [Wire], side: Side) -> Bundle {
-  proved require share_end(wires, side)
-
-  Bundle { side, anchors: wires.map(wire => wire.end(side.opposite())), lifted: copy wires }
-}
-
-// The port that the wires were picked up from, or none for a new wire.
-pub fn Bundle.home(self) -> PortId? { (try @lifted.first()).end(@side) }
-
-// Returns the changes that take the bundle to a port, and displace nothing.
-pub fn Bundle.batch_to(self, id: PortId) -> Batch {
-  claim result.removed == @lifted and result.added == fan(@side, id, @anchors)
-
-  Batch { removed: @lifted, added: @anchors.map(anchor => Wire.between(@side, id, anchor)) }
-}
 
 pub type Pull {
   pub readonly bundle: Bundle,
@@ -230,26 +193,6 @@ fn wires_to_anchors(wires: [Wire], bundle: Bundle) -> Map<PortId, Wire> {
 }
 
 // The terms that the claims use.
-
-pub spec fn Bundle.is_from(self, circuit: Circuit) -> Bool {
-  not @anchors.is_empty()
-    and are_distinct(@anchors)
-    and (every anchor in @anchors { circuit.rules.ports.has(anchor) })
-    and every wire in @lifted { circuit.wires.has(wire) }
-}
-
-spec fn share_end(wires: [Wire], side: Side) -> Bool {
-  every wire in wires { wire.end(side) == wires[0].end(side) }
-}
-
-pub spec fn Bundle.was_plugged_into(self, id: PortId) -> Bool {
-  any wire in @lifted { wire.end(@side) == id }
-}
-
-// Whether a wire that isn't in hand joins a port to one of the fixed ends.
-pub spec fn Bundle.is_wired_to(self, circuit: Circuit, id: PortId) -> Bool {
-  is_wired_to_anchor(kept(circuit.wires, @lifted), self, id)
-}
 
 pub spec fn Pull.removes(self, id: PortId) -> [Wire] { @bundle.lifted + @displaced_at(id) }
 

@@ -31,10 +31,6 @@ spec fn type_of(rules: Rules, id: PortId) -> (Side, Text)? {
   (rule.side, rule.kind)
 }
 
-spec fn is_wired_to_anchor(wires: [Wire], bundle: Bundle, id: PortId) -> Bool {
-  any anchor in bundle.anchors { wires.has(Wire.between(bundle.side, id, anchor)) }
-}
-
 spec fn has_room(rules: Rules, id: PortId, count: Int) -> Bool {
   if rules.ports.get(id)?.limit is some(limit) { count <= limit } else { true }
 }

@@ -1,56 +1,11 @@
-// Aims the wires in the user's hand at a port.
-import ./circuit { Circuit }
+// Chooses the port that the wires in the user's hand are aimed at, and previews a drop there.
+import ./bundle { Bundle }
 import ./geometry { Curve, Point, distance, equal_points_are_as_far, is_measurable }
 import ./hand { Hand, is_open }
 import ./layout { Layout, Tolerances }
 import ./outcome { Outcome, Preview }
-import ./pull { Bundle, Pull }
-import ./wires { Batch, PortId, Side, Wire }
-
-// A press on a port starts a new wire. If the port has no room for one, it picks up the newest.
-pub fn grab_port(circuit: Circuit, id: PortId) -> Bundle {
-  proved require circuit.rules.ports.has(id)
-
-  claim result.is_from(circuit)
-
-  side = side_of(circuit, id)
-  plugged = circuit.wires.filter(wire => wire.end(side) == id)
-  if plugged.last() is some(newest) and not circuit.rules.can_hold(id, plugged.size + 1) {
-    return Bundle.lift([newest], side)
-  }
-
-  Bundle.new_wire(id, side.opposite())
-}
-
-// Picks up all of a port's wires, or starts a new one if it has none.
-pub fn grab_bundle(circuit: Circuit, id: PortId) -> Bundle {
-  proved require circuit.rules.ports.has(id)
-
-  claim result.is_from(circuit)
-  claim every wire in circuit.wires { result.lifted.has(wire) == wire.touches(id) }
-
-  side = side_of(circuit, id)
-  plugged = circuit.wires.filter(wire => wire.end(side) == id)
-  if plugged.is_empty() { return Bundle.new_wire(id, side.opposite()) }
-  Bundle.lift(plugged, side)
-}
-
-// Picks up a wire by the end that's nearer to the pointer.
-pub fn grab_wire(layout: Layout, wire: Wire, at: Point) -> Bundle {
-  proved require layout.has_port(wire.from) and layout.has_port(wire.to)
-
-  curve = layout.curve(wire)
-  Bundle.lift(
-    [wire],
-    if distance(at, curve.start) < distance(at, curve.end) { :output } else { :input },
-  )
-}
-
-fn side_of(circuit: Circuit, id: PortId) -> Side {
-  proved require circuit.rules.ports.has(id)
-
-  circuit.rules.ports[id].side
-}
+import ./pull { Pull }
+import ./wires { Batch, PortId }
 
 pub fn preview(hand: Hand, layout: Layout, pointer: Point, tolerances: Tolerances) -> Preview {
   proved require layout.has_unique_ports() and hand.pull.can_go_home() and hand.knows(layout)
