@@ -12,8 +12,8 @@ import ./core/circuit { Circuit, changed, kept, without }
 import ./core/dissolve { is_fed_by, joins_of, leaves_no_hole, wires_of }
 import ./core/geometry
 import ./core/gesture as gestures { Gesture }
-import ./core/hand { swaps_under_cover }
 import ./core/layout as layouts { Layout }
+import ./core/lights { swaps_under_cover }
 import ./core/outcome as outcomes
 import ./core/removal_proof { other_rules_stay, removal_breaks_no_rule }
 import ./core/rules as rule_checks { are_distinct }
@@ -166,8 +166,8 @@ pub fn Editor.handle(edit self, event: Event) -> Outcome fails BadPoint {
 
   // No drop plugs a wire in where the user can't see, wherever the pointer was before the release.
   claim if succeeds and result is :connected(batch) | :replaced(batch) | :swapped(batch) {
-    (old @gesture)?.action is some(:pulling(hand)) and every wire in batch.added {
-      not @layout.is_covered(if hand.pull.bundle.side == :input { wire.to } else { wire.from })
+    (old @gesture)?.action is some(:pulling(lights)) and every wire in batch.added {
+      not @layout.is_covered(if lights.drops.bundle.side == :input { wire.to } else { wire.from })
     }
   }
 
@@ -273,17 +273,17 @@ pub fn Editor.set_drop_mode(edit self, mode: DropMode) {
 pub fn Editor.preview(self) -> Preview {
   claim @circuit.accepts(result.outcome.batch())
   claim if result.target is some(id) { @is_lit(id) == result.outcome.is_accepted_drop() }
-  claim if @gesture is some(gesture) and gesture.pull() is some(pull) {
-    is_target(result.target, pull, @layout, gesture.pointer, @tolerances)
+  claim if @gesture is some(gesture) and gesture.drops() is some(drops) {
+    is_target(result.target, drops, @layout, gesture.pointer, @tolerances)
   }
 
   // A drop takes all of the wires in hand to the target, or gives that port's reason.
   claim if result.target is some(id) {
-    @gesture?.pull() is some(pull) and match result.outcome {
-      :connected(batch) => batch == pull.bundle.batch_to(id)
+    @gesture?.drops() is some(drops) and match result.outcome {
+      :connected(batch) => batch == drops.bundle.batch_to(id)
       :replaced(batch) | :swapped(batch) =>
-        batch.removed == pull.removes(id) and batch.added == pull.adds(id)
-      :put_back => pull.bundle.batch_to(id).added == pull.bundle.lifted
+        batch.removed == drops.removes(id) and batch.added == drops.adds(id)
+      :put_back => drops.bundle.batch_to(id).added == drops.bundle.lifted
       :refused(reason) => @refusal_at(id) == reason
       else => false
     }
@@ -301,18 +301,18 @@ pub fn Editor.preview(self) -> Preview {
   }
 
   // Without a lit target, only the wires in hand are.
-  claim if @gesture?.pull() is some(pull) and not result.outcome.is_accepted_drop() {
-    result.lifted == pull.bundle.lifted
+  claim if @gesture?.drops() is some(drops) and not result.outcome.is_accepted_drop() {
+    result.lifted == drops.bundle.lifted
   }
 
   // A drop displaces no wire if a lit port at the same point would take it without that.
-  claim if result.target is some(id) and @gesture?.pull() is some(pull) {
-    displaces_only_if_all_do(id, pull, @layout)
+  claim if result.target is some(id) and @gesture?.drops() is some(drops) {
+    displaces_only_if_all_do(id, drops, @layout)
   }
 
   // Wires that have snapped to a port are drawn as they will be, even when they're being put back.
-  claim if result.target is some(id) and @is_lit(id) and @gesture?.pull() is some(pull) {
-    @layout.draws(pull.adds(id), result.loose)
+  claim if result.target is some(id) and @is_lit(id) and @gesture?.drops() is some(drops) {
+    @layout.draws(drops.adds(id), result.loose)
   }
 
   // So are the halves of a splice, and only a wire that's under the box is spliced.
@@ -331,9 +331,9 @@ pub fn Editor.preview(self) -> Preview {
 
   // Wires that are dropped at the spot that they came from stay as they were, unless their port is
   // covered.
-  claim if result.target is some(target) and @gesture?.pull() is some(pull) {
+  claim if result.target is some(target) and @gesture?.drops() is some(drops) {
     every id: PortId {
-      if pull.bundle.was_plugged_into(id)
+      if drops.bundle.was_plugged_into(id)
           and not @layout.is_covered(id)
           and @layout.share_spot(id, target) {
         result.outcome is :put_back
@@ -346,9 +346,9 @@ pub fn Editor.preview(self) -> Preview {
   claim if result.outcome is :refused(_) {
     @loose_end() is some(at)
       and @hit(at) is some(:socket(under))
-      and @gesture?.pull() is some(pull)
+      and @gesture?.drops() is some(drops)
       and result.target is some(id)
-      and @layout.stands_for(id, under, pull.bundle.side)
+      and @layout.stands_for(id, under, drops.bundle.side)
   }
 
   // A drop on a lit port's center is accepted there, however the boxes overlap.
@@ -359,8 +359,8 @@ pub fn Editor.preview(self) -> Preview {
         and @position(target) == at
     }
   } by {
-    if @gesture is some(gesture) and gesture.pull() is some(pull) {
-      aiming.lit_center_is_target(result.target, pull, @layout, gesture.pointer, @tolerances, id)
+    if @gesture is some(gesture) and gesture.drops() is some(drops) {
+      aiming.lit_center_is_target(result.target, drops, @layout, gesture.pointer, @tolerances, id)
     }
   }
 
@@ -381,32 +381,34 @@ pub fn Editor.preview(self) -> Preview {
 // under a higher box, or if a swap would send its wires to a port whose center is.
 pub fn Editor.is_lit(self, id: PortId) -> Bool {
   claim result
-    == (@gesture?.pull() is some(pull)
-      and pull.fits(@circuit, id)
+    == (@gesture?.drops() is some(drops)
+      and drops.fits(@circuit, id)
       and not @layout.is_covered(id)
-      and not swaps_under_cover(id, pull, @layout))
+      and not swaps_under_cover(id, drops, @layout))
 
   // Where a drop would displace nothing, the mode makes no difference.
-  claim if @gesture?.pull() is some(pull)
-      and (@drop_mode == :plug or pull.displaced_at(id).is_empty()) {
-    result == (@circuit.accepts(pull.bundle.batch_to(id)) and not @layout.is_covered(id))
+  claim if @gesture?.drops() is some(drops)
+      and (@drop_mode == :plug or drops.displaced_at(id).is_empty()) {
+    result == (@circuit.accepts(drops.bundle.batch_to(id)) and not @layout.is_covered(id))
   }
 
-  @gesture?.hand() is some(hand) and hand.is_lit(@layout, id)
+  @gesture?.lights() is some(lights) and lights.is_lit(@layout, id)
 }
 
 // Why they wouldn't be. It's none if they would, or if there are no wires in hand.
 pub fn Editor.refusal_at(self, id: PortId) -> Refusal? {
-  claim (result is none) == (@is_lit(id) or @gesture?.pull() is none)
+  claim (result is none) == (@is_lit(id) or @gesture?.drops() is none)
 
   // If being covered is all that's wrong, it names the highest box that's in the way.
-  claim if result is some(reason) and @gesture?.pull() is some(pull) and pull.fits(@circuit, id) {
+  claim if result is some(reason)
+      and @gesture?.drops() is some(drops)
+      and drops.fits(@circuit, id) {
     reason is :covered(named, box)
       and @layout.is_top_over(box, named)
-      and if @layout.is_covered(id) { named == id } else { pull.bundle.home() == named }
+      and if @layout.is_covered(id) { named == id } else { drops.bundle.home() == named }
   }
 
-  (try @gesture?.hand()).refusal(@layout, id)
+  (try @gesture?.lights()).refusal(@layout, id)
 }
 
 // Whether a press has begun a gesture. If it hasn't, the caller is free to pan or select instead.
@@ -646,7 +648,7 @@ spec fn Editor.at_rest(self, id: Text) -> BoxSpec? {
 
 // Where the pointer is, if there are wires in hand.
 spec fn Editor.loose_end(self) -> Point? {
-  if @gesture is some(gesture) and gesture.pull() is not none { gesture.pointer } else { none }
+  if @gesture is some(gesture) and gesture.drops() is not none { gesture.pointer } else { none }
 }
 
 spec fn Editor.keeps_all_but(self, id: Str, before: Editor) -> Bool {

@@ -1,5 +1,5 @@
 // Why checks on the wires as they are now are enough to judge a drop that displaces some.
-part of pull
+part of drops
 
 // Whether `displaced` are different wires of `rest`, with their ends on one side at `id`.
 spec fn are_plugged_in(displaced: [Wire], rest: [Wire], side: Side, id: PortId) -> Bool {
@@ -236,30 +236,30 @@ proof fn kept_load(wires: [Wire], removed: [Wire], id: PortId) {
 }
 
 // What a drop on an allowed port comes to, in terms of the circuit.
-pub proof fn drop_is_replacement_or_swap(circuit: Circuit, pull: Pull, id: PortId, batch: Batch) {
-  require pull.is_right_for(circuit), pull.allowed.has(id), not pull.displaced_at(id).is_empty()
-  require batch.removed == pull.removes(id), batch.added == pull.adds(id)
+pub proof fn drop_is_replacement_or_swap(circuit: Circuit, drops: Drops, id: PortId, batch: Batch) {
+  require drops.is_right_for(circuit), drops.allowed.has(id), not drops.displaced_at(id).is_empty()
+  require batch.removed == drops.removes(id), batch.added == drops.adds(id)
 
-  claim if pull.mode == :swap {
-    pull.bundle.is_swap(circuit, batch)
+  claim if drops.mode == :swap {
+    drops.bundle.is_swap(circuit, batch)
   } else {
-    pull.mode == :replace and pull.bundle.is_replacement(circuit, batch)
+    drops.mode == :replace and drops.bundle.is_replacement(circuit, batch)
   }
 
-  bundle = pull.bundle
+  bundle = drops.bundle
   rest = kept(circuit.wires, bundle.lifted)
-  displaced = pull.displaced_at(id)
-  displaced_are_plugged_in(circuit.rules, rest, bundle, pull.mode, id)
+  displaced = drops.displaced_at(id)
+  displaced_are_plugged_in(circuit.rules, rest, bundle, drops.mode, id)
   prove batch.added[0].end(bundle.side) == id
   prove circuit.rules.is_well_typed(displaced[0])
     and circuit.rules.ports.get(id)?.side == bundle.side
   own_wires_stay(circuit.wires, bundle.lifted, bundle.side, id)
-  if pull.mode == :swap {
+  if drops.mode == :swap {
     kept_size(circuit.wires, batch.removed)
   } else {
     prove batch.added == fan(bundle.side, id, bundle.anchors)
     fan_load(bundle.side, id, bundle.anchors, id)
-    prove load(kept(circuit.wires, pull.removes(id)) + pull.adds(id), id) >= bundle.anchors.size
+    prove load(kept(circuit.wires, drops.removes(id)) + drops.adds(id), id) >= bundle.anchors.size
     prove has_room(circuit.rules, id, bundle.anchors.size)
   }
 }

@@ -2,13 +2,13 @@
 import ./aiming
 import ./bundle { DropMode }
 import ./circuit { Circuit }
+import ./drops { Drops, drop_is_replacement_or_swap }
 import ./geometry { Point, distance, nearest_measurable }
 import ./grabbing { grab_bundle, grab_port, grab_wire }
-import ./hand { Hand }
 import ./knife { Stroke }
 import ./layout { Hit, Layout, Tolerances }
+import ./lights { Lights }
 import ./outcome { Move, Outcome, Preview }
-import ./pull { Pull, drop_is_replacement_or_swap }
 import ./splice { Carry, is_behind_wired, wires_to_pass_over }
 import ./wires { Wire }
 
@@ -23,7 +23,7 @@ pub type Tool =
   // Cuts wires, wherever the press is.
   | knife
 
-pub type Action = pulling(Hand) | carrying(Carry) | cutting(Stroke)
+pub type Action = pulling(Lights) | carrying(Carry) | cutting(Stroke)
 
 pub type Gesture {
   pub readonly action: Action,
@@ -66,9 +66,9 @@ pub fn Gesture.begin(
 
   action: Action = match try layout.hit(circuit.wires, at, tolerances) {
     :socket(id) if tool == :bundle =>
-      :pulling(Hand.new(circuit, layout, grab_bundle(circuit, id), mode))
-    :socket(id) => :pulling(Hand.new(circuit, layout, grab_port(circuit, id), mode))
-    :wire(wire) => :pulling(Hand.new(circuit, layout, grab_wire(layout, wire, at), mode))
+      :pulling(Lights.new(circuit, layout, grab_bundle(circuit, id), mode))
+    :socket(id) => :pulling(Lights.new(circuit, layout, grab_port(circuit, id), mode))
+    :wire(wire) => :pulling(Lights.new(circuit, layout, grab_wire(layout, wire, at), mode))
     :box(id) => {
       box = layout.boxes[id]
       var carry = Carry { move: Move { box: id, from: box.corner, to: box.corner } }
@@ -110,15 +110,15 @@ pub fn Gesture.move_to(
 // Takes in that the caller has moved a box.
 pub fn Gesture.follow(edit self, layout: Layout, box: Str) {
   proved require layout.boxes.has(box)
-  proved require if @action is :pulling(hand) { hand.knows_all_but(box, layout) }
+  proved require if @action is :pulling(lights) { lights.knows_all_but(box, layout) }
 
-  if edit @action is :pulling(hand) { hand.follow(layout, box) }
+  if edit @action is :pulling(lights) { lights.follow(layout, box) }
 }
 
 pub fn Gesture.set_mode(edit self, circuit: Circuit, layout: Layout, mode: DropMode) {
   proved require @is_right_for(circuit) and @is_shown_in(layout)
 
-  if edit @action is :pulling(hand) { hand.set_mode(circuit, layout, mode) }
+  if edit @action is :pulling(lights) { lights.set_mode(circuit, layout, mode) }
 }
 
 // Undoes what the gesture has done to the layout.
@@ -138,16 +138,16 @@ pub fn Gesture.preview(self, circuit: Circuit, layout: Layout, tolerances: Toler
   }
 
   claim @displaces_rightly(circuit, result.outcome) by {
-    if @action is :pulling(hand)
+    if @action is :pulling(lights)
         and result.target is some(id)
         and result.outcome is :replaced(batch) | :swapped(batch) {
-      drop_is_replacement_or_swap(circuit, hand.pull, id, batch)
+      drop_is_replacement_or_swap(circuit, lights.drops, id, batch)
     }
   }
 
   if not @is_dragging { return Preview { outcome: :abandoned } }
   match @action {
-    :pulling(hand) => aiming.preview(hand, layout, @pointer, tolerances)
+    :pulling(lights) => aiming.preview(lights, layout, @pointer, tolerances)
     :carrying(carry) if @tool == :slide => Preview { outcome: :moved(carry.move) }
     :carrying(carry) => splice.preview(circuit, layout, carry)
     :cutting(stroke) => stroke.preview(circuit)
@@ -158,12 +158,12 @@ pub fn Gesture.is_carrying(self, box: Str) -> Bool {
   @action is :carrying(carry) and carry.move.box == box
 }
 
-// The wires in the user's hand, if there are any.
-pub fn Gesture.hand(self) -> read Hand? {
-  if @is_dragging and @action is :pulling(hand) { hand } else { none }
+// The lights for the wires in the user's hand, if there are any.
+pub fn Gesture.lights(self) -> read Lights? {
+  if @is_dragging and @action is :pulling(lights) { lights } else { none }
 }
 
-pub spec fn Gesture.pull(self) -> Pull? { @hand()?.pull }
+pub spec fn Gesture.drops(self) -> Drops? { @lights()?.drops }
 
 // Whether the gesture drags a box that could be offered to a wire.
 pub spec fn Gesture.may_splice(self, wire: Wire) -> Bool {
@@ -173,19 +173,19 @@ pub spec fn Gesture.may_splice(self, wire: Wire) -> Bool {
 // Whether what the gesture has worked out still holds for the circuit.
 pub spec fn Gesture.is_right_for(self, circuit: Circuit) -> Bool {
   match @action {
-    :pulling(hand) => hand.pull.is_right_for(circuit)
+    :pulling(lights) => lights.drops.is_right_for(circuit)
     :carrying(_) | :cutting(_) => true
   }
 }
 
 pub spec fn Gesture.is_in_mode(self, mode: DropMode) -> Bool {
-  if @action is :pulling(hand) { hand.pull.mode == mode } else { true }
+  if @action is :pulling(lights) { lights.drops.mode == mode } else { true }
 }
 
 // Whether the boxes are where the gesture has them. A click leaves a box where it was.
 pub spec fn Gesture.is_shown_in(self, layout: Layout) -> Bool {
   match @action {
-    :pulling(hand) => hand.knows(layout)
+    :pulling(lights) => lights.knows(layout)
     :carrying(Carry { move, .. }) => identical(layout.boxes.get(move.box)?.corner, some(move.to))
       and (@is_dragging or identical(move.to, move.from))
     :cutting(_) => true
@@ -196,7 +196,7 @@ pub spec fn Gesture.is_shown_in(self, layout: Layout) -> Bool {
 pub spec fn Gesture.continues(self, before: Gesture) -> Bool {
   identical(self, Gesture { ..before, action: @action })
     and if before.action is :pulling(was) {
-      @action is :pulling(hand) and identical(hand.pull, was.pull)
+      @action is :pulling(lights) and identical(lights.drops, was.drops)
     } else {
       identical(@action, before.action)
     }
@@ -206,7 +206,7 @@ pub spec fn Gesture.continues(self, before: Gesture) -> Bool {
 pub spec fn Gesture.holds_on(self, before: Gesture) -> Bool {
   identical(self, Gesture { ..before, action: @action })
     and if before.action is :pulling(was) {
-      @action is :pulling(hand) and hand.pull.bundle == was.pull.bundle
+      @action is :pulling(lights) and lights.drops.bundle == was.drops.bundle
     } else {
       identical(@action, before.action)
     }
@@ -215,12 +215,12 @@ pub spec fn Gesture.holds_on(self, before: Gesture) -> Bool {
 // Only a drop in the right mode replaces or swaps wires, and it does so with the wires in hand.
 pub spec fn Gesture.displaces_rightly(self, circuit: Circuit, outcome: Outcome) -> Bool {
   match outcome {
-    :replaced(batch) => @action is :pulling(hand)
-      and hand.pull.mode == :replace
-      and hand.pull.bundle.is_replacement(circuit, batch)
-    :swapped(batch) => @action is :pulling(hand)
-      and hand.pull.mode == :swap
-      and hand.pull.bundle.is_swap(circuit, batch)
+    :replaced(batch) => @action is :pulling(lights)
+      and lights.drops.mode == :replace
+      and lights.drops.bundle.is_replacement(circuit, batch)
+    :swapped(batch) => @action is :pulling(lights)
+      and lights.drops.mode == :swap
+      and lights.drops.bundle.is_swap(circuit, batch)
     else => true
   }
 }
@@ -229,13 +229,13 @@ pub spec fn Gesture.displaces_rightly(self, circuit: Circuit, outcome: Outcome) 
 pub spec fn Gesture.starts_from(self, hit: Hit?, tool: Tool) -> Bool {
   if tool == :knife { return @action is :cutting(_) }
   match hit {
-    some(:socket(id)) => @action is :pulling(hand)
-      and if hand.pull.bundle.lifted.is_empty() {
-        hand.pull.bundle.anchors == [id]
+    some(:socket(id)) => @action is :pulling(lights)
+      and if lights.drops.bundle.lifted.is_empty() {
+        lights.drops.bundle.anchors == [id]
       } else {
-        hand.pull.bundle.home() == id
+        lights.drops.bundle.home() == id
       }
-    some(:wire(wire)) => @action is :pulling(hand) and hand.pull.bundle.lifted == [wire]
+    some(:wire(wire)) => @action is :pulling(lights) and lights.drops.bundle.lifted == [wire]
     some(:box(id)) => @is_carrying(id)
     none => false
   }

@@ -1,5 +1,5 @@
 // Judges the wires that a swap would send to the port that the wires in hand came from.
-part of pull
+part of drops
 
 // What's known about that port once the wires in hand have left it. It lets a swap be judged by
 // going over only the target's wires.

@@ -2,7 +2,7 @@
 //
 // Asking the circuit about each port in turn would go over all of the wires once per port. This
 // goes over them once in all, and is proved to reach the same verdicts.
-part displacing_proof, pull_proof, swapping
+part displacing_proof, drops_proof, swapping
 
 import ./bundle { Bundle, DropMode, displaced_by_port, far_ends, is_wired_to_anchor, wires_at }
 import ./circuit { Circuit, kept, without }
@@ -14,7 +14,9 @@ import ./subset_proof {
 }
 import ./wires { Batch, PortId, Refusal, Side, Wire }
 
-pub type Pull {
+// For each port, what a drop of the bundle would displace, and whether the wiring rules allow it.
+// It knows nothing of where the boxes are.
+pub type Drops {
   pub readonly bundle: Bundle,
   pub readonly mode: DropMode,
   // The ports where a drop would keep the wiring rules, whether or not they're covered.
@@ -23,7 +25,7 @@ pub type Pull {
   displaced: Map<PortId, List<Wire>>,
 }
 
-pub fn Pull.new(circuit: Circuit, bundle: Bundle, mode: DropMode) -> Pull {
+pub fn Drops.new(circuit: Circuit, bundle: Bundle, mode: DropMode) -> Drops {
   proved require bundle.is_from(circuit)
 
   claim result.bundle == bundle and result.mode == mode and result.is_right_for(circuit)
@@ -66,20 +68,20 @@ pub fn Pull.new(circuit: Circuit, bundle: Bundle, mode: DropMode) -> Pull {
     }
   }
 
-  pull = Pull { bundle: copy bundle, mode, allowed, refusals, displaced: survey.displaced }
-  prove pull.can_go_home() by {
+  drops = Drops { bundle: copy bundle, mode, allowed, refusals, displaced: survey.displaced }
+  prove drops.can_go_home() by {
     if bundle.home() is some(home) { home_fits(circuit, bundle, mode, home) }
   }
 
-  prove every id: PortId { pull.allowed.has(id) == pull.fits(circuit, id) } by {
-    batch_is_as_surveyed(circuit, pull, id)
+  prove every id: PortId { drops.allowed.has(id) == drops.fits(circuit, id) } by {
+    batch_is_as_surveyed(circuit, drops, id)
   }
 
-  pull
+  drops
 }
 
 // Says which wiring rule a drop would break at a port.
-pub fn Pull.refusal(self, id: PortId) -> Refusal? {
+pub fn Drops.refusal(self, id: PortId) -> Refusal? {
   claim (result is none) == @allowed.has(id)
 
   if @allowed.has(id) { return none }
@@ -87,10 +89,10 @@ pub fn Pull.refusal(self, id: PortId) -> Refusal? {
 }
 
 // The wires that a drop on a port would take out of it, from the oldest to the newest.
-pub fn Pull.displaced_at(self, id: PortId) -> [Wire] { @displaced.get(id) else [] }
+pub fn Drops.displaced_at(self, id: PortId) -> [Wire] { @displaced.get(id) else [] }
 
 // The same wires as they'd be after a swap. Other drops send none to the home port.
-pub fn Pull.sent_home(self, id: PortId) -> List<Wire> {
+pub fn Drops.sent_home(self, id: PortId) -> List<Wire> {
   claim result == @bundle.sends_home(@mode, @displaced_at(id))
 
   if @mode != :swap { return [] }
@@ -99,7 +101,7 @@ pub fn Pull.sent_home(self, id: PortId) -> List<Wire> {
 }
 
 // Returns all of the changes that a drop on a port asks for.
-pub fn Pull.batch_to(self, id: PortId) -> Batch {
+pub fn Drops.batch_to(self, id: PortId) -> Batch {
   claim result.removed == @removes(id) and result.added == @adds(id)
 
   var batch = @bundle.batch_to(id)
@@ -194,21 +196,21 @@ fn wires_to_anchors(wires: [Wire], bundle: Bundle) -> Map<PortId, Wire> {
 
 // The terms that the claims use.
 
-pub spec fn Pull.removes(self, id: PortId) -> [Wire] { @bundle.lifted + @displaced_at(id) }
+pub spec fn Drops.removes(self, id: PortId) -> [Wire] { @bundle.lifted + @displaced_at(id) }
 
-pub spec fn Pull.adds(self, id: PortId) -> [Wire] {
+pub spec fn Drops.adds(self, id: PortId) -> [Wire] {
   fan(@bundle.side, id, @bundle.anchors) + @bundle.sends_home(@mode, @displaced_at(id))
 }
 
 // Whether the circuit would accept the whole drop, and it wouldn't put in a wire that's there now.
-pub spec fn Pull.fits(self, circuit: Circuit, id: PortId) -> Bool {
+pub spec fn Drops.fits(self, circuit: Circuit, id: PortId) -> Bool {
   (every wire in @removes(id) { circuit.wires.has(wire) })
     and circuit.rules.allow(kept(circuit.wires, @removes(id)) + @adds(id))
     and not @bundle.is_wired_to(circuit, id)
 }
 
 // A port is allowed exactly when the drop fits there, as it does at the bundle's home.
-pub spec fn Pull.is_right_for(self, circuit: Circuit) -> Bool {
+pub spec fn Drops.is_right_for(self, circuit: Circuit) -> Bool {
   @bundle.is_from(circuit) and @can_go_home() and every id: PortId {
     @allowed.has(id) == @fits(circuit, id)
       and @displaced_at(id)
@@ -216,6 +218,6 @@ pub spec fn Pull.is_right_for(self, circuit: Circuit) -> Bool {
   }
 }
 
-pub spec fn Pull.can_go_home(self) -> Bool {
+pub spec fn Drops.can_go_home(self) -> Bool {
   if @bundle.home() is some(id) { @allowed.has(id) and @displaced_at(id).is_empty() } else { true }
 }

@@ -1,5 +1,5 @@
 // Why the checks at one port are enough to judge the whole circuit.
-part of pull
+part of drops
 
 spec fn Survey.describes(self, rules: Rules, bundle: Bundle, mode: DropMode, rest: [Wire]) -> Bool {
   are_samples(rules, @samples, bundle.anchors)
@@ -59,17 +59,21 @@ proof fn home_fits(circuit: Circuit, bundle: Bundle, mode: DropMode, home: PortI
 }
 
 // The survey leaves out the wires in hand first, and a batch removes them with the displaced ones.
-proof fn batch_is_as_surveyed(circuit: Circuit, pull: Pull, id: PortId) {
-  require pull.bundle.is_from(circuit)
-  require pull.displaced_at(id)
-    == pull.bundle.displaces(circuit.rules, kept(circuit.wires, pull.bundle.lifted), pull.mode, id)
+proof fn batch_is_as_surveyed(circuit: Circuit, drops: Drops, id: PortId) {
+  require drops.bundle.is_from(circuit)
+  require drops.displaced_at(id) == drops.bundle.displaces(
+    circuit.rules,
+    kept(circuit.wires, drops.bundle.lifted),
+    drops.mode,
+    id,
+  )
 
-  spec bundle = pull.bundle
+  spec bundle = drops.bundle
   spec rest = kept(circuit.wires, bundle.lifted)
 
-  claim pull.fits(circuit, id) == bundle.fits(circuit.rules, rest, pull.mode, id)
+  claim drops.fits(circuit, id) == bundle.fits(circuit.rules, rest, drops.mode, id)
 
-  displaced = pull.displaced_at(id)
+  displaced = drops.displaced_at(id)
   kept_twice(circuit.wires, bundle.lifted, displaced)
 }
 
