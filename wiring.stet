@@ -348,7 +348,7 @@ pub fn Editor.preview(self) -> Preview {
       and @hit(at) is some(:socket(under))
       and @gesture?.drops() is some(drops)
       and result.target is some(id)
-      and @layout.stands_for(id, under, drops.bundle.side)
+      and @layout.is_twin_or_self(id, under, drops.bundle.side)
   }
 
   // A drop on a lit port's center is accepted there, however the boxes overlap.

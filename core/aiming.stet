@@ -21,11 +21,11 @@ pub fn preview(lights: Lights, layout: Layout, pointer: Point, tolerances: Toler
   }
 
   claim is_target(result.target, lights.drops, layout, pointer, tolerances)
-  claim if layout.port_at(pointer, tolerances.port_radius) is some(under) {
+  claim if layout.port_under_pointer(pointer, tolerances.port_radius) is some(under) {
     result.target is some(id)
       and layout.share_spot(under, id)
       and if result.outcome is :refused(_) {
-        layout.stands_for(id, under, lights.drops.bundle.side)
+        layout.is_twin_or_self(id, under, lights.drops.bundle.side)
       }
   }
 
@@ -110,11 +110,11 @@ fn find_target(lights: Lights, layout: Layout, pointer: Point, tolerances: Toler
 
   claim if result is some(id) { layout.has_port(id) }
   claim is_target(result, lights.drops, layout, pointer, tolerances)
-  claim if layout.port_at(pointer, tolerances.port_radius) is some(under) {
+  claim if layout.port_under_pointer(pointer, tolerances.port_radius) is some(under) {
     result is some(id)
       and layout.share_spot(under, id)
       and (should_be_lit(id, lights.drops, layout)
-        or layout.stands_for(id, under, lights.drops.bundle.side))
+        or layout.is_twin_or_self(id, under, lights.drops.bundle.side))
   }
 
   claim if result is some(id)
@@ -126,56 +126,36 @@ fn find_target(lights: Lights, layout: Layout, pointer: Point, tolerances: Toler
 
   claim if result is some(id) { displaces_only_if_all_do(id, lights.drops, layout) }
 
-  reach = max(tolerances.snap_radius, tolerances.port_radius)
-  near = try (layout.port_at(pointer, tolerances.port_radius)
-    else layout.nearest_port(pointer, reach, id => lights.is_lit(layout, id)))
-  choose_at_spot(lights, layout, near, pointer, reach)
+  under = layout.port_under_pointer(pointer, tolerances.port_radius) else {
+    reach = max(tolerances.snap_radius, tolerances.port_radius)
+    nearest = try layout.nearest_port(pointer, reach, id => lights.is_lit(layout, id))
+    proof ports_at_spot_are_as_far(layout, nearest, pointer)
+    return lit_port_at_spot(lights, layout, layout.center(nearest)) else nearest
+  }
+
+  proof ports_at_spot_are_as_far(layout, under, pointer)
+  if lit_port_at_spot(lights, layout, layout.center(under)) is some(lit) { return lit }
+
+  // The drop will be refused. On a folded box, the reason that helps is that of a port on the side
+  // that the wires need.
+  layout.twin_or_self(under, lights.drops.bundle.side)
 }
 
-// Where ports are drawn on top of each other, as on a folded box, the wires go back to their own if
-// that's lit, or else to the top lit one that displaces nothing, or else to the top lit one. If
-// none is lit, the reason that helps is that of the box's port on the side that the wires need.
-fn choose_at_spot(
-  lights: Lights,
-  layout: Layout,
-  near: PortId,
-  pointer: Point,
-  reach: F64,
-) -> PortId {
+// Where lit ports are drawn on top of each other, as on a folded box, the wires go back to their
+// own, or else to the top one that displaces nothing, or else to the top one.
+fn lit_port_at_spot(lights: Lights, layout: Layout, spot: Point) -> PortId? {
   proved require layout.has_unique_ports() and lights.drops.can_go_home() and lights.knows(layout)
-  proved require layout.is_within(near, pointer, reach)
 
-  claim layout.has_port(result) and layout.share_spot(near, result)
-  claim layout.is_within(result, pointer, reach)
-  claim should_be_lit(result, lights.drops, layout)
-    or layout.stands_for(result, near, lights.drops.bundle.side)
-  claim every id: PortId {
-    if layout.is_nearer(id, result, pointer) { layout.is_nearer(id, near, pointer) }
+  claim if result is some(id) {
+    should_be_lit(id, lights.drops, layout)
+      and layout.position(id) == spot
+      and displaces_only_if_all_do(id, lights.drops, layout)
   }
 
   claim every id: PortId {
-    if should_be_lit(id, lights.drops, layout)
-        and layout.is_within(id, pointer, reach)
-        and layout.share_spot(id, result) {
-      should_be_lit(result, lights.drops, layout)
+    if should_be_lit(id, lights.drops, layout) and layout.position(id) == spot {
+      result is not none and if lights.drops.bundle.home() == id { result == id }
     }
-  }
-
-  claim if lights.drops.bundle.home() is some(home)
-      and should_be_lit(home, lights.drops, layout)
-      and layout.share_spot(home, result) {
-    result == home
-  }
-
-  claim displaces_only_if_all_do(result, lights.drops, layout)
-
-  spot = layout.center(near)
-  prove every id: PortId {
-    if layout.position(id) == spot {
-      distance(pointer, layout.center(id)) == distance(pointer, layout.center(near))
-    }
-  } by {
-    equal_points_are_as_far(pointer, layout.center(id), layout.center(near))
   }
 
   if lights.drops.bundle.home() is some(home)
@@ -184,13 +164,11 @@ fn choose_at_spot(
     return home
   }
 
-  lit = layout.top_port_at(
+  layout.best_port_at_spot(
     spot,
     id => lights.is_lit(layout, id),
     id => lights.drops.displaced_at(id).is_empty(),
   )
-
-  lit else layout.top_port_on(lights.drops.bundle.side, near) else near
 }
 
 fn loose_curves(bundle: Bundle, layout: Layout, end: Point) -> List<Curve> {
@@ -200,6 +178,19 @@ fn loose_curves(bundle: Bundle, layout: Layout, end: Point) -> List<Curve> {
     :input => Curve.between(layout.center(anchor), end, layout.shape)
     :output => Curve.between(end, layout.center(anchor), layout.shape)
   })
+}
+
+proof fn ports_at_spot_are_as_far(layout: Layout, id: PortId, pointer: Point) {
+  require layout.has_port(id)
+
+  claim every other: PortId {
+    if layout.position(other) == layout.center(id) {
+      distance(pointer, layout.center(other)) == distance(pointer, layout.center(id))
+        or distance(pointer, layout.center(id)).is_nan()
+    }
+  } by {
+    equal_points_are_as_far(pointer, layout.center(other), layout.center(id))
+  }
 }
 
 // No box hides a lit port's center, and no other point is as near to it.

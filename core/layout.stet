@@ -94,7 +94,7 @@ pub fn Layout.curves(self, wires: [Wire]) -> List<Curve> {
   wires.map(wire => @curve(wire))
 }
 
-// Ports are over their boxes, and boxes are over wires.
+// Ports are over their boxes, and boxes are over wires. The wires have to be listed oldest first.
 pub fn Layout.hit(self, wires: [Wire], at: Point, tolerances: Tolerances) -> Hit? {
   proved require @has_ends_of(wires) and @has_unique_ports()
 
@@ -105,13 +105,13 @@ pub fn Layout.hit(self, wires: [Wire], at: Point, tolerances: Tolerances) -> Hit
     none => true
   }
 
-  if @port_at(at, tolerances.port_radius) is some(id) { return :socket(id) }
+  if @port_under_pointer(at, tolerances.port_radius) is some(id) { return :socket(id) }
   if @top_box(at) is some(layer) { return :box(@boxes.key_at(layer)) }
   :wire(try @nearest_wire(wires, at, tolerances.wire_radius))
 }
 
 // The port that a press or a drop is on, which is the nearest one that shows at that point.
-pub fn Layout.port_at(self, at: Point, radius: F64) -> PortId? {
+pub fn Layout.port_under_pointer(self, at: Point, radius: F64) -> PortId? {
   proved require @has_unique_ports()
 
   claim if result is some(id) { @shows(id, at, radius) }
@@ -176,7 +176,7 @@ pub fn Layout.nearest_port(self, at: Point, radius: F64, is_wanted: fn(PortId) -
 }
 
 // Of the wanted ports at a spot, returns the top one that's preferred, or else the top one.
-pub fn Layout.top_port_at(
+pub fn Layout.best_port_at_spot(
   self,
   spot: Point,
   is_wanted: fn(PortId) -> Bool,
@@ -222,39 +222,43 @@ pub fn Layout.top_port_at(
   top
 }
 
-// Of the ports that a port's box has at its spot, returns the top one on a side.
-pub fn Layout.top_port_on(self, side: Side, near: PortId) -> PortId? {
-  proved require @has_unique_ports() and @has_port(near)
+// A port's twins are all that its own box has at its spot, as when the box is folded. This returns
+// the top twin on a side, or the port itself if there's none.
+pub fn Layout.twin_or_self(self, id: PortId, side: Side) -> PortId {
+  proved require @has_unique_ports() and @has_port(id)
 
-  claim if result is some(id) { @position(id) == @position(near) }
-  claim @stands_for(result else near, near, side)
+  claim @has_port(result) and @share_spot(id, result)
+  claim @is_twin_or_self(result, id, side)
 
-  (box, spot) = (@boxes[near.box], @center(near))
-  top = try box.ports.last_where(
-    socket => socket.side == side and box.corner + socket.offset == spot
-  )
-  PortId { box: near.box, name: top.name }
+  (box, spot) = (@boxes[id.box], @center(id))
+  top = box.ports.last_where(socket => socket.side == side and box.corner + socket.offset == spot)
+  if top is some(twin) { PortId { box: id.box, name: twin.name } } else { id }
 }
 
-// Returns the newest of the wires that are as near as any, apart from rounding.
+// Returns the newest of the wires that are as near as any, apart from rounding. The wires have to
+// be listed oldest first, since a tie goes to the later one.
 pub fn Layout.nearest_wire(self, wires: [Wire], at: Point, radius: F64) -> Wire? {
   proved require @has_ends_of(wires)
 
   claim if result is some(wire) { wires.has(wire) }
 
-  var chosen: Wire? = none, least = radius, nearest_margin = 0.0
+  var chosen: Wire? = none, nearest_gap = radius, nearest_margin = 0.0
   for wire in wires {
     curve = @curve(wire)
     margin = curve.tie_margin(at)
 
+    // Rounding may have changed either wire's distance, so a tie gets the larger of their margins.
+    tie_limit = nearest_gap + max(margin, nearest_margin)
+
     // A tie can straddle the radius, but a huge wire's margin mustn't bring it in from further off.
-    reach = min(least + max(margin, nearest_margin), radius + min(margin, nearest_margin))
-    gap = curve.distance_within(at, reach) else continue
+    radius_limit = radius + min(margin, nearest_margin)
+
+    gap = curve.distance_within(at, min(tie_limit, radius_limit)) else continue
     chosen = wire
 
     // Ties are measured from the very nearest wire, or a row of them could creep away from it.
-    if gap <= least {
-      least = gap
+    if gap <= nearest_gap {
+      nearest_gap = gap
       nearest_margin = margin
     }
   }
@@ -316,7 +320,7 @@ pub spec fn Layout.share_spot(self, id: PortId, other: PortId) -> Bool {
 
 // Whether a port is the top one on a side that `near`'s box has at that spot, or `near` if it has
 // none.
-pub spec fn Layout.stands_for(self, id: PortId, near: PortId, side: Side) -> Bool {
+pub spec fn Layout.is_twin_or_self(self, id: PortId, near: PortId, side: Side) -> Bool {
   box = @boxes.get(near.box) else return false
   top = box.ports.find_last_where(socket => {
     socket.side == side and @position(near) == box.corner + socket.offset
