@@ -260,7 +260,7 @@ pub fn Editor.set_drop_mode(edit self, mode: DropMode) {
   claim @drop_mode == mode
   claim identical((@circuit, @layout, @tolerances), old (@circuit, @layout, @tolerances))
   claim if old @gesture is some(before) {
-    @gesture is some(gesture) and gesture.holds_on(before)
+    @gesture is some(gesture) and gesture.is_same_but_for_mode(before)
   } else {
     not @is_busy()
   }
@@ -560,7 +560,7 @@ pub fn Editor.move_box(edit self, id: Str, corner: Point) fails BoxError {
     not @is_busy()
   } else {
     if old @gesture is some(before) {
-      @gesture is some(gesture) and gesture.continues(before)
+      @gesture is some(gesture) and gesture.is_same_but_for_boxes(before)
     } else {
       not @is_busy()
     }

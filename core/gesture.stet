@@ -8,8 +8,8 @@ import ./grabbing { grab_bundle, grab_port, grab_wire }
 import ./knife { Stroke }
 import ./layout { Hit, Layout, Tolerances }
 import ./lights { Lights }
-import ./outcome { Move, Outcome, Preview }
-import ./splice { Carry, is_behind_wired, wires_to_pass_over }
+import ./outcome { Outcome, Preview }
+import ./splice { Carry, is_behind_wired }
 import ./wires { Wire }
 
 // What a press is for. The caller chooses, as by a modifier key or a toolbar.
@@ -27,7 +27,6 @@ pub type Action = pulling(Lights) | carrying(Carry) | cutting(Stroke)
 
 pub type Gesture {
   pub readonly action: Action,
-  tool: Tool,
   pressed_at: Point,
   pub readonly pointer: Point,
   // Until this is true the gesture is a click, so a shaky hand changes nothing.
@@ -60,27 +59,30 @@ pub fn Gesture.begin(
     }
   }
 
-  if tool == :knife {
-    return Gesture { action: :cutting(Stroke.new(at)), tool, pressed_at: at, pointer: at }
+  action = try Action.begin(circuit, layout, at, tool, mode, tolerances)
+  Gesture { action, pressed_at: at, pointer: at }
+}
+
+fn Action.begin(
+  circuit: Circuit,
+  layout: Layout,
+  at: Point,
+  tool: Tool,
+  mode: DropMode,
+  tolerances: Tolerances,
+) -> Action? {
+  proved require layout.has_ports_of(circuit.rules)
+
+  if tool == :knife { return :cutting(Stroke.new(at)) }
+  bundle = match try layout.hit(circuit.wires, at, tolerances) {
+    :box(id) if tool == :slide => return :carrying(Carry.sliding(layout.boxes[id]))
+    :box(id) => return :carrying(Carry.splicing(layout.boxes[id], circuit.wires, layout))
+    :socket(id) if tool == :bundle => grab_bundle(circuit, id)
+    :socket(id) => grab_port(circuit, id)
+    :wire(wire) => grab_wire(layout, wire, at)
   }
 
-  action: Action = match try layout.hit(circuit.wires, at, tolerances) {
-    :socket(id) if tool == :bundle =>
-      :pulling(Lights.new(circuit, layout, grab_bundle(circuit, id), mode))
-    :socket(id) => :pulling(Lights.new(circuit, layout, grab_port(circuit, id), mode))
-    :wire(wire) => :pulling(Lights.new(circuit, layout, grab_wire(layout, wire, at), mode))
-    :box(id) => {
-      box = layout.boxes[id]
-      var carry = Carry { move: Move { box: id, from: box.corner, to: box.corner } }
-      if tool != :slide {
-        carry.passed_over = wires_to_pass_over(circuit.wires, layout, box)
-      }
-
-      :carrying(carry)
-    }
-  }
-
-  Gesture { action, tool, pressed_at: at, pointer: at }
+  :pulling(Lights.new(circuit, layout, bundle, mode))
 }
 
 // A box moves in the layout as it's dragged, so that its ports and wires follow.
@@ -148,7 +150,6 @@ pub fn Gesture.preview(self, circuit: Circuit, layout: Layout, tolerances: Toler
   if not @is_dragging { return Preview { outcome: :abandoned } }
   match @action {
     :pulling(lights) => aiming.preview(lights, layout, @pointer, tolerances)
-    :carrying(carry) if @tool == :slide => Preview { outcome: :moved(carry.move) }
     :carrying(carry) => splice.preview(circuit, layout, carry)
     :cutting(stroke) => stroke.preview(circuit)
   }
@@ -163,11 +164,13 @@ pub fn Gesture.lights(self) -> read Lights? {
   if @is_dragging and @action is :pulling(lights) { lights } else { none }
 }
 
+// The terms that the claims use.
+
 pub spec fn Gesture.drops(self) -> Drops? { @lights()?.drops }
 
 // Whether the gesture drags a box that could be offered to a wire.
 pub spec fn Gesture.may_splice(self, wire: Wire) -> Bool {
-  @action is :carrying(carry) and @tool != :slide and not carry.passed_over.has(wire)
+  @action is :carrying(carry) and carry.may_splice(wire)
 }
 
 // Whether what the gesture has worked out still holds for the circuit.
@@ -192,8 +195,9 @@ pub spec fn Gesture.is_shown_in(self, layout: Layout) -> Bool {
   }
 }
 
-// Whether this is the same gesture as before, apart from where it has the boxes.
-pub spec fn Gesture.continues(self, before: Gesture) -> Bool {
+// Whether this is the same gesture as before, apart from where it has the boxes. The wiring rules
+// give each port the same verdict.
+pub spec fn Gesture.is_same_but_for_boxes(self, before: Gesture) -> Bool {
   identical(self, Gesture { ..before, action: @action })
     and if before.action is :pulling(was) {
       @action is :pulling(lights) and identical(lights.drops, was.drops)
@@ -202,8 +206,9 @@ pub spec fn Gesture.continues(self, before: Gesture) -> Bool {
     }
 }
 
-// Whether this is the same gesture as before, apart from its drop mode.
-pub spec fn Gesture.holds_on(self, before: Gesture) -> Bool {
+// Whether this is the same gesture as before, apart from its drop mode. The same wires are in hand,
+// but the verdicts may differ.
+pub spec fn Gesture.is_same_but_for_mode(self, before: Gesture) -> Bool {
   identical(self, Gesture { ..before, action: @action })
     and if before.action is :pulling(was) {
       @action is :pulling(lights) and lights.drops.bundle == was.drops.bundle

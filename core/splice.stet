@@ -6,16 +6,24 @@ import ./outcome { Move, Preview }
 import ./rules { Rules }
 import ./wires { Batch, PortId, Refusal, Side, Wire }
 
-// A box that's being dragged, and the wires that it won't be offered to.
-pub data Carry { move: Move, passed_over: Set<Wire> = Set() }
+// A box that's being dragged.
+pub data Carry { move: Move, candidates: Candidates }
+
+// The wires that a dragged box may be offered to. They're settled when it's pressed.
+pub type Candidates = no_wire | all_but(Set<Wire>)
+
+pub fn Carry.sliding(box: BoxSpec) -> Carry { Carry { move: unmoved(box), candidates: :no_wire } }
 
 // Nudging a box that's wired up already shouldn't splice it into a wire that was behind it.
-pub fn wires_to_pass_over(wires: [Wire], layout: Layout, box: BoxSpec) -> Set<Wire> {
+pub fn Carry.splicing(box: BoxSpec, wires: [Wire], layout: Layout) -> Carry {
   proved require layout.has_ends_of(wires)
 
-  if not wires.any(wire => wire.touches_box(box.id)) { return Set() }
-  Set.of(wires_under(wires, layout, box))
+  is_wired = wires.any(wire => wire.touches_box(box.id))
+  passed_over = if is_wired { wires_under(wires, layout, box) } else { [] }
+  Carry { move: unmoved(box), candidates: :all_but(Set.of(passed_over)) }
 }
+
+fn unmoved(box: BoxSpec) -> Move { Move { box: box.id, from: box.corner, to: box.corner } }
 
 pub fn preview(circuit: Circuit, layout: Layout, carry: Carry) -> Preview {
   proved require layout.has_ports_of(circuit.rules) and layout.boxes.has(carry.move.box)
@@ -32,12 +40,13 @@ pub fn preview(circuit: Circuit, layout: Layout, carry: Carry) -> Preview {
   claim layout.draws(result.outcome.batch().added, result.loose)
 
   claim every wire in result.outcome.batch().removed {
-    is_under(layout, wire, carry.move.box) and not carry.passed_over.has(wire)
+    is_under(layout, wire, carry.move.box) and carry.may_splice(wire)
   }
 
   move = carry.move
+  :all_but(passed_over) = carry.candidates else return Preview { outcome: :moved(move) }
   box = layout.boxes[move.box]
-  open = wires_under(circuit.wires, layout, box).filter(wire => not carry.passed_over.has(wire))
+  open = wires_under(circuit.wires, layout, box).filter(wire => not passed_over.has(wire))
   wire = layout.nearest_wire(open, box.rect().center(), F64.infinity())
     else return Preview { outcome: :moved(move) }
 
@@ -107,6 +116,12 @@ fn choose_port(rules: Rules, own: [Wire], box: BoxSpec, side: Side, other: PortI
   if first is some(id) { return id }
   if doubled is some(wire) { fail :already_wired(wire) }
   fail if side == :input { :no_input(box.id) } else { :no_output(box.id) }
+}
+
+// The terms that the claims use.
+
+pub spec fn Carry.may_splice(self, wire: Wire) -> Bool {
+  @candidates is :all_but(passed_over) and not passed_over.has(wire)
 }
 
 // One wire goes, and two take its place: from its output to the box, and from there to its input.
