@@ -15,9 +15,10 @@ import ./core/gesture as gestures { Gesture }
 import ./core/layout as layouts { Layout }
 import ./core/lights { swaps_under_cover }
 import ./core/outcome as outcomes
-import ./core/removal_proof { other_rules_stay, removal_breaks_no_rule }
+import ./core/removal_proof { other_rules_stay }
 import ./core/rules as rule_checks { are_distinct }
 import ./core/splice { is_behind_wired, is_splice, is_under }
+import ./core/subset_proof { fewer_wires_are_allowed }
 import ./core/wires as wire_types
 
 // What the caller describes.
@@ -415,8 +416,8 @@ pub fn Editor.refusal_at(self, id: PortId) -> Refusal? {
 pub fn Editor.is_busy(self) -> Bool { @gesture is not none }
 
 // Makes changes that didn't come from the pointer, such as an undo, under the same rules. Like
-// `put_box` and `remove_box`, it abandons any gesture if it succeeds, and changes nothing if it
-// fails.
+// `put_box`, `remove_box` and `dissolve_box`, it abandons any gesture if it succeeds, and changes
+// nothing if it fails.
 pub fn Editor.apply(edit self, batch: Batch) fails Refusal {
   claim succeeds == (old @circuit).accepts(batch)
   claim if succeeds {
@@ -483,12 +484,8 @@ pub fn Editor.remove_box(edit self, id: Str) -> Batch fails BoxError {
 
   if not @boxes().has(id) { fail :no_such_box(id) }
   removed = @circuit.wires.filter(wire => wire.touches_box(id))
-  var layout = @layout_at_rest()
-  spec before = layout
-  layout.remove(id)
-  proof removal_breaks_no_rule(@circuit, before, layout, id, removed)
-  self = @rebuilt(layout, without(@circuit.wires, removed)) catch _ { never }
-
+  proof fewer_wires_are_allowed(@circuit.rules, @circuit.wires, removed)
+  self = @without_box(id, without(@circuit.wires, removed)) catch _ { never }
   Batch { removed }
 }
 
@@ -532,14 +529,7 @@ pub fn Editor.dissolve_box(edit self, id: Str) -> Batch fails BoxError | Refusal
 
   box = @boxes().get(id) else fail BoxError.no_such_box(id)
   batch = dissolve.plan(@circuit.wires, box)
-  wires = without(@circuit.wires, batch.removed) + batch.added
-  var layout = @layout_at_rest()
-  spec whole = layout
-  layout.remove(id)
-  proof other_rules_stay(@circuit.rules, whole, layout, id, wires)
-  self = @rebuilt(layout, wires)
-  prove (old @circuit.rules).allow(@wires())
-
+  self = @without_box(id, without(@circuit.wires, batch.removed) + batch.added)
   batch
 }
 
@@ -582,6 +572,19 @@ fn Editor.layout_at_rest(self) -> Layout {
   var layout = copy @layout
   if @gesture is some(gesture) { gesture.abandon(edit layout) }
   layout
+}
+
+// Returns the editor with a box taken out, and with the given wires in place of its own.
+fn Editor.without_box(self, id: Str, take wires: List<Wire>) -> Editor fails BoxError | Refusal {
+  proved require every wire in wires { not wire.touches_box(id) }
+
+  claim succeeds == @circuit.rules.allow(old wires)
+
+  var layout = @layout_at_rest()
+  spec whole = layout
+  layout.remove(id)
+  proof other_rules_stay(@circuit.rules, whole, layout, id, wires)
+  @rebuilt(layout, wires)
 }
 
 fn Editor.rebuilt(self, take layout: Layout, take wires: List<Wire>) -> Editor

@@ -1,27 +1,9 @@
-// Why a box and its wires can always be removed.
+// Why taking a box out doesn't change the rules for the wires that are left.
 import ./boxes { are_rules_of }
-import ./circuit { Circuit, kept }
 import ./layout { Layout }
 import ./loops { Walk, is_loop }
 import ./rules { PortRule, Rules }
-import ./subset_proof { fewer_wires_are_allowed }
 import ./wires { PortId, Wire }
-
-pub proof fn removal_breaks_no_rule(
-  circuit: Circuit,
-  before: Layout,
-  after: Layout,
-  gone: Str,
-  removed: [Wire],
-) {
-  require are_rules_of(circuit.rules, before.boxes.values()), lacks_just(after, before, gone)
-  require every wire in circuit.wires { removed.has(wire) or not wire.touches_box(gone) }
-
-  claim after.allows(circuit.rules.compatible, kept(circuit.wires, removed))
-
-  fewer_wires_are_allowed(circuit.rules, circuit.wires, removed)
-  other_rules_stay(circuit.rules, before, after, gone, kept(circuit.wires, removed))
-}
 
 // Wires that don't touch a box are judged the same with it or without it.
 pub proof fn other_rules_stay(
