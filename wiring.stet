@@ -5,6 +5,8 @@ pub module
 // A panic would take the caller's editor down in the middle of a gesture.
 must not panic
 
+part promises
+
 import ./core/aiming { displaces_only_if_all_do, is_target, loses_no_wire }
 import ./core/boxes as box_specs { placed }
 import ./core/bundle as bundles
@@ -136,103 +138,47 @@ pub fn Editor.hit(self, at: Point) -> Hit? {
 // Takes the next pointer event. Only a release changes the wires. A press while a gesture is going
 // on means that a release was lost, so it abandons that gesture.
 pub fn Editor.handle(edit self, event: Event) -> Outcome fails BadPoint {
+  spec before = old self
+
+  // It fails only for a point that's out of range, and then changes nothing.
   claim fails == (event.point() is some(at) and not geometry.is_measurable(at))
-  claim if fails { identical(self, old self) }
-  claim if succeeds { @wires() == changed((old self).wires(), result.batch()) }
+  claim if fails { identical(self, before) }
+
+  // The wires change only by the batch that a release returns, and their rules never do.
+  claim if succeeds { @wires() == changed(before.wires(), result.batch()) }
+  claim if event is not :release(_) { @wires() == before.wires() }
+  claim identical(@circuit.rules, before.circuit.rules)
+
+  // That batch is the right one for its outcome.
   claim if succeeds {
-    every wire in result.batch().removed { (old self).wires().has(wire) }
+    every wire in result.batch().removed { before.wires().has(wire) }
   }
 
-  claim if event is not :release(_) { @wires() == (old self).wires() }
-  claim identical(@circuit.rules, old @circuit.rules)
+  claim if succeeds { batch_suits_outcome(result) }
+  claim if succeeds { before.displaces_rightly(result) }
+  claim if succeeds { @plugged_no_covered_port(before, result) }
 
-  // What each outcome means for the wires.
-  claim if succeeds {
-    match result {
-      :connected(batch) | :swapped(batch) =>
-        @wires() == changed((old self).wires(), batch) and loses_no_wire(batch)
-      :replaced(batch) => @wires() == changed((old self).wires(), batch)
-      :spliced(move, batch) =>
-        @wires() == changed((old self).wires(), batch) and is_splice(batch, move.box)
-      :cut(batch) => @wires() == changed((old self).wires(), batch) and batch.added.is_empty()
-      :nothing | :abandoned | :refused(_) | :put_back | :moved(_) | :not_spliced(_, _) =>
-        @wires() == (old self).wires()
-    }
-  }
-
-  // A replace takes out as few of its target's oldest wires as it can, and a swap trades them all.
-  claim if succeeds and result is :replaced(_) | :swapped(_) {
-    old @gesture is some(gesture) and gesture.displaces_rightly(old @circuit, result)
-  }
-
-  // No drop plugs a wire in where the user can't see, wherever the pointer was before the release.
-  claim if succeeds and result is :connected(batch) | :replaced(batch) | :swapped(batch) {
-    (old @gesture)?.action is some(:pulling(lights)) and every wire in batch.added {
-      not @layout.is_covered(if lights.drops.bundle.side == :input { wire.to } else { wire.from })
-    }
-  }
-
-  // A box changes only by the move that the caller is told of, so an abandoned drag puts it back.
-  claim @boxes().keys() == (old self).boxes().keys()
-  claim if succeeds {
-    every id: Text {
-      if result.move() is some(move) and move.box == id {
-        identical((old self).at_rest(id)?.corner, some(move.from))
-          and identical(@at_rest(id), placed((old self).at_rest(id), move.to))
-      } else {
-        identical(@at_rest(id), (old self).at_rest(id))
-      }
-    }
-  }
-
-  // A box is away from its place only between a move and the end of that box's own drag.
-  claim if succeeds and event is not :move(_) {
-    every id: Text { identical(@boxes().get(id), @at_rest(id)) }
-  }
-
-  // Only a release reports a move, and it's of the box that the press landed on.
+  // A box is away from its place only in mid-drag, and stays there only if the release reports it.
+  claim @boxes().keys() == before.boxes().keys()
+  claim if succeeds { @moved_boxes_as_reported(before, result) }
+  claim if succeeds and event is not :move(_) { @has_boxes_at_rest() }
   claim if succeeds and result.move() is some(move) {
-    event is :release(_) and (old self).drag()?.box == move.box
+    event is :release(_) and before.drag()?.box == move.box
   }
 
-  claim if succeeds {
-    match event {
-      :press(at, _) => if @drag() is some(move) { @hit(at) == :box(move.box) }
-      :move(at) => @drag()?.box == (old self).drag()?.box
-        and @is_busy() == (old self).is_busy()
-        and if @gesture is some(gesture) { gesture.pointer == at }
-      :release(_) | :cancel => not @is_busy()
-    }
-  }
-
-  // A box that has wires is never spliced into one that it touched when it was pressed.
-  claim if succeeds and event is :press(_, tool) and @drag() is some(move) {
-    every wire in @wires() {
-      @may_splice(wire)
-        == (tool != :slide and not is_behind_wired(@layout, @wires(), wire, move.box))
-    }
-  }
-
-  claim if event is :move(_) {
-    every wire: Wire { @may_splice(wire) == (old self).may_splice(wire) }
-  }
-
+  // The press settles which wires a box may be spliced into.
+  claim if succeeds and event is :press(_, tool) { @has_right_candidates(tool) }
+  claim if event is :move(_) { @has_same_candidates(before) }
   claim if succeeds and result is :spliced(_, batch) {
-    every wire in batch.removed { (old self).may_splice(wire) }
+    every wire in batch.removed { before.may_splice(wire) }
   }
 
-  // A press on anything begins a gesture, and takes hold of no wire but those that it points at.
-  claim if succeeds and event is :press(at, tool) {
-    @is_busy() == (tool == :knife or @hit(at) is not none)
-      and if @gesture is some(gesture) { gesture.starts_from(@hit(at), tool) }
-  }
-
-  // A release where the pointer last was does what the preview showed.
-  claim if succeeds
-      and event is :release(at)
-      and old @gesture is some(gesture)
-      and gesture.pointer == at {
-    identical(result, (old self).preview().outcome)
+  // A gesture runs from a press to a release, which does what the preview at that point showed.
+  claim if succeeds and event is :press(at, tool) { @began_gesture(at, tool) }
+  claim if succeeds and event is :move(at) { @continued_gesture(before, at) }
+  claim if succeeds and event is :release(_) | :cancel { not @is_busy() }
+  claim if succeeds and event is :release(at) and before.gesture?.pointer == at {
+    identical(result, before.preview().outcome)
   }
 
   if event.point() is some(at) and not geometry.is_measurable(at) { fail BadPoint {} }
@@ -272,107 +218,26 @@ pub fn Editor.set_drop_mode(edit self, mode: DropMode) {
 
 // What to draw for the gesture that's going on.
 pub fn Editor.preview(self) -> Preview {
-  claim @circuit.accepts(result.outcome.batch())
-  claim if result.target is some(id) { @is_lit(id) == result.outcome.is_accepted_drop() }
-  claim if @gesture is some(gesture) and gesture.drops() is some(drops) {
-    is_target(result.target, drops, @layout, gesture.pointer, @tolerances)
-  }
-
-  // A drop takes all of the wires in hand to the target, or gives that port's reason.
-  claim if result.target is some(id) {
-    @gesture?.drops() is some(drops) and match result.outcome {
-      :connected(batch) => batch == drops.bundle.batch_to(id)
-      :replaced(batch) | :swapped(batch) =>
-        batch.removed == drops.removes(id) and batch.added == drops.adds(id)
-      :put_back => drops.bundle.batch_to(id).added == drops.bundle.lifted
-      :refused(reason) => @refusal_at(id) == reason
-      else => false
-    }
-  } else {
-    not result.outcome.is_accepted_drop()
-  }
-
-  // The wires that will go are the ones that are dimmed.
-  claim if result.outcome is :connected(batch)
-      | :replaced(batch)
-      | :swapped(batch)
-      | :spliced(_, batch)
-      | :cut(batch) {
-    result.lifted == batch.removed
-  }
-
-  // Without a lit target, only the wires in hand are.
-  claim if @gesture?.drops() is some(drops) and not result.outcome.is_accepted_drop() {
-    result.lifted == drops.bundle.lifted
-  }
-
-  // A drop displaces no wire if a lit port at the same point would take it without that.
-  claim if result.target is some(id) and @gesture?.drops() is some(drops) {
-    displaces_only_if_all_do(id, drops, @layout)
-  }
-
-  // Wires that have snapped to a port are drawn as they will be, even when they're being put back.
-  claim if result.target is some(id) and @is_lit(id) and @gesture?.drops() is some(drops) {
-    @layout.draws(drops.adds(id), result.loose)
-  }
-
-  // So are the halves of a splice, and only a wire that's under the box is spliced.
-  claim if result.outcome is :spliced(move, batch) {
-    @layout.draws(batch.added, result.loose)
-      and every wire in batch.removed { is_under(@layout, wire, move.box) and @may_splice(wire) }
-  }
-
-  // A drop on the port that shows under the pointer is accepted if that port is lit, and never goes
-  // anywhere else.
-  claim if @loose_end() is some(at) and @hit(at) is some(:socket(id)) {
-    result.target is some(target)
-      and @layout.share_spot(id, target)
-      and if @is_lit(id) { result.outcome.is_accepted_drop() }
-  }
-
-  // Wires that are dropped at the spot that they came from stay as they were, unless their port is
-  // covered.
-  claim if result.target is some(target) and @gesture?.drops() is some(drops) {
-    every id: PortId {
-      if drops.bundle.was_plugged_into(id)
-          and not @layout.is_covered(id)
-          and @layout.share_spot(id, target) {
-        result.outcome is :put_back
-      }
-    }
-  }
-
-  // Only a port that shows can turn a drop away. If its box has ports at that point on the side
-  // that the wires need, the reason is the top one's.
-  claim if result.outcome is :refused(_) {
-    @loose_end() is some(at)
-      and @hit(at) is some(:socket(under))
-      and @gesture?.drops() is some(drops)
-      and result.target is some(id)
-      and @layout.is_twin_or_self(id, under, drops.bundle.side)
-  }
-
-  // A drop on a lit port's center is accepted there, however the boxes overlap.
-  claim every id: PortId {
-    if @is_lit(id) and @loose_end() is some(at) and @position(id) == at {
-      result.outcome.is_accepted_drop()
-        and result.target is some(target)
-        and @position(target) == at
-    }
-  } by {
+  // The target is the port that the user is pointing at.
+  claim @aims_rightly(result)
+  claim @keeps_to_hit_port(result)
+  claim every id: PortId { @accepts_at_lit_rim(result, id) }
+  claim every id: PortId { @accepts_at_lit_center(result, id) } by {
     if @gesture is some(gesture) and gesture.drops() is some(drops) {
       aiming.lit_center_is_target(result.target, drops, @layout, gesture.pointer, @tolerances, id)
     }
   }
 
-  // So is a drop on its rim, even where a box hides that, unless another port shows there.
-  claim every id: PortId {
-    if @is_lit(id)
-        and @loose_end() is some(at)
-        and @layout.is_within(id, at, @tolerances.port_radius) {
-      result.outcome.is_accepted_drop() or @hit(at) is some(:socket(_))
-    }
-  }
+  // The outcome keeps the rules, and agrees with the target's light and reason.
+  claim @circuit.accepts(result.outcome.batch())
+  claim @outcome_suits_target(result)
+  claim @puts_back_at_home(result)
+  claim @refuses_only_at_hit_port(result)
+
+  // What's drawn is what letting go would do.
+  claim @dims_rightly(result)
+  claim @draws_snapped_wires(result)
+  claim @draws_splice_under_box(result)
 
   gesture = @gesture else return Preview {}
   gesture.preview(@circuit, @layout, @tolerances)
@@ -630,32 +495,5 @@ fn Event.point(self) -> Point? {
   match self {
     :press(at, _) | :move(at) | :release(at) => at
     :cancel => none
-  }
-}
-
-// The terms that the claims use.
-
-spec fn Editor.drag(self) -> Move? {
-  if @gesture is some(gesture) and gesture.action is :carrying(carry) { carry.move } else { none }
-}
-
-spec fn Editor.may_splice(self, wire: Wire) -> Bool {
-  @gesture is some(gesture) and gesture.may_splice(wire)
-}
-
-// A box as the caller was last told of it, which differs only while it's being dragged.
-spec fn Editor.at_rest(self, id: Text) -> BoxSpec? {
-  box = @boxes().get(id)
-  if @drag() is some(move) and move.box == id { placed(box, move.from) } else { box }
-}
-
-// Where the pointer is, if there are wires in hand.
-spec fn Editor.loose_end(self) -> Point? {
-  if @gesture is some(gesture) and gesture.drops() is not none { gesture.pointer } else { none }
-}
-
-spec fn Editor.keeps_all_but(self, id: Str, before: Editor) -> Bool {
-  every other: Text {
-    other == id or identical(@boxes().get(other), before.at_rest(other))
   }
 }

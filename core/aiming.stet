@@ -203,11 +203,12 @@ pub proof fn lit_center_is_target(
   id: PortId,
 ) {
   require is_target(target, drops, layout, at, tolerances), is_measurable(at)
-  require should_be_lit(id, drops, layout), layout.position(id) == at
 
-  claim target is some(chosen)
-    and should_be_lit(chosen, drops, layout)
-    and layout.position(chosen) == at
+  claim if should_be_lit(id, drops, layout) and layout.position(id) == at {
+    target is some(chosen)
+      and should_be_lit(chosen, drops, layout)
+      and layout.position(chosen) == at
+  }
 }
 
 // Whether an outcome has the right name and changes for an accepted drop on a port.

@@ -32,6 +32,11 @@ pub type Outcome =
 
 // The changes to the wires, which the editor has already made. It's empty if there were none.
 pub fn Outcome.batch(self) -> Batch {
+  // What's claimed of this batch then holds for the one that a caller gets by matching.
+  claim if self is :connected(own) | :replaced(own) | :swapped(own) | :spliced(_, own) | :cut(own) {
+    result == own
+  }
+
   match self {
     :connected(batch) | :replaced(batch) | :swapped(batch) | :spliced(_, batch) | :cut(batch) =>
       batch
