@@ -62,8 +62,3 @@ README.md explains the terms that are used here.
 ### Strokes
 - A stroke that only touches a straight wire cuts it, and a stroke cuts a wire that's hidden under a box.
 - A wire that a stroke has crossed stays marked if the caller then moves that wire's box.
-
-### Dissolves
-- A dissolve is judged on the patch as it would leave it, so the box's wires no longer count toward a limit.
-- A dissolve doubles no wire. An input that the box fed more than once gets one wire, in the place of the
-  oldest of those. One that the source feeds already gets none, and its wire keeps its age.
