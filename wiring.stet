@@ -138,6 +138,7 @@ pub fn Editor.hit(self, at: Point) -> Hit? {
 // Takes the next pointer event. Only a release changes the wires. A press while a gesture is going
 // on means that a release was lost, so it abandons that gesture.
 pub fn Editor.handle(edit self, event: Event) -> Outcome fails BadPoint {
+  // The proof depends on the claims' order. It isn't found if those about the gesture come first.
   spec before = old self
 
   // It fails only for a point that's out of range, and then changes nothing.

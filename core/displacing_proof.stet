@@ -111,6 +111,7 @@ proof fn target_is_judged(
   } by {
     kept_load(rest, displaced, anchor)
     if anchor != id {
+      // The target isn't wired to an anchor, so displacing its wires frees no room at one.
       prove every wire in displaced { wire.from != anchor and wire.to != anchor }
     }
   }

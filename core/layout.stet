@@ -193,6 +193,7 @@ pub fn Layout.best_port_at_spot(
 
   var top: PortId? = none
   for layer in reverse 0..@boxes.size {
+    // `top` is the port to fall back on, since none so far was both wanted and preferred.
     invariant if top is some(id) { is_wanted(id) and @position(id) == spot }
     invariant every other: PortId {
       if is_wanted(other) and @position(other) == spot and @is_at_or_above(other, layer, 0) {
